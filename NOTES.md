@@ -1,0 +1,15 @@
+# Notes
+
+## Open questions about the spec
+- **What happens to a batch whose sender dies?** The spec queues a page again only after its earlier copy is acknowledged, and a sender that has lost its connection may still be copying. So the batch stays in flight, with no timeout, until someone acknowledges it.
+- **Does a page that the guest never writes need sending?** We assume so: every page starts dirty, at generation 0. Otherwise a server that had just started would call the migration complete.
+- **Can two writes to a page share a generation?** We assume not. A write whose generation isn't above the page's latest changes nothing, and the tracker is told so.
+- **Is the byte budget for each batch, or for each second?** We assume each batch, counting the pages' bytes alone.
+
+## Rules that must always hold
+1. A page is in at most one batch in flight at a time.
+2. A page that's rewritten in flight is queued again only once its earlier copy is acknowledged, and then goes out with its newest generation.
+3. The generation that's acknowledged for a page never goes backward.
+4. Every batch stays within the batch size and the byte budget, and holds only pages of the guest.
+5. Migration is reported complete only when every page's latest generation is acknowledged and nothing is in flight.
+6. No write is forgotten: a page whose latest generation isn't acknowledged is queued or in flight.
