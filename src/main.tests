@@ -1,0 +1,60 @@
+// These tests run the real main on a simulated network and clock.
+import server/scenarios { checkpoint, send_sigterm, wait, write_bytes }
+
+with scenarios
+
+fn with_server(flags: Str, scene: fn()) {
+  scenarios.run(main, settings: "--listen 127.0.0.1:8090 {flags}".words().list(), scene)
+}
+
+// Sends a line on the named connection, and returns what arrives within a second.
+fn ask(connection: Str, line: Str) -> Text {
+  write_bytes(connection, "{line}\n", 1s).bytes().utf8_lossy().trim_suffix("\n")
+}
+
+test "a write is recorded only if it's newer, and inside the guest" {
+  with_server("--pages 4", () => {
+    expect ask("tracker", "write 3 5") == "ok"
+    expect ask("tracker", "write 3 5") == "stale 5"
+    expect ask("other tracker", "write 3 4") == "stale 5"
+    expect ask("tracker", "write 0 0") == "stale 0"
+    expect ask("tracker", "write 4 1") == "error no such page"
+    expect ask("tracker", "write 3 9223372036854775807") == "ok"
+  })
+}
+
+test "a bad line closes the connection, and what follows it isn't run" {
+  line = each("", "eat 1", "write 1", "write -1 1", "write 1 -1", "write 1 9223372036854775808")
+  with_server("--pages 4", () => {
+    reply = write_bytes("a", "{line}\nwrite 1 1\n", 1s)
+    expect reply.bytes() == "error bad command\n" and reply.is_closed()
+    expect ask("b", "write 1 1") == "ok"
+  })
+}
+
+test "a line that's too long closes the connection" {
+  with_server("--pages 4", () => {
+    reply = write_bytes("a", "write 1 {"0".repeat(300)}\n", 1s)
+    expect reply.bytes() == "error line too long\n" and reply.is_closed()
+  })
+}
+
+test "a client that has sent a command may stay silent, but not partway through a line" {
+  with_server("--pages 4", () => {
+    expect ask("quiet", "write 0 1") == "ok"
+    expect write_bytes("stuck", "write 1 1\nwrite", 1s).bytes() == "ok\n"
+    wait(5m)
+    expect ask("quiet", "write 0 2") == "ok"
+    expect write_bytes("stuck", "", 1s).is_closed()
+  })
+}
+
+test "a shutdown doesn't wait for an idle client" {
+  with_server("--pages 4", () => {
+    expect ask("tracker", "write 0 1") == "ok"
+    since = checkpoint()
+    send_sigterm()
+    expect since.exit_codes() == [0]
+    expect checkpoint().at - since.at < 1000
+  })
+}
