@@ -1,7 +1,7 @@
 // The state that all connections share. Each call of the port runs without interruption.
-import ./migration { Generation, Migration, WriteOutcome }
+import ./migration { Batch, Generation, Migration, WriteOutcome }
 
-pub shared port Hub = State { write }
+pub shared port Hub = State { write, take_batch }
 
 pub type State { migration: Migration }
 
@@ -10,3 +10,5 @@ pub fn new(take migration: Migration) -> State { State { migration } }
 pub fn State.write(edit self, page: Int, generation: Generation) -> WriteOutcome {
   @migration.write(page, generation)
 }
+
+pub fn State.take_batch(edit self, sender: Str) -> Batch? { @migration.take_batch(sender) }

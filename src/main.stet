@@ -4,20 +4,30 @@ import net
 import tasks
 import server/listener
 import ./hub { Hub }
+import ./limits { Limits, PageSize }
 import ./migration { Migration, PageCount }
 import ./talk
 
 // Hands batches of a guest's dirty pages to sender connections.
 data Options is cli.Cli {
-  listen: net.Address,  // where clients connect
-  pages: PageCount,     // how many pages the guest has
+  listen: net.Address,           // where clients connect
+  pages: PageCount,              // how many pages the guest has
+  page_size: PageSize = 4096,    // the bytes in a page
+  batch_size: Int = 256,         // the most pages in a batch
+  byte_budget: Int = 1_048_576,  // the most bytes of pages in a batch
 }
 
 // The exit code is 2 for a bad option, and 1 for any other failure.
 fn main() {
   options = cli.read<Options>("dispatch")
+  limits = Limits(options.page_size, options.batch_size, options.byte_budget) catch e {
+    fail cli.invalid("dispatch", "{e}")
+  }
+
+  // Ids start at random, so that one from before a restart doesn't name a batch of this run.
+  first_id = Random.below(1 << 48)
   address = options.listen
-  with Hub = hub.new(Migration(options.pages)) {
+  with Hub = hub.new(Migration(options.pages, limits, first_id)) {
     has_listened = listener.serve(
       address.host,
       address.port,

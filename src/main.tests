@@ -1,5 +1,5 @@
 // These tests run the real main on a simulated network and clock.
-import server/scenarios { checkpoint, send_sigterm, wait, write_bytes }
+import server/scenarios { checkpoint, run_command, send_sigterm, wait, write_bytes }
 
 with scenarios
 
@@ -12,6 +12,15 @@ fn ask(connection: Str, line: Str) -> Text {
   write_bytes(connection, "{line}\n", 1s).bytes().utf8_lossy().trim_suffix("\n")
 }
 
+// Splits a reply such as "batch 7 0:0 1:3" into its id and its pages.
+fn parse_batch(reply: Str) -> (Text, Text) {
+  (id, pages) = (reply.strip_prefix("batch ") else panic("not a batch: {reply}")).cut(' ')
+  (id, pages else panic("an empty batch"))
+}
+
+// Asks for a batch as the named sender, and returns its id and its pages.
+fn take_batch(sender: Str) -> (Text, Text) { parse_batch(ask(sender, "next {sender}")) }
+
 test "a write is recorded only if it's newer, and inside the guest" {
   with_server("--pages 4", () => {
     expect ask("tracker", "write 3 5") == "ok"
@@ -23,8 +32,35 @@ test "a write is recorded only if it's newer, and inside the guest" {
   })
 }
 
+test "batches stay within whichever limit is tighter" {
+  limit = each("--batch-size 2", "--byte-budget 12287", "--page-size 524288")
+  with_server("--pages 3 {limit}", () => {
+    expect ask("tracker", "write 1 7") == "ok"
+    expect take_batch("ann").1 == "0:0 1:7"
+    expect take_batch("bob").1 == "2:0"
+    expect ask("ann", "next ann") == "none"
+  })
+}
+
+test "the server doesn't start with limits that it can't work with" {
+  flags = each("--pages 0", "--pages 1 --batch-size 0", "--pages 1 --byte-budget 4095")
+  scenarios.run(main, autostart: false, () => {
+    expect run_command("--listen 127.0.0.1:8090 {flags}").exit_code == 2
+  })
+}
+
 test "a bad line closes the connection, and what follows it isn't run" {
-  line = each("", "eat 1", "write 1", "write -1 1", "write 1 -1", "write 1 9223372036854775808")
+  line = each(
+    "",
+    "eat 1",
+    "write 1",
+    "write -1 1",
+    "write 1 -1",
+    "write 1 9223372036854775808",
+    "next",
+    "next a=b",
+    "next {"a".repeat(65)}",
+  )
   with_server("--pages 4", () => {
     reply = write_bytes("a", "{line}\nwrite 1 1\n", 1s)
     expect reply.bytes() == "error bad command\n" and reply.is_closed()

@@ -1,17 +1,39 @@
 // The state of one guest's migration, and the rules for changing it.
+import ./limits { Limits }
 
 pub const max_pages = 1 << 26
 
+// This bounds the memory that senders can tie up by never acknowledging.
+pub const max_batches_in_flight = 10_000
+
 pub type PageCount = Int where 1 <= it <= max_pages
 pub type Generation = Int where it >= 0
+pub type BatchId = Int
+
+pub type Phase = dirty | in_flight(BatchId)
 
 // Generation 0 is what a page holds before the guest's first reported write.
-pub data Page { latest: Generation = 0 }
+pub data Page { latest: Generation = 0, phase: Phase = :dirty }
 
-pub type Migration { pages: List<Page> }
+pub data PageCopy { page: Int, generation: Generation }
+pub data Batch { id: BatchId, sender: Text, copies: List<PageCopy> }
 
-pub fn Migration.new(page_count: PageCount) -> Migration {
-  Migration { pages: List.filled(page_count, Page {}) }
+pub type Migration {
+  pub readonly limits: Limits,
+  pub readonly pages: List<Page>,
+  pub readonly batches: Map<BatchId, Batch> = Map(),  // those in flight
+  queue: Deque<Int>,                                  // the dirty pages, longest waiting first
+  next_id: BatchId,
+}
+
+// Every page starts dirty, since the destination has none of them.
+pub fn Migration.new(page_count: PageCount, limits: Limits, first_id: BatchId) -> Migration {
+  Migration {
+    limits,
+    pages: List.filled(page_count, Page {}),
+    queue: Deque.of(List.filled_by(page_count, number => number)),
+    next_id: first_id,
+  }
 }
 
 pub type WriteOutcome = recorded | stale(latest: Generation) | no_such_page
@@ -22,4 +44,27 @@ pub fn Migration.write(edit self, number: Int, generation: Generation) -> WriteO
   if generation <= page.latest { return :stale(page.latest) }
   page.latest = generation
   :recorded
+}
+
+pub fn Migration.has_batch_ready(self) -> Bool {
+  not @queue.is_empty() and @batches.size < max_batches_in_flight
+}
+
+// Puts as many dirty pages in flight as the limits allow, each at its latest generation.
+pub fn Migration.take_batch(edit self, sender: Str) -> Batch? {
+  if not @has_batch_ready() { return none }
+  id = @next_id
+  @next_id += 1
+
+  var copies = List<PageCopy>()
+  while copies.size < @limits.pages_per_batch() {
+    number = @queue.pop_front() else break
+    edit page = @pages[number]
+    page.phase = :in_flight(id)
+    copies.push(PageCopy { page: number, generation: page.latest })
+  }
+
+  batch = Batch { id, sender, copies }
+  @batches[id] = batch
+  batch
 }

@@ -1,13 +1,23 @@
 // The text of commands and replies. README.md describes them.
-import ./migration { Generation, WriteOutcome }
+import ./migration { Batch, Generation, WriteOutcome }
 
-pub type Command = write(page: Int, generation: Generation)
+const max_name_size = 64
+
+const name_characters =
+  ascii_set_where(c => c is 'a'..='z' | 'A'..='Z' | '0'..='9' | '-' | '_' | '.')
+
+pub type Command = write(page: Int, generation: Generation) | next(sender: Text)
 
 pub fn parse_command(line: [u8]) -> Command? {
   match (try line.utf8()).words().list() {
     ["write", page, generation] => :write(try parse_number(page), try parse_number(generation))
+    ["next", sender] if is_name(sender) => :next(sender)
     else => none
   }
+}
+
+fn is_name(word: Str) -> Bool {
+  word.size <= max_name_size and word.bytes.all(byte => name_characters.has(byte))
 }
 
 type Number = Int where it >= 0
@@ -20,4 +30,10 @@ pub fn write_reply(outcome: WriteOutcome) -> Text {
     :stale(latest) => "stale {latest}"
     :no_such_page => "error no such page"
   }
+}
+
+pub fn batch_reply(batch: Batch) -> Text {
+  var reply = "batch {batch.id}"
+  for sent in batch.copies { reply.add(" {sent.page}:{sent.generation}") }
+  reply
 }

@@ -31,6 +31,7 @@ pub fn handle_connection(edit connection: listener.Connection) {
 fn run_command(command: Command) -> Text {
   match command {
     :write(page, generation) => protocol.write_reply(Hub.write(page, generation))
+    :next(sender) => protocol.batch_reply(Hub.take_batch(sender) else return "none")
   }
 }
 

@@ -1,0 +1,39 @@
+// How large a batch may be.
+
+pub const max_batch_size = 1 << 16
+
+pub type PageSize = Int where it >= 1
+pub type BatchSize = Int where 1 <= it <= max_batch_size
+
+// The budget holds at least one page, or nothing could ever be sent.
+pub type Limits {
+  pub readonly page_size: PageSize,
+  pub readonly batch_size: BatchSize,
+  pub readonly byte_budget: Int,
+} where byte_budget >= page_size
+
+pub type InvalidLimits = batch_size_out_of_range | budget_below_one_page
+
+InvalidLimits is Shown {
+  fn text(self) -> LogLine {
+    match self {
+      :batch_size_out_of_range => "the batch size must be from 1 to {max_batch_size}"
+      :budget_below_one_page => "the byte budget must hold at least one page"
+    }
+  }
+}
+
+pub fn Limits.new(page_size: PageSize, batch_size: Int, byte_budget: Int) -> Limits {
+  size = BatchSize.of(batch_size) else fail InvalidLimits.batch_size_out_of_range
+  if byte_budget < page_size { fail InvalidLimits.budget_below_one_page }
+  Limits { page_size, batch_size: size, byte_budget }
+}
+
+// Returns the most pages that fit both limits.
+pub fn Limits.pages_per_batch(self) -> BatchSize { min(@batch_size, @byte_budget / @page_size) }
+
+expect Limits(4096, 3, 1 << 20).pages_per_batch() == 3
+expect Limits(4096, 3, 8192).pages_per_batch() == 2
+expect Limits(4096, 3, 8191).pages_per_batch() == 1
+expect Limits(4096, 3, 4095) fails :budget_below_one_page
+expect Limits(4096, each(0, max_batch_size + 1), 4096) fails :batch_size_out_of_range
