@@ -1,7 +1,7 @@
 // The state that all connections share. Each call of the port runs without interruption.
-import ./migration { Batch, Generation, Migration, WriteOutcome }
+import ./migration { Acknowledgment, Batch, BatchId, Generation, Migration, WriteOutcome }
 
-pub shared port Hub = State { write, take_batch }
+pub shared port Hub = State { write, take_batch, acknowledge }
 
 pub type State { migration: Migration }
 
@@ -12,3 +12,5 @@ pub fn State.write(edit self, page: Int, generation: Generation) -> WriteOutcome
 }
 
 pub fn State.take_batch(edit self, sender: Str) -> Batch? { @migration.take_batch(sender) }
+
+pub fn State.acknowledge(edit self, id: BatchId) -> Acknowledgment? { @migration.acknowledge(id) }

@@ -1,5 +1,5 @@
 // These tests run the real main on a simulated network and clock.
-import server/scenarios { checkpoint, run_command, send_sigterm, wait, write_bytes }
+import server/scenarios { checkpoint, kill, run_command, send_sigterm, start, wait, write_bytes }
 
 with scenarios
 
@@ -39,6 +39,27 @@ test "batches stay within whichever limit is tighter" {
     expect take_batch("ann").1 == "0:0 1:7"
     expect take_batch("bob").1 == "2:0"
     expect ask("ann", "next ann") == "none"
+  })
+}
+
+test "a rewritten page reaches no sender until its earlier copy is acknowledged" {
+  with_server("--pages 2", () => {
+    (id, _) = take_batch("ann")
+    expect ask("tracker", "write 1 1\nwrite 1 2") == "ok\nok"
+    expect ask("bob", "next bob") == "none"
+    expect ask("ann", "ack {id}") == "ok"
+    expect take_batch("bob").1 == "1:2"
+    expect ask("ann", "ack {id}") == "error no such batch"
+  })
+}
+
+test "an id from before a restart acknowledges nothing" {
+  with_server("--pages 2", () => {
+    (old_id, _) = take_batch("ann")
+    kill()
+    start([])
+    expect take_batch("bob").1 == "0:0 1:0"
+    expect ask("ann again", "ack {old_id}") == "error no such batch"
   })
 }
 

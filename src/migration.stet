@@ -10,10 +10,10 @@ pub type PageCount = Int where 1 <= it <= max_pages
 pub type Generation = Int where it >= 0
 pub type BatchId = Int
 
-pub type Phase = dirty | in_flight(BatchId)
+pub type Phase = dirty | in_flight(BatchId) | done
 
 // Generation 0 is what a page holds before the guest's first reported write.
-pub data Page { latest: Generation = 0, phase: Phase = :dirty }
+pub data Page { latest: Generation = 0, acknowledged: Generation? = none, phase: Phase = :dirty }
 
 pub data PageCopy { page: Int, generation: Generation }
 pub data Batch { id: BatchId, sender: Text, copies: List<PageCopy> }
@@ -43,6 +43,13 @@ pub fn Migration.write(edit self, number: Int, generation: Generation) -> WriteO
   edit page = @pages.get(number) else return :no_such_page
   if generation <= page.latest { return :stale(page.latest) }
   page.latest = generation
+
+  // A dirty page keeps its place in the queue, and one in flight waits for its acknowledgment.
+  if page.phase is :done {
+    page.phase = :dirty
+    @queue.push_back(number)
+  }
+
   :recorded
 }
 
@@ -67,4 +74,26 @@ pub fn Migration.take_batch(edit self, sender: Str) -> Batch? {
   batch = Batch { id, sender, copies }
   @batches[id] = batch
   batch
+}
+
+// `requeued` has the batch's pages that were rewritten in flight, with their new generations.
+pub data Acknowledgment { batch: Batch, requeued: List<PageCopy> }
+
+// Records that a batch has landed. Returns none if no such batch is in flight.
+pub fn Migration.acknowledge(edit self, id: BatchId) -> Acknowledgment? {
+  batch = try @batches.swap_remove(id)
+  var requeued = List<PageCopy>()
+  for sent in batch.copies {
+    edit page = @pages[sent.page]
+    page.acknowledged = sent.generation
+    if page.latest == sent.generation {
+      page.phase = :done
+    } else {
+      page.phase = :dirty
+      @queue.push_back(sent.page)
+      requeued.push(PageCopy { page: sent.page, generation: page.latest })
+    }
+  }
+
+  Acknowledgment { batch, requeued }
 }

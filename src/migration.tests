@@ -1,3 +1,5 @@
+import ./model { Model }
+
 fn guest(page_count: PageCount, batch_size: Int) -> Migration {
   Migration(page_count, Limits(4096, batch_size, 1 << 30), first_id: 1)
 }
@@ -21,4 +23,52 @@ test "no batch is handed out while too many are in flight" {
   var migration = guest(max_batches_in_flight + 1, batch_size: 1)
   for page in 0..max_batches_in_flight { expect migration.next() == [(page, 0)] }
   expect migration.next() == []
+  expect migration.acknowledge(7) is not none
+  expect migration.next() == [(max_batches_in_flight, 0)]
+}
+
+test "a page rewritten in flight waits for its acknowledgment, then goes out at its newest" {
+  var migration = guest(2, batch_size: 2)
+  expect migration.next() == [(0, 0), (1, 0)]
+  expect migration.write(1, 3) == :recorded
+  expect migration.next() == []
+
+  expect migration.acknowledge(1)?.requeued == [PageCopy { page: 1, generation: 3 }]
+  expect migration.pages[1].acknowledged == 0
+  expect migration.write(1, 4) == :recorded
+  expect migration.next() == [(1, 4)]
+}
+
+test "a repeated acknowledgment doesn't count for the page's next copy" {
+  var migration = guest(1, batch_size: 1)
+  expect migration.next() == [(0, 0)]
+  expect migration.acknowledge(1) is not none
+  expect migration.write(0, 1) == :recorded
+  expect migration.next() == [(0, 1)]
+
+  expect migration.acknowledge(1) is none
+  expect migration.pages[0] == Page { latest: 1, acknowledged: 0, phase: :in_flight(2) }
+}
+
+// These ranges are small so that steps often meet on one page or batch. Pages -1 and 4 don't exist.
+type SomePage = Int where -1 <= it <= 4
+type Few = Int where 0 <= it <= 6
+type Step = write(SomePage, Few) | next | ack(Few)
+
+test "a migration agrees with the model" (steps: List<Step>) {
+  var migration = Migration(4, Limits(10, 3, 29), first_id: 0)
+  var model = Model(4, page_size: 10, batch_size: 3, byte_budget: 29)
+  for step in steps {
+    match step {
+      :write(page, generation) =>
+        expect (migration.write(page, generation) is :recorded) == model.write(page, generation)
+      :next => expect migration.next() == model.next()
+      :ack(id) => expect (migration.acknowledge(id) is not none) == model.ack(id)
+    }
+
+    for number, page in migration.pages {
+      expect page.latest == model.latest[number]
+      expect page.acknowledged == model.destination[number]
+    }
+  }
 }

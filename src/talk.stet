@@ -32,6 +32,7 @@ fn run_command(command: Command) -> Text {
   match command {
     :write(page, generation) => protocol.write_reply(Hub.write(page, generation))
     :next(sender) => protocol.batch_reply(Hub.take_batch(sender) else return "none")
+    :ack(id) => if Hub.acknowledge(id) is none { "error no such batch" } else { "ok" }
   }
 }
 

@@ -1,0 +1,65 @@
+// A slow, plain dispatcher, written from the spec's words. It shares no code with the server.
+
+pub data Model {
+  page_size: Int,
+  batch_size: Int,
+  byte_budget: Int,
+  latest: List<Int>,
+  destination: List<Int?>,
+  queue: List<Int>,
+
+  // The pages and generations of every batch so far. An acknowledged batch is empty.
+  batches: List<List<(Int, Int)>> = [],
+}
+
+pub fn Model.new(page_count: Size, page_size: Int, batch_size: Int, byte_budget: Int) -> Model {
+  Model {
+    page_size,
+    batch_size,
+    byte_budget,
+    latest: List.filled(page_count, 0),
+    destination: List.filled(page_count, none),
+    queue: List.filled_by(page_count, page => page),
+  }
+}
+
+fn Model.is_in_flight(self, page: Int) -> Bool {
+  @batches.any(batch => batch.any(sent => sent.0 == page))
+}
+
+// A page joins the queue when the destination is behind on it and no copy is on its way.
+fn Model.queue_if_due(edit self, page: Int) {
+  if @destination[page] != @latest[page] and not @is_in_flight(page) { @queue.push_unique(page) }
+}
+
+pub fn Model.write(edit self, page: Int, generation: Int) -> Bool {
+  if not (0 <= page < @latest.size) or generation <= @latest[page] { return false }
+  @latest[page] = generation
+  @queue_if_due(page)
+  true
+}
+
+// Returns no pages if there's no batch to give. Batches are numbered from 0.
+pub fn Model.next(edit self) -> List<(Int, Int)> {
+  var batch = List<(Int, Int)>()
+  while @queue.size > 0
+      and batch.size < @batch_size
+      and (batch.size + 1) * @page_size <= @byte_budget {
+    page = @queue.remove(0)
+    batch.push((page, @latest[page]))
+  }
+
+  if batch.size > 0 { @batches.push(batch) }
+  batch
+}
+
+pub fn Model.ack(edit self, number: Int) -> Bool {
+  if not (0 <= number < @batches.size) { return false }
+  batch = replace(edit @batches[number], [])
+  for (page, generation) in batch {
+    @destination[page] = generation
+    @queue_if_due(page)
+  }
+
+  batch.size > 0
+}
