@@ -1,16 +1,38 @@
 // The state that all connections share. Each call of the port runs without interruption.
+import server/waiters { Waiters }
 import ./migration { Acknowledgment, Batch, BatchId, Generation, Migration, WriteOutcome }
 
-pub shared port Hub = State { write, take_batch, acknowledge }
+// All senders wait in one line, under this key.
+pub const sender_line = "senders"
 
-pub type State { migration: Migration }
+pub shared port Hub = State { write, take_batch, acknowledge, answer_waiter }
+
+pub type State { migration: Migration, senders: Waiters = Waiters.new() }
 
 pub fn new(take migration: Migration) -> State { State { migration } }
 
 pub fn State.write(edit self, page: Int, generation: Generation) -> WriteOutcome {
-  @migration.write(page, generation)
+  outcome = @migration.write(page, generation)
+  @wake_sender()
+  outcome
 }
 
 pub fn State.take_batch(edit self, sender: Str) -> Batch? { @migration.take_batch(sender) }
 
-pub fn State.acknowledge(edit self, id: BatchId) -> Acknowledgment? { @migration.acknowledge(id) }
+pub fn State.acknowledge(edit self, id: BatchId) -> Acknowledgment? {
+  acknowledgment = try @migration.acknowledge(id)
+  @wake_sender()
+  acknowledgment
+}
+
+pub fn State.answer_waiter(edit self, query: waiters.Query) -> waiters.Reply {
+  turns = @turns()
+  @senders.answer(query, _ => turns)
+}
+
+fn State.wake_sender(edit self) { @senders.wake(sender_line, @turns()) }
+
+// Senders go one at a time, so that the one who has waited longest gets the next batch.
+fn State.turns(self) -> Size {
+  if @migration.has_batch_ready() { 1 } else { 0 }
+}

@@ -1,5 +1,7 @@
 // These tests run the real main on a simulated network and clock.
-import server/scenarios { checkpoint, kill, run_command, send_sigterm, start, wait, write_bytes }
+import server/scenarios {
+  checkpoint, close, kill, run_command, send_sigterm, start, wait, write_bytes,
+}
 
 with scenarios
 
@@ -10,6 +12,11 @@ fn with_server(flags: Str, scene: fn()) {
 // Sends a line on the named connection, and returns what arrives within a second.
 fn ask(connection: Str, line: Str) -> Text {
   write_bytes(connection, "{line}\n", 1s).bytes().utf8_lossy().trim_suffix("\n")
+}
+
+// Returns what has already arrived on a connection, with no time for a late wake-up.
+fn receive(connection: Str) -> Text {
+  write_bytes(connection, "", 1ms).bytes().utf8_lossy().trim_suffix("\n")
 }
 
 // Splits a reply such as "batch 7 0:0 1:3" into its id and its pages.
@@ -38,7 +45,7 @@ test "batches stay within whichever limit is tighter" {
     expect ask("tracker", "write 1 7") == "ok"
     expect take_batch("ann").1 == "0:0 1:7"
     expect take_batch("bob").1 == "2:0"
-    expect ask("ann", "next ann") == "none"
+    expect ask("ann", "next ann 0") == "none"
   })
 }
 
@@ -46,10 +53,48 @@ test "a rewritten page reaches no sender until its earlier copy is acknowledged"
   with_server("--pages 2", () => {
     (id, _) = take_batch("ann")
     expect ask("tracker", "write 1 1\nwrite 1 2") == "ok\nok"
-    expect ask("bob", "next bob") == "none"
+    expect ask("bob", "next bob 0") == "none"
     expect ask("ann", "ack {id}") == "ok"
     expect take_batch("bob").1 == "1:2"
     expect ask("ann", "ack {id}") == "error no such batch"
+  })
+}
+
+test "waiting senders are served in the order they came, as soon as there are pages" {
+  with_server("--pages 3 --batch-size 1", () => {
+    ids = List.filled_by(3, _ => take_batch("early").0)
+    for id in ids[..2] { expect ask("early", "ack {id}") == "ok" }
+    for sender in ["ann", "bob", "cat", "dan"] { expect ask(sender, "next {sender}") == "" }
+
+    expect ask("tracker", "write 1 1\nwrite 0 1\nwrite 2 1") == "ok\nok\nok"
+    expect parse_batch(receive("ann")).1 == "1:1"
+    expect parse_batch(receive("bob")).1 == "0:1"
+    expect receive("cat") == ""
+
+    expect ask("early", "ack {ids[2]}") == "ok"
+    expect parse_batch(receive("cat")).1 == "2:1"
+    expect receive("dan") == ""
+  })
+}
+
+test "a sender that leaves while it waits takes nothing" {
+  with_server("--pages 1", () => {
+    (id, _) = take_batch("ann")
+    expect ask("ann", "ack {id}\nnext ann") == "ok"
+    expect ask("bob", "next bob 9223372036854775807") == ""
+    close("ann")
+    wait(5m)
+    expect ask("tracker", "write 0 1") == "ok"
+    expect parse_batch(receive("bob")).1 == "0:1"
+  })
+}
+
+test "a wait ends when its time runs out" {
+  with_server("--pages 1", () => {
+    _ = take_batch("ann")
+    expect ask("bob", "next bob 1500") == ""
+    wait(600ms)
+    expect receive("bob") == "none"
   })
 }
 
@@ -80,6 +125,7 @@ test "a bad line closes the connection, and what follows it isn't run" {
     "write 1 9223372036854775808",
     "next",
     "next a=b",
+    "next a -1",
     "next {"a".repeat(65)}",
   )
   with_server("--pages 4", () => {
@@ -106,12 +152,15 @@ test "a client that has sent a command may stay silent, but not partway through 
   })
 }
 
-test "a shutdown doesn't wait for an idle client" {
+test "a shutdown doesn't wait for an idle client or a waiting sender" {
   with_server("--pages 4", () => {
+    _ = take_batch("ann")
+    expect ask("bob", "next bob") == ""
     expect ask("tracker", "write 0 1") == "ok"
     since = checkpoint()
     send_sigterm()
     expect since.exit_codes() == [0]
     expect checkpoint().at - since.at < 1000
+    expect receive("bob") == "none"
   })
 }

@@ -6,12 +6,17 @@ const max_name_size = 64
 const name_characters =
   ascii_set_where(c => c is 'a'..='z' | 'A'..='Z' | '0'..='9' | '-' | '_' | '.')
 
-pub type Command = write(page: Int, generation: Generation) | next(sender: Text) | ack(BatchId)
+pub type Command =
+  | write(page: Int, generation: Generation)
+  | next(sender: Text, timeout: Duration)
+  | ack(BatchId)
 
 pub fn parse_command(line: [u8]) -> Command? {
   match (try line.utf8()).words().list() {
     ["write", page, generation] => :write(try parse_number(page), try parse_number(generation))
-    ["next", sender] if is_name(sender) => :next(sender)
+    ["next", sender] if is_name(sender) => :next(sender, forever)
+    ["next", sender, wait_ms] if is_name(sender) =>
+      :next(sender, Duration.from_ms(try parse_number(wait_ms)))
     ["ack", id] => :ack(try parse_number(id))
     else => none
   }

@@ -2,7 +2,9 @@
 import net
 import tasks
 import server/listener
+import server/waiters
 import ./hub { Hub }
+import ./migration { Batch }
 import ./protocol { Command }
 
 const max_line_size = 256
@@ -24,16 +26,30 @@ pub fn handle_connection(edit connection: listener.Connection) {
 
     // A tracker is silent for as long as its guest is, and a sender while it copies.
     connection.idle_timeout = forever
-    connection.send("{run_command(command)}\n")
+    reply = run_command(edit connection, command)
+    connection.send("{reply}\n")
   }
 }
 
-fn run_command(command: Command) -> Text {
+fn run_command(edit connection: listener.Connection, command: Command) -> Text {
   match command {
     :write(page, generation) => protocol.write_reply(Hub.write(page, generation))
-    :next(sender) => protocol.batch_reply(Hub.take_batch(sender) else return "none")
+    :next(sender, timeout) =>
+      protocol.batch_reply(wait_for_batch(edit connection, sender, timeout) else return "none")
     :ack(id) => if Hub.acknowledge(id) is none { "error no such batch" } else { "ok" }
   }
+}
+
+// Returns none if the time runs out or the server is stopping.
+fn wait_for_batch(edit connection: listener.Connection, sender: Str, timeout: Duration) -> Batch? {
+  waiters.wait_in_queue(
+    edit connection,
+    [hub.sender_line],
+    timeout,
+    waiters.WaitOptions {},
+    query => Hub.answer_waiter(query),
+    _ => Hub.take_batch(sender),
+  )
 }
 
 pub fn send_goodbye(socket: net.Conn, reason: listener.EndReason) {
