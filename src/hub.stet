@@ -1,11 +1,13 @@
 // The state that all connections share. Each call of the port runs without interruption.
 import server/waiters { Waiters }
-import ./migration { Acknowledgment, Batch, BatchId, Generation, Migration, WriteOutcome }
+import ./migration {
+  Acknowledgment, Batch, BatchId, Generation, Migration, Page, Progress, WriteOutcome,
+}
 
 // All senders wait in one line, under this key.
 pub const sender_line = "senders"
 
-pub shared port Hub = State { write, take_batch, acknowledge, answer_waiter }
+pub shared port Hub = State { write, take_batch, acknowledge, status, page, answer_waiter }
 
 pub type State { migration: Migration, senders: Waiters = Waiters.new() }
 
@@ -24,6 +26,14 @@ pub fn State.acknowledge(edit self, id: BatchId) -> Acknowledgment? {
   @wake_sender()
   acknowledgment
 }
+
+pub data Status { progress: Progress, waiting_senders: Int }
+
+pub fn State.status(self) -> Status {
+  Status { progress: @migration.progress(), waiting_senders: @senders.count() }
+}
+
+pub fn State.page(self, number: Int) -> Page? { try @migration.pages.get(number) }
 
 pub fn State.answer_waiter(edit self, query: waiters.Query) -> waiters.Reply {
   turns = @turns()

@@ -28,6 +28,12 @@ fn parse_batch(reply: Str) -> (Text, Text) {
 // Asks for a batch as the named sender, and returns its id and its pages.
 fn take_batch(sender: Str) -> (Text, Text) { parse_batch(ask(sender, "next {sender}")) }
 
+// Asks for the status, and returns the named fields of it.
+fn status(names: Str) -> Text {
+  fields = ask("operator", "status").words().list().map(field => Text(field))
+  fields.filter(field => names.words().has(field.cut('=').0)).join(" ")
+}
+
 test "a write is recorded only if it's newer, and inside the guest" {
   with_server("--pages 4", () => {
     expect ask("tracker", "write 3 5") == "ok"
@@ -65,6 +71,7 @@ test "waiting senders are served in the order they came, as soon as there are pa
     ids = List.filled_by(3, _ => take_batch("early").0)
     for id in ids[..2] { expect ask("early", "ack {id}") == "ok" }
     for sender in ["ann", "bob", "cat", "dan"] { expect ask(sender, "next {sender}") == "" }
+    expect status("waiting_senders") == "waiting_senders=4"
 
     expect ask("tracker", "write 1 1\nwrite 0 1\nwrite 2 1") == "ok\nok\nok"
     expect parse_batch(receive("ann")).1 == "1:1"
@@ -95,6 +102,34 @@ test "a wait ends when its time runs out" {
     expect ask("bob", "next bob 1500") == ""
     wait(600ms)
     expect receive("bob") == "none"
+  })
+}
+
+test "migration is complete only while every latest generation is acknowledged" {
+  counts = "complete dirty in_flight done"
+  with_server("--pages 3", () => {
+    expect status(counts) == "complete=false dirty=3 in_flight=0 done=0"
+    (first, _) = take_batch("ann")
+    expect ask("tracker", "write 2 1") == "ok"
+    expect status(counts) == "complete=false dirty=0 in_flight=3 done=0"
+    expect ask("ann", "ack {first}") == "ok"
+    expect status(counts) == "complete=false dirty=1 in_flight=0 done=2"
+    expect ask("ann", "ack {take_batch("ann").0}") == "ok"
+    expect status(counts) == "complete=true dirty=0 in_flight=0 done=3"
+    expect ask("tracker", "write 0 1") == "ok"
+    expect status(counts) == "complete=false dirty=1 in_flight=0 done=2"
+  })
+}
+
+test "an operator can follow one page" {
+  with_server("--pages 1", () => {
+    expect ask("tracker", "write 0 3") == "ok"
+    expect ask("operator", "page 0") == "page state=dirty latest=3 acknowledged=none"
+    (id, _) = take_batch("ann")
+    expect ask("operator", "page 0") == "page state=in_flight batch={id} latest=3 acknowledged=none"
+    expect ask("ann", "ack {id}") == "ok"
+    expect ask("operator", "page 0") == "page state=done latest=3 acknowledged=3"
+    expect ask("operator", "page 1") == "error no such page"
   })
 }
 

@@ -23,6 +23,7 @@ pub type Migration {
   pub readonly pages: List<Page>,
   pub readonly batches: Map<BatchId, Batch> = Map(),  // those in flight
   queue: Deque<Int>,                                  // the dirty pages, longest waiting first
+  pages_in_flight: Int = 0,
   next_id: BatchId,
 }
 
@@ -71,6 +72,7 @@ pub fn Migration.take_batch(edit self, sender: Str) -> Batch? {
     copies.push(PageCopy { page: number, generation: page.latest })
   }
 
+  @pages_in_flight += copies.size
   batch = Batch { id, sender, copies }
   @batches[id] = batch
   batch
@@ -82,6 +84,8 @@ pub data Acknowledgment { batch: Batch, requeued: List<PageCopy> }
 // Records that a batch has landed. Returns none if no such batch is in flight.
 pub fn Migration.acknowledge(edit self, id: BatchId) -> Acknowledgment? {
   batch = try @batches.swap_remove(id)
+  @pages_in_flight -= batch.copies.size
+
   var requeued = List<PageCopy>()
   for sent in batch.copies {
     edit page = @pages[sent.page]
@@ -96,4 +100,16 @@ pub fn Migration.acknowledge(edit self, id: BatchId) -> Acknowledgment? {
   }
 
   Acknowledgment { batch, requeued }
+}
+
+// Each page counts once. One that has been rewritten in flight is still in flight.
+pub data Progress { dirty: Int, in_flight: Int, done: Int, is_complete: Bool }
+
+pub fn Migration.progress(self) -> Progress {
+  Progress {
+    dirty: @queue.size,
+    in_flight: @pages_in_flight,
+    done: @pages.size - @queue.size - @pages_in_flight,
+    is_complete: @queue.is_empty() and @batches.is_empty(),
+  }
 }

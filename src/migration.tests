@@ -66,6 +66,9 @@ test "a migration agrees with the model" (steps: List<Step>) {
       :ack(id) => expect (migration.acknowledge(id) is not none) == model.ack(id)
     }
 
+    progress = migration.progress()
+    expect (progress.dirty, progress.in_flight, progress.done) == model.counts()
+    expect progress.is_complete == model.is_complete()
     for number, page in migration.pages {
       expect page.latest == model.latest[number]
       expect page.acknowledged == model.destination[number]

@@ -63,3 +63,21 @@ pub fn Model.ack(edit self, number: Int) -> Bool {
 
   batch.size > 0
 }
+
+// Returns how many pages are dirty, in flight and done.
+pub fn Model.counts(self) -> (Int, Int, Int) {
+  var dirty = 0, in_flight = 0, done = 0
+  for page, latest in @latest {
+    if @is_in_flight(page) {
+      in_flight += 1
+    } else if @destination[page] == latest {
+      done += 1
+    } else {
+      dirty += 1
+    }
+  }
+
+  (dirty, in_flight, done)
+}
+
+pub fn Model.is_complete(self) -> Bool { @counts().2 == @latest.size }

@@ -1,5 +1,6 @@
 // The text of commands and replies. README.md describes them.
-import ./migration { Batch, BatchId, Generation, WriteOutcome }
+import ./hub { Status }
+import ./migration { Batch, BatchId, Generation, Page, WriteOutcome }
 
 const max_name_size = 64
 
@@ -10,6 +11,8 @@ pub type Command =
   | write(page: Int, generation: Generation)
   | next(sender: Text, timeout: Duration)
   | ack(BatchId)
+  | status
+  | page(Int)
 
 pub fn parse_command(line: [u8]) -> Command? {
   match (try line.utf8()).words().list() {
@@ -18,6 +21,8 @@ pub fn parse_command(line: [u8]) -> Command? {
     ["next", sender, wait_ms] if is_name(sender) =>
       :next(sender, Duration.from_ms(try parse_number(wait_ms)))
     ["ack", id] => :ack(try parse_number(id))
+    ["status"] => :status
+    ["page", page] => :page(try parse_number(page))
     else => none
   }
 }
@@ -42,4 +47,27 @@ pub fn batch_reply(batch: Batch) -> Text {
   var reply = "batch {batch.id}"
   for sent in batch.copies { reply.add(" {sent.page}:{sent.generation}") }
   reply
+}
+
+pub fn status_reply(status: Status) -> Text {
+  progress = status.progress
+  [
+    "status",
+    "complete={progress.is_complete}",
+    "dirty={progress.dirty}",
+    "in_flight={progress.in_flight}",
+    "done={progress.done}",
+    "waiting_senders={status.waiting_senders}",
+  ].join(" ")
+}
+
+pub fn page_reply(page: Page) -> Text {
+  state = match page.phase {
+    :dirty => "dirty"
+    :in_flight(id) => "in_flight batch={id}"
+    :done => "done"
+  }
+
+  acknowledged = page.acknowledged.map(generation => "{generation}") else "none"
+  "page state={state} latest={page.latest} acknowledged={acknowledged}"
 }
