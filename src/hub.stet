@@ -1,5 +1,6 @@
 // The state that all connections share. Each call of the port runs without interruption.
 import server/waiters { Waiters }
+import ./limits { InvalidLimits, LimitChange, Limits }
 import ./migration {
   Acknowledgment, Batch, BatchId, Generation, Migration, Page, Progress, WriteOutcome,
 }
@@ -7,7 +8,15 @@ import ./migration {
 // All senders wait in one line, under this key.
 pub const sender_line = "senders"
 
-pub shared port Hub = State { write, take_batch, acknowledge, status, page, answer_waiter }
+pub shared port Hub = State {
+  write,
+  take_batch,
+  acknowledge,
+  set_limit,
+  status,
+  page,
+  answer_waiter,
+}
 
 pub type State { migration: Migration, senders: Waiters = Waiters.new() }
 
@@ -27,10 +36,18 @@ pub fn State.acknowledge(edit self, id: BatchId) -> Acknowledgment? {
   acknowledgment
 }
 
-pub data Status { progress: Progress, waiting_senders: Int }
+pub fn State.set_limit(edit self, change: LimitChange) fails InvalidLimits {
+  @migration.set_limit(change)
+}
+
+pub data Status { progress: Progress, limits: Limits, waiting_senders: Int }
 
 pub fn State.status(self) -> Status {
-  Status { progress: @migration.progress(), waiting_senders: @senders.count() }
+  Status {
+    progress: @migration.progress(),
+    limits: @migration.limits,
+    waiting_senders: @senders.count(),
+  }
 }
 
 pub fn State.page(self, number: Int) -> Page? { try @migration.pages.get(number) }

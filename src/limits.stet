@@ -29,6 +29,15 @@ pub fn Limits.new(page_size: PageSize, batch_size: Int, byte_budget: Int) -> Lim
   Limits { page_size, batch_size: size, byte_budget }
 }
 
+pub type LimitChange = batch_size(Int) | byte_budget(Int)
+
+pub fn Limits.changed(self, change: LimitChange) -> Limits {
+  match change {
+    :batch_size(pages) => Limits(@page_size, pages, @byte_budget)
+    :byte_budget(bytes) => Limits(@page_size, @batch_size, bytes)
+  }
+}
+
 // Returns the most pages that fit both limits.
 pub fn Limits.pages_per_batch(self) -> BatchSize { min(@batch_size, @byte_budget / @page_size) }
 

@@ -143,6 +143,27 @@ test "an id from before a restart acknowledges nothing" {
   })
 }
 
+test "an operator's limits apply from the next batch" {
+  with_server("--pages 9", () => {
+    expect ask("operator", "set batch_size 3") == "ok"
+    expect take_batch("ann").1 == "0:0 1:0 2:0"
+    expect ask("operator", "set byte_budget 8192") == "ok"
+    expect take_batch("ann").1 == "3:0 4:0"
+    expect status("batch_size byte_budget") == "batch_size=3 byte_budget=8192"
+  })
+}
+
+test "a limit that can't work is refused, and changes nothing" {
+  with_server("--pages 9", () => {
+    bad_size = "error the batch size must be from 1 to 65536"
+    expect ask("operator", "set batch_size 0") == bad_size
+    expect ask("operator", "set batch_size 65537") == bad_size
+    bad_budget = "error the byte budget must hold at least one page"
+    expect ask("operator", "set byte_budget 4095") == bad_budget
+    expect status("batch_size byte_budget") == "batch_size=256 byte_budget=1048576"
+  })
+}
+
 test "the server doesn't start with limits that it can't work with" {
   flags = each("--pages 0", "--pages 1 --batch-size 0", "--pages 1 --byte-budget 4095")
   scenarios.run(main, autostart: false, () => {

@@ -1,5 +1,5 @@
 // The state of one guest's migration, and the rules for changing it.
-import ./limits { Limits }
+import ./limits { LimitChange, Limits }
 
 pub const max_pages = 1 << 26
 
@@ -36,6 +36,9 @@ pub fn Migration.new(page_count: PageCount, limits: Limits, first_id: BatchId) -
     next_id: first_id,
   }
 }
+
+// Batches that are already in flight stay as they are.
+pub fn Migration.set_limit(edit self, change: LimitChange) { @limits = @limits.changed(change) }
 
 pub type WriteOutcome = recorded | stale(latest: Generation) | no_such_page
 

@@ -10,6 +10,11 @@ fn Migration.next(edit self) -> List<(Int, Int)> {
   batch.copies.map(each => (each.page, each.generation))
 }
 
+fn Migration.accepts(edit self, change: LimitChange) -> Bool {
+  @set_limit(change) catch _ { return false }
+  true
+}
+
 test "every page goes out once, with its newest generation" {
   var migration = guest(3, batch_size: 2)
   expect migration.write(1, 4) == :recorded
@@ -53,7 +58,8 @@ test "a repeated acknowledgment doesn't count for the page's next copy" {
 // These ranges are small so that steps often meet on one page or batch. Pages -1 and 4 don't exist.
 type SomePage = Int where -1 <= it <= 4
 type Few = Int where 0 <= it <= 6
-type Step = write(SomePage, Few) | next | ack(Few)
+type SomeBudget = Int where 0 <= it <= 41
+type Step = write(SomePage, Few) | next | ack(Few) | batch_size(Few) | byte_budget(SomeBudget)
 
 test "a migration agrees with the model" (steps: List<Step>) {
   var migration = Migration(4, Limits(10, 3, 29), first_id: 0)
@@ -64,6 +70,10 @@ test "a migration agrees with the model" (steps: List<Step>) {
         expect (migration.write(page, generation) is :recorded) == model.write(page, generation)
       :next => expect migration.next() == model.next()
       :ack(id) => expect (migration.acknowledge(id) is not none) == model.ack(id)
+      :batch_size(pages) =>
+        expect migration.accepts(:batch_size(pages)) == model.set_batch_size(pages)
+      :byte_budget(bytes) =>
+        expect migration.accepts(:byte_budget(bytes)) == model.set_byte_budget(bytes)
     }
 
     progress = migration.progress()

@@ -64,6 +64,18 @@ pub fn Model.ack(edit self, number: Int) -> Bool {
   batch.size > 0
 }
 
+pub fn Model.set_batch_size(edit self, pages: Int) -> Bool {
+  if pages < 1 { return false }
+  @batch_size = pages
+  true
+}
+
+pub fn Model.set_byte_budget(edit self, bytes: Int) -> Bool {
+  if bytes < @page_size { return false }
+  @byte_budget = bytes
+  true
+}
+
 // Returns how many pages are dirty, in flight and done.
 pub fn Model.counts(self) -> (Int, Int, Int) {
   var dirty = 0, in_flight = 0, done = 0

@@ -1,5 +1,6 @@
 // The text of commands and replies. README.md describes them.
 import ./hub { Status }
+import ./limits { LimitChange }
 import ./migration { Batch, BatchId, Generation, Page, WriteOutcome }
 
 const max_name_size = 64
@@ -11,6 +12,7 @@ pub type Command =
   | write(page: Int, generation: Generation)
   | next(sender: Text, timeout: Duration)
   | ack(BatchId)
+  | set(LimitChange)
   | status
   | page(Int)
 
@@ -21,6 +23,8 @@ pub fn parse_command(line: [u8]) -> Command? {
     ["next", sender, wait_ms] if is_name(sender) =>
       :next(sender, Duration.from_ms(try parse_number(wait_ms)))
     ["ack", id] => :ack(try parse_number(id))
+    ["set", "batch_size", pages] => :set(:batch_size(try parse_number(pages)))
+    ["set", "byte_budget", bytes] => :set(:byte_budget(try parse_number(bytes)))
     ["status"] => :status
     ["page", page] => :page(try parse_number(page))
     else => none
@@ -58,6 +62,8 @@ pub fn status_reply(status: Status) -> Text {
     "in_flight={progress.in_flight}",
     "done={progress.done}",
     "waiting_senders={status.waiting_senders}",
+    "batch_size={status.limits.batch_size}",
+    "byte_budget={status.limits.byte_budget}",
   ].join(" ")
 }
 

@@ -37,6 +37,10 @@ fn run_command(edit connection: listener.Connection, command: Command) -> Text {
     :next(sender, timeout) =>
       protocol.batch_reply(wait_for_batch(edit connection, sender, timeout) else return "none")
     :ack(id) => if Hub.acknowledge(id) is none { "error no such batch" } else { "ok" }
+    :set(change) => {
+      Hub.set_limit(change) catch e { return "error {e}" }
+      "ok"
+    }
     :status => protocol.status_reply(Hub.status())
     :page(number) => protocol.page_reply(Hub.page(number) else return "error no such page")
   }
