@@ -1,6 +1,7 @@
 // The state that all connections share. Each call of the port runs without interruption.
 import server/waiters { Waiters }
 import ./limits { InvalidLimits, LimitChange, Limits }
+import ./meter { Meter }
 import ./migration {
   Acknowledgment, Batch, BatchId, Generation, Migration, Page, Progress, WriteOutcome,
 }
@@ -18,12 +19,21 @@ pub shared port Hub = State {
   answer_waiter,
 }
 
-pub type State { migration: Migration, senders: Waiters = Waiters.new() }
+pub type State {
+  migration: Migration,
+  senders: Waiters = Waiters.new(),
+  writes: Meter = Meter(),
+  dirtied: Meter = Meter(),
+  sent: Meter = Meter(),
+}
 
 pub fn new(take migration: Migration) -> State { State { migration } }
 
 pub fn State.write(edit self, page: Int, generation: Generation) -> WriteOutcome {
   outcome = @migration.write(page, generation)
+  now = Clock.monotonic()
+  if outcome is :dirtied | :already_dirty { @writes.add(now, 1) }
+  if outcome is :dirtied { @dirtied.add(now, 1) }
   @wake_sender()
   outcome
 }
@@ -32,6 +42,7 @@ pub fn State.take_batch(edit self, sender: Str) -> Batch? { @migration.take_batc
 
 pub fn State.acknowledge(edit self, id: BatchId) -> Acknowledgment? {
   acknowledgment = try @migration.acknowledge(id)
+  @sent.add(Clock.monotonic(), acknowledgment.batch.copies.size)
   @wake_sender()
   acknowledgment
 }
@@ -40,13 +51,24 @@ pub fn State.set_limit(edit self, change: LimitChange) fails InvalidLimits {
   @migration.set_limit(change)
 }
 
-pub data Status { progress: Progress, limits: Limits, waiting_senders: Int }
+pub data Status {
+  progress: Progress,
+  limits: Limits,
+  waiting_senders: Int,
+  writes_per_second: F64,
+  dirtied_per_second: F64,
+  sent_per_second: F64,
+}
 
 pub fn State.status(self) -> Status {
+  now = Clock.monotonic()
   Status {
     progress: @migration.progress(),
     limits: @migration.limits,
     waiting_senders: @senders.count(),
+    writes_per_second: @writes.per_second(now),
+    dirtied_per_second: @dirtied.per_second(now),
+    sent_per_second: @sent.per_second(now),
   }
 }
 

@@ -121,12 +121,27 @@ test "migration is complete only while every latest generation is acknowledged" 
   })
 }
 
+test "the rates cover the last five seconds, and a page is dirtied once for each copy it needs" {
+  rates = "writes_per_second dirtied_per_second sent_per_second"
+  with_server("--pages 10", () => {
+    (id, _) = take_batch("ann")
+    expect ask("tracker", "write 0 1\nwrite 0 2\nwrite 0 2") == "ok\nok\nstale 2"
+    expect status(rates) == "writes_per_second=0.4 dirtied_per_second=0.2 sent_per_second=0.0"
+    expect ask("ann", "ack {id}") == "ok"
+    expect ask("tracker", "write 0 3\nwrite 1 1\nwrite 1 2") == "ok\nok\nok"
+    expect status(rates) == "writes_per_second=1.0 dirtied_per_second=0.4 sent_per_second=2.0"
+    wait(5s)
+    expect status(rates) == "writes_per_second=0.0 dirtied_per_second=0.0 sent_per_second=0.0"
+  })
+}
+
 test "an operator can follow one page" {
   with_server("--pages 1", () => {
     expect ask("tracker", "write 0 3") == "ok"
     expect ask("operator", "page 0") == "page state=dirty latest=3 acknowledged=none"
     (id, _) = take_batch("ann")
-    expect ask("operator", "page 0") == "page state=in_flight batch={id} latest=3 acknowledged=none"
+    expect ask("operator", "page 0")
+      == "page state=in_flight batch={id} sending=3 latest=3 acknowledged=none"
     expect ask("ann", "ack {id}") == "ok"
     expect ask("operator", "page 0") == "page state=done latest=3 acknowledged=3"
     expect ask("operator", "page 1") == "error no such page"

@@ -10,7 +10,7 @@ pub type PageCount = Int where 1 <= it <= max_pages
 pub type Generation = Int where it >= 0
 pub type BatchId = Int
 
-pub type Phase = dirty | in_flight(BatchId) | done
+pub type Phase = dirty | in_flight(batch: BatchId, generation: Generation) | done
 
 // Generation 0 is what a page holds before the guest's first reported write.
 pub data Page { latest: Generation = 0, acknowledged: Generation? = none, phase: Phase = :dirty }
@@ -40,21 +40,25 @@ pub fn Migration.new(page_count: PageCount, limits: Limits, first_id: BatchId) -
 // Batches that are already in flight stay as they are.
 pub fn Migration.set_limit(edit self, change: LimitChange) { @limits = @limits.changed(change) }
 
-pub type WriteOutcome = recorded | stale(latest: Generation) | no_such_page
+// A write has `dirtied` its page if that now needs one more copy than it did.
+pub type WriteOutcome = dirtied | already_dirty | stale(latest: Generation) | no_such_page
 
 // Records that the guest wrote a page.
 pub fn Migration.write(edit self, number: Int, generation: Generation) -> WriteOutcome {
   edit page = @pages.get(number) else return :no_such_page
   if generation <= page.latest { return :stale(page.latest) }
-  page.latest = generation
+  previous = replace(edit page.latest, generation)
+  match page.phase {
+    :dirty => :already_dirty
 
-  // A dirty page keeps its place in the queue, and one in flight waits for its acknowledgment.
-  if page.phase is :done {
-    page.phase = :dirty
-    @queue.push_back(number)
+    // The page is queued again when this copy is acknowledged.
+    :in_flight(_, sent) => if sent == previous { :dirtied } else { :already_dirty }
+    :done => {
+      page.phase = :dirty
+      @queue.push_back(number)
+      :dirtied
+    }
   }
-
-  :recorded
 }
 
 pub fn Migration.has_batch_ready(self) -> Bool {
@@ -71,7 +75,7 @@ pub fn Migration.take_batch(edit self, sender: Str) -> Batch? {
   while copies.size < @limits.pages_per_batch() {
     number = @queue.pop_front() else break
     edit page = @pages[number]
-    page.phase = :in_flight(id)
+    page.phase = :in_flight(id, page.latest)
     copies.push(PageCopy { page: number, generation: page.latest })
   }
 

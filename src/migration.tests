@@ -17,8 +17,8 @@ fn Migration.accepts(edit self, change: LimitChange) -> Bool {
 
 test "every page goes out once, with its newest generation" {
   var migration = guest(3, batch_size: 2)
-  expect migration.write(1, 4) == :recorded
-  expect migration.write(1, 9) == :recorded
+  expect migration.write(1, 4) == :already_dirty
+  expect migration.write(1, 9) == :already_dirty
   expect migration.next() == [(0, 0), (1, 9)]
   expect migration.next() == [(2, 0)]
   expect migration.next() == []
@@ -35,12 +35,12 @@ test "no batch is handed out while too many are in flight" {
 test "a page rewritten in flight waits for its acknowledgment, then goes out at its newest" {
   var migration = guest(2, batch_size: 2)
   expect migration.next() == [(0, 0), (1, 0)]
-  expect migration.write(1, 3) == :recorded
+  expect migration.write(1, 3) == :dirtied
   expect migration.next() == []
 
   expect migration.acknowledge(1)?.requeued == [PageCopy { page: 1, generation: 3 }]
   expect migration.pages[1].acknowledged == 0
-  expect migration.write(1, 4) == :recorded
+  expect migration.write(1, 4) == :already_dirty
   expect migration.next() == [(1, 4)]
 }
 
@@ -48,11 +48,11 @@ test "a repeated acknowledgment doesn't count for the page's next copy" {
   var migration = guest(1, batch_size: 1)
   expect migration.next() == [(0, 0)]
   expect migration.acknowledge(1) is not none
-  expect migration.write(0, 1) == :recorded
+  expect migration.write(0, 1) == :dirtied
   expect migration.next() == [(0, 1)]
 
   expect migration.acknowledge(1) is none
-  expect migration.pages[0] == Page { latest: 1, acknowledged: 0, phase: :in_flight(2) }
+  expect migration.pages[0] == Page { latest: 1, acknowledged: 0, phase: :in_flight(2, 1) }
 }
 
 // These ranges are small so that steps often meet on one page or batch. Pages -1 and 4 don't exist.
@@ -66,8 +66,9 @@ test "a migration agrees with the model" (steps: List<Step>) {
   var model = Model(4, page_size: 10, batch_size: 3, byte_budget: 29)
   for step in steps {
     match step {
-      :write(page, generation) =>
-        expect (migration.write(page, generation) is :recorded) == model.write(page, generation)
+      :write(page, generation) => expect (migration.write(page, generation) is :dirtied
+          | :already_dirty)
+        == model.write(page, generation)
       :next => expect migration.next() == model.next()
       :ack(id) => expect (migration.acknowledge(id) is not none) == model.ack(id)
       :batch_size(pages) =>

@@ -41,7 +41,7 @@ fn parse_number(word: Str) -> Number? { Number.of(try word.parse_digits(10)) }
 
 pub fn write_reply(outcome: WriteOutcome) -> Text {
   match outcome {
-    :recorded => "ok"
+    :dirtied | :already_dirty => "ok"
     :stale(latest) => "stale {latest}"
     :no_such_page => "error no such page"
   }
@@ -61,6 +61,9 @@ pub fn status_reply(status: Status) -> Text {
     "dirty={progress.dirty}",
     "in_flight={progress.in_flight}",
     "done={progress.done}",
+    "writes_per_second={status.writes_per_second.to_fixed(1)}",
+    "dirtied_per_second={status.dirtied_per_second.to_fixed(1)}",
+    "sent_per_second={status.sent_per_second.to_fixed(1)}",
     "waiting_senders={status.waiting_senders}",
     "batch_size={status.limits.batch_size}",
     "byte_budget={status.limits.byte_budget}",
@@ -70,7 +73,7 @@ pub fn status_reply(status: Status) -> Text {
 pub fn page_reply(page: Page) -> Text {
   state = match page.phase {
     :dirty => "dirty"
-    :in_flight(id) => "in_flight batch={id}"
+    :in_flight(id, generation) => "in_flight batch={id} sending={generation}"
     :done => "done"
   }
 
