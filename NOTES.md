@@ -1,7 +1,7 @@
 # Notes
 
 ## Open questions about the spec
-- **What happens to a batch whose sender dies?** The spec queues a page again only after its earlier copy is acknowledged, and a sender that has lost its connection may still be copying. So the batch stays in flight, with no timeout, until someone acknowledges it.
+- **What happens to a batch whose sender dies?** The spec queues a page again only after its earlier copy is acknowledged, and a sender that has lost its connection may still be copying. So the batch stays in flight, with no timeout, until someone acknowledges it. Whoever takes it over has to know that the first sender has stopped, which the server can't check.
 - **Does a page that the guest never writes need sending?** We assume so: every page starts dirty, at generation 0. Otherwise a server that had just started would call the migration complete.
 - **Can two writes to a page share a generation?** We assume not. A write whose generation isn't above the page's latest changes nothing, and the tracker is told so.
 - **Is the byte budget for each batch, or for each second?** We assume each batch, counting the pages' bytes alone.

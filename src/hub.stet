@@ -16,6 +16,8 @@ pub shared port Hub = State {
   set_limit,
   status,
   page,
+  batch,
+  holders,
   answer_waiter,
 }
 
@@ -73,6 +75,13 @@ pub fn State.status(self) -> Status {
 }
 
 pub fn State.page(self, number: Int) -> Page? { try @migration.pages.get(number) }
+
+pub fn State.batch(self, id: BatchId) -> Batch? { try @migration.batches.get(id) }
+
+// Returns the id and the sender of each batch in flight, oldest first.
+pub fn State.holders(self) -> List<(BatchId, Text)> {
+  @migration.batches.map((id, batch) => (id, batch.sender)).sorted()
+}
 
 pub fn State.answer_waiter(edit self, query: waiters.Query) -> waiters.Reply {
   turns = @turns()

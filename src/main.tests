@@ -148,6 +148,25 @@ test "an operator can follow one page" {
   })
 }
 
+test "a lost sender's batch stays in flight until another finishes it" {
+  with_server("--pages 4 --batch-size 2", () => {
+    (anns, _) = take_batch("ann")
+    (bobs, _) = take_batch("bob")
+    close("ann")
+    expect ask("tracker", "write 1 5") == "ok"
+    wait(5m)
+    expect ask("cat", "next cat 0") == "none"
+
+    expect ask("cat", "batches") == "batches {anns}:ann {bobs}:bob"
+    expect ask("cat", "show {anns}") == "batch {anns} 0:0 1:0"
+    expect ask("cat", "ack {anns}") == "ok"
+    (cats, pages) = take_batch("cat")
+    expect pages == "1:5"
+    expect ask("cat", "show {anns}") == "error no such batch"
+    expect ask("cat", "batches") == "batches {bobs}:bob {cats}:cat"
+  })
+}
+
 test "an id from before a restart acknowledges nothing" {
   with_server("--pages 2", () => {
     (old_id, _) = take_batch("ann")

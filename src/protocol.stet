@@ -15,6 +15,8 @@ pub type Command =
   | set(LimitChange)
   | status
   | page(Int)
+  | batches
+  | show(BatchId)
 
 pub fn parse_command(line: [u8]) -> Command? {
   match (try line.utf8()).words().list() {
@@ -27,6 +29,8 @@ pub fn parse_command(line: [u8]) -> Command? {
     ["set", "byte_budget", bytes] => :set(:byte_budget(try parse_number(bytes)))
     ["status"] => :status
     ["page", page] => :page(try parse_number(page))
+    ["batches"] => :batches
+    ["show", id] => :show(try parse_number(id))
     else => none
   }
 }
@@ -50,6 +54,12 @@ pub fn write_reply(outcome: WriteOutcome) -> Text {
 pub fn batch_reply(batch: Batch) -> Text {
   var reply = "batch {batch.id}"
   for sent in batch.copies { reply.add(" {sent.page}:{sent.generation}") }
+  reply
+}
+
+pub fn batches_reply(holders: [(BatchId, Text)]) -> Text {
+  var reply = "batches"
+  for (id, sender) in holders { reply.add(" {id}:{sender}") }
   reply
 }
 

@@ -8,6 +8,7 @@ import ./migration { Batch }
 import ./protocol { Command }
 
 const max_line_size = 256
+const memory_per_item = 128  // About what each page or batch adds to the cost of a long reply.
 
 pub const options: listener.Options = listener.Options {
   read_timeout: 60s,
@@ -34,8 +35,10 @@ pub fn handle_connection(edit connection: listener.Connection) {
 fn run_command(edit connection: listener.Connection, command: Command) -> Text {
   match command {
     :write(page, generation) => protocol.write_reply(Hub.write(page, generation))
-    :next(sender, timeout) =>
-      protocol.batch_reply(wait_for_batch(edit connection, sender, timeout) else return "none")
+    :next(sender, timeout) => {
+      batch = wait_for_batch(edit connection, sender, timeout) else return "none"
+      describe_batch(edit connection, batch)
+    }
     :ack(id) => if Hub.acknowledge(id) is none { "error no such batch" } else { "ok" }
     :set(change) => {
       Hub.set_limit(change) catch e { return "error {e}" }
@@ -43,6 +46,12 @@ fn run_command(edit connection: listener.Connection, command: Command) -> Text {
     }
     :status => protocol.status_reply(Hub.status())
     :page(number) => protocol.page_reply(Hub.page(number) else return "error no such page")
+    :batches => {
+      holders = Hub.holders()
+      connection.reserve_memory(holders.size * memory_per_item)
+      protocol.batches_reply(holders)
+    }
+    :show(id) => describe_batch(edit connection, Hub.batch(id) else return "error no such batch")
   }
 }
 
@@ -56,6 +65,11 @@ fn wait_for_batch(edit connection: listener.Connection, sender: Str, timeout: Du
     query => Hub.answer_waiter(query),
     _ => Hub.take_batch(sender),
   )
+}
+
+fn describe_batch(edit connection: listener.Connection, batch: Batch) -> Text {
+  connection.reserve_memory(batch.copies.size * memory_per_item)
+  protocol.batch_reply(batch)
 }
 
 pub fn send_goodbye(socket: net.Conn, reason: listener.EndReason) {
