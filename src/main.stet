@@ -1,5 +1,6 @@
 // A server that hands a guest's dirty pages to sender connections. README.md has the protocol.
 import cli
+import logging
 import net
 import tasks
 import server/listener
@@ -26,8 +27,10 @@ fn main() {
 
   // Ids start at random, so that one from before a restart doesn't name a batch of this run.
   first_id = Random.below(1 << 48)
+  migration = Migration(options.pages, limits, first_id)
+  logger = logging.JsonLogger.new(min_level: logging.level_setting("LOG_LEVEL") else :info)
   address = options.listen
-  with Hub = hub.new(Migration(options.pages, limits, first_id)) {
+  with Log = logger, Hub = hub.new(migration) {
     has_listened = listener.serve(
       address.host,
       address.port,

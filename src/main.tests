@@ -205,6 +205,33 @@ test "the server doesn't start with limits that it can't work with" {
   })
 }
 
+test "batches, acknowledgments and requeues are logged with their pages and generations" {
+  with_server("--pages 2", () => {
+    since = checkpoint()
+    (id, _) = take_batch("ann")
+    expect ask("tracker", "write 1 7") == "ok"
+    expect ask("ann", "ack {id}") == "ok"
+
+    lines = since.log_lines().filter_map(line => Text(try line.cut_text(`"level":"info",`).1))
+    batch = `"sender":"ann","batch":` + id
+    expect lines == [
+      `"msg":"page batched",` + batch + `,"page":0,"generation":0}`,
+      `"msg":"page batched",` + batch + `,"page":1,"generation":0}`,
+      `"msg":"page acknowledged",` + batch + `,"page":0,"generation":0}`,
+      `"msg":"page acknowledged",` + batch + `,"page":1,"generation":0}`,
+      `"msg":"page requeued",` + batch + `,"page":1,"generation":7}`,
+    ]
+  })
+}
+
+test "LOG_LEVEL=warn leaves the pages out of the log" {
+  with_server("--pages 2 LOG_LEVEL=warn", () => {
+    since = checkpoint()
+    expect ask("ann", "ack {take_batch("ann").0}") == "ok"
+    expect since.log_lines() == []
+  })
+}
+
 test "a bad line closes the connection, and what follows it isn't run" {
   line = each(
     "",

@@ -4,6 +4,7 @@ import tasks
 import server/listener
 import server/waiters
 import ./hub { Hub }
+import ./journal
 import ./migration { Batch }
 import ./protocol { Command }
 
@@ -37,9 +38,13 @@ fn run_command(edit connection: listener.Connection, command: Command) -> Text {
     :write(page, generation) => protocol.write_reply(Hub.write(page, generation))
     :next(sender, timeout) => {
       batch = wait_for_batch(edit connection, sender, timeout) else return "none"
+      journal.batch_taken(batch)
       describe_batch(edit connection, batch)
     }
-    :ack(id) => if Hub.acknowledge(id) is none { "error no such batch" } else { "ok" }
+    :ack(id) => {
+      journal.batch_acknowledged(Hub.acknowledge(id) else return "error no such batch")
+      "ok"
+    }
     :set(change) => {
       Hub.set_limit(change) catch e { return "error {e}" }
       "ok"
