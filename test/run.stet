@@ -1,20 +1,135 @@
-// Runs the built server on real sockets. PROGRAM is its path, and PORT is a free port.
+// Runs the built server on real sockets, at sizes that a simulation can't reach. PROGRAM is its
+// path, and PORT is a free port.
 import exec
 import net
 import settings
+import tasks
 import unix
+import server/listener { Connection }
+
+const page_count = 1 << 20
+const sender_count = 50
+const tracker_rounds = 200
+const writes_per_round = 1000
+
+// The generation of each page on the guest, and at the destination, where -1 means none yet.
+type Copies {
+  guest: List<Int> = List.filled(page_count, 0),
+  destination: List<Int> = List.filled(page_count, -1),
+  is_guest_paused: Bool = false,
+}
+
+shared port Memory = Copies { write, land, pause_guest, is_paused, is_migrated }
+
+fn Copies.write(edit self, page: Int) -> Int {
+  @guest[page] += 1
+  @guest[page]
+}
+
+fn Copies.land(edit self, page: Int, generation: Int) {
+  if generation <= @destination[page] { panic("page {page} didn't move forward") }
+  @destination[page] = generation
+}
+
+fn Copies.pause_guest(edit self) { @is_guest_paused = true }
+fn Copies.is_paused(self) -> Bool { @is_guest_paused }
+fn Copies.is_migrated(self) -> Bool { @guest == @destination }
+
+fn ask(edit connection: Connection, line: Str) -> Text {
+  connection.send("{line}\n")
+  connection.read_line(4 << 20).utf8_lossy()
+}
+
+fn expect_ok(edit connection: Connection, line: Str) {
+  reply = ask(edit connection, line)
+  if reply != "ok" { panic("{line}: {reply}") }
+}
+
+fn with_connection(port: net.Port, talk: fn(edit Connection) fails listener.EndReason) {
+  socket = net.connect("127.0.0.1", port)
+  var connection = listener.wrap_outgoing(socket.id(), 60s)
+  talk(edit connection)
+}
+
+// Lands a batch at the destination and acknowledges it. Returns how many pages it had.
+fn finish_batch(edit connection: Connection, reply: Str) -> Int {
+  words = reply.words().list()
+  ["batch", id, ..] = words else panic("not a batch: {reply}")
+  for word in words[2..] {
+    (page, generation) = word.cut(':')
+    Memory.land(
+      page.to_int() else panic("no page"),
+      generation?.to_int() else panic("no generation"),
+    )
+  }
+
+  expect_ok(edit connection, "ack {id}")
+  words.size - 2
+}
+
+fn try_largest_replies(edit connection: Connection) {
+  name = "n".repeat(64)
+  expect_ok(edit connection, "set byte_budget 1000000000")
+  expect_ok(edit connection, "set batch_size 65536")
+  largest = ask(edit connection, "next {name}")
+  if finish_batch(edit connection, largest) != 65_536 { panic("the largest batch wasn't full") }
+
+  expect_ok(edit connection, "set batch_size 1")
+  batches = List.filled_by(10_000, _ => ask(edit connection, "next {name}"))
+  if ask(edit connection, "next {name} 0") != "none" { panic("too many batches are in flight") }
+  if ask(edit connection, "batches").words().count() != 10_001 { panic("a batch isn't listed") }
+  for batch in batches { _ = finish_batch(edit connection, batch) }
+  expect_ok(edit connection, "set batch_size 256")
+}
+
+// Half of the writes go to a few hot pages, so that many are rewritten in flight.
+fn run_tracker(edit connection: Connection) {
+  for _ in 0..tracker_rounds {
+    var lines = ""
+    for index in 0..writes_per_round {
+      page = Random.below(if index % 2 == 0 { 500 } else { page_count })
+      lines.add("write {page} {Memory.write(page)}\n")
+    }
+
+    connection.send(lines)
+    for _ in 0..writes_per_round {
+      if connection.read_line(256) != "ok" { panic("a write was refused") }
+    }
+  }
+
+  Memory.pause_guest()
+}
+
+fn run_sender(edit connection: Connection, name: Str) {
+  loop {
+    reply = ask(edit connection, "next {name} 100")
+    if reply != "none" {
+      _ = finish_batch(edit connection, reply)
+    } else if Memory.is_paused() and ask(edit connection, "status").contains("complete=true") {
+      if not Memory.is_migrated() { panic("migration was reported complete too soon") }
+      return
+    }
+  }
+}
 
 fn main() {
   program = Env.get("PROGRAM") else panic("PROGRAM isn't set")
   port = settings.port("PORT") else panic("PORT isn't set")
-  command = exec.any_program(program, ["--listen", "127.0.0.1:{port}", "--pages", "100"])
-  :started(server) = exec.start(command, exec.Start { output: :pipe, error: :inherit })
+  command = exec.any_program(program, ["--listen", "127.0.0.1:{port}", "--pages", "{page_count}"])
+  :started(server) = exec.start(command, exec.Start { output: :pipe, error: :discard })
     else panic("the server didn't start")
   if Exec.stream(server, :output)?.next() is none { panic("the server didn't start") }
 
-  tracker = net.connect("127.0.0.1", port)
-  tracker.add("write 99 1\n".bytes)
-  if (tracker.next() else []).utf8_lossy() != "ok\n" { panic("the write wasn't recorded") }
+  with Memory = Copies {} {
+    with_connection(port, try_largest_replies)
+    _ = tasks.map_index(1 + sender_count, client => with_connection(port, connection => {
+      if client == 0 {
+        run_tracker(edit connection)
+      } else {
+        run_sender(edit connection, "s{client}")
+      }
+    }))
+  }
 
   // On Windows, :term is a kill.
   stopped = exec.stop(server, :term, 10s)
