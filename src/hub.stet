@@ -2,9 +2,8 @@
 import server/waiters { Waiters }
 import ./limits { InvalidLimits, LimitChange, Limits }
 import ./meter { Meter }
-import ./migration {
-  Acknowledgment, Batch, BatchId, Generation, Migration, Page, Progress, WriteOutcome,
-}
+import ./migration { Acknowledgment, Batch, Migration, Progress }
+import ./page_table { BatchId, Generation, Page, WriteOutcome }
 
 // All senders wait in one line, under this key.
 pub const sender_line = "senders"
@@ -74,7 +73,7 @@ pub fn State.status(self) -> Status {
   }
 }
 
-pub fn State.page(self, number: Int) -> Page? { try @migration.pages.get(number) }
+pub fn State.page(self, number: Int) -> Page? { try @migration.guest.pages.get(number) }
 
 pub fn State.batch(self, id: BatchId) -> Batch? { try @migration.batches.get(id) }
 

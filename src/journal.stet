@@ -1,6 +1,7 @@
 // Logs each page of a batch as it's handed out, acknowledged or requeued.
 import logging
-import ./migration { Acknowledgment, Batch, PageCopy }
+import ./migration { Acknowledgment, Batch }
+import ./page_table { PageCopy }
 
 pub fn batch_taken(batch: Batch) { log_pages("page batched", batch, batch.copies) }
 

@@ -6,7 +6,8 @@ import tasks
 import server/listener
 import ./hub { Hub }
 import ./limits { Limits, PageSize }
-import ./migration { Migration, PageCount }
+import ./migration { Migration }
+import ./page_table { PageCount }
 import ./talk
 
 // Hands batches of a guest's dirty pages to sender connections.

@@ -1,6 +1,7 @@
 import ./model { Model }
+import ./page_table { Page }
 
-fn guest(page_count: PageCount, batch_size: Int) -> Migration {
+fn new_migration(page_count: PageCount, batch_size: Int) -> Migration {
   Migration(page_count, Limits(4096, batch_size, 1 << 30), first_id: 1)
 }
 
@@ -16,7 +17,7 @@ fn Migration.accepts(edit self, change: LimitChange) -> Bool {
 }
 
 test "every page goes out once, with its newest generation" {
-  var migration = guest(3, batch_size: 2)
+  var migration = new_migration(3, batch_size: 2)
   expect migration.write(1, 4) == :already_dirty
   expect migration.write(1, 9) == :already_dirty
   expect migration.next() == [(0, 0), (1, 9)]
@@ -25,7 +26,7 @@ test "every page goes out once, with its newest generation" {
 }
 
 test "no batch is handed out while too many are in flight" {
-  var migration = guest(max_batches_in_flight + 1, batch_size: 1)
+  var migration = new_migration(max_batches_in_flight + 1, batch_size: 1)
   for page in 0..max_batches_in_flight { expect migration.next() == [(page, 0)] }
   expect migration.next() == []
   expect migration.acknowledge(7) is not none
@@ -33,26 +34,26 @@ test "no batch is handed out while too many are in flight" {
 }
 
 test "a page rewritten in flight waits for its acknowledgment, then goes out at its newest" {
-  var migration = guest(2, batch_size: 2)
+  var migration = new_migration(2, batch_size: 2)
   expect migration.next() == [(0, 0), (1, 0)]
   expect migration.write(1, 3) == :dirtied
   expect migration.next() == []
 
   expect migration.acknowledge(1)?.requeued == [PageCopy { page: 1, generation: 3 }]
-  expect migration.pages[1].acknowledged == 0
+  expect migration.guest.pages[1].acknowledged == 0
   expect migration.write(1, 4) == :already_dirty
   expect migration.next() == [(1, 4)]
 }
 
 test "a repeated acknowledgment doesn't count for the page's next copy" {
-  var migration = guest(1, batch_size: 1)
+  var migration = new_migration(1, batch_size: 1)
   expect migration.next() == [(0, 0)]
   expect migration.acknowledge(1) is not none
   expect migration.write(0, 1) == :dirtied
   expect migration.next() == [(0, 1)]
 
   expect migration.acknowledge(1) is none
-  expect migration.pages[0] == Page { latest: 1, acknowledged: 0, phase: :in_flight(2, 1) }
+  expect migration.guest.pages[0] == Page { latest: 1, acknowledged: 0, phase: :in_flight(2, 1) }
 }
 
 // These ranges are small so that steps often meet on one page or batch. Pages -1 and 4 don't exist.
@@ -80,7 +81,7 @@ test "a migration agrees with the model" (steps: List<Step>) {
     progress = migration.progress()
     expect (progress.dirty, progress.in_flight, progress.done) == model.counts()
     expect progress.is_complete == model.is_complete()
-    for number, page in migration.pages {
+    for number, page in migration.guest.pages {
       expect page.latest == model.latest[number]
       expect page.acknowledged == model.destination[number]
     }

@@ -1,7 +1,8 @@
 // The text of commands and replies. README.md describes them.
 import ./hub { Status }
 import ./limits { LimitChange }
-import ./migration { Batch, BatchId, Generation, Page, WriteOutcome }
+import ./migration { Batch }
+import ./page_table { BatchId, Generation, Page, WriteOutcome }
 
 const max_name_size = 64
 
