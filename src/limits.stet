@@ -38,8 +38,16 @@ pub fn Limits.changed(self, change: LimitChange) -> Limits {
   }
 }
 
+pub spec fn Limits.allows(self, page_count: Int) -> Bool {
+  page_count <= @batch_size and page_count * @page_size <= @byte_budget
+}
+
 // Returns the most pages that fit both limits.
-pub fn Limits.pages_per_batch(self) -> BatchSize { min(@batch_size, @byte_budget / @page_size) }
+pub fn Limits.pages_per_batch(self) -> BatchSize {
+  claim @allows(result) and not @allows(result + 1)
+
+  min(@batch_size, @byte_budget / @page_size)
+}
 
 expect Limits(4096, 3, 1 << 20).pages_per_batch() == 3
 expect Limits(4096, 3, 8192).pages_per_batch() == 2

@@ -1,6 +1,9 @@
 // One guest's migration: its pages, and the batches that carry them.
 import ./limits { LimitChange, Limits }
-import ./page_table { BatchId, Generation, PageCopy, PageCount, PageTable, WriteOutcome }
+import ./page_table {
+  BatchId, Generation, Page, PageCopy, PageCount, PageTable, WriteOutcome, is_in_flight,
+  never_goes_back,
+}
 
 // This bounds the memory that senders can tie up by never acknowledging.
 pub const max_batches_in_flight = 10_000
@@ -13,6 +16,53 @@ pub type Migration {
   pub readonly batches: Map<BatchId, Batch> = Map(),  // those in flight
   next_id: BatchId,
 }
+  claim every id, batch in @batches { batch.id == id and id < @next_id and batch.copies.size > 0 }
+
+  // The batches and the pages agree on what's in flight.
+  claim every id, batch in @batches { are_in_flight(@guest.pages, batch.copies, id) }
+  claim every number, page in @guest.pages {
+    if page.phase is :in_flight(id, _) {
+      @batches.get(id) is some(batch) and has_page(batch.copies, number)
+    }
+  }
+
+  claim every method { never_goes_back(old @guest.pages, @guest.pages) }
+
+  // Only an acknowledgment ends a flight, or moves a page's acknowledged generation.
+  claim every method except [acknowledge] {
+    every number, was in old @guest.pages {
+      page = @guest.pages[number]
+      page.acknowledged == was.acknowledged
+        and (was.phase is not :in_flight(_, _) or page.phase == was.phase)
+    }
+  }
+
+spec fn has_page(copies: [PageCopy], number: Int) -> Bool {
+  any sent in copies { sent.page == number }
+}
+
+// The copies are of different pages, and all are in flight in this batch.
+spec fn are_in_flight(pages: [Page], copies: [PageCopy], id: BatchId) -> Bool {
+  (every sent in copies { is_in_flight(pages, sent, id) }) and every i in 0..copies.size {
+    every j in 0..i { copies[i].page != copies[j].page }
+  }
+}
+
+pub proof fn no_page_is_in_two_batches(migration: Migration) {
+  claim every id, batch in migration.batches {
+    every other_id, other in migration.batches {
+      every sent in batch.copies { id == other_id or not has_page(other.copies, sent.page) }
+    }
+  }
+}
+
+pub proof fn no_write_is_forgotten(migration: Migration) {
+  claim every number, page in migration.guest.pages {
+    page.acknowledged == page.latest
+      or migration.guest.queue.has(number)
+      or any _, batch in migration.batches { has_page(batch.copies, number) }
+  }
+}
 
 pub fn Migration.new(page_count: PageCount, limits: Limits, first_id: BatchId) -> Migration {
   Migration { limits, guest: PageTable(page_count), next_id: first_id }
@@ -22,6 +72,10 @@ pub fn Migration.new(page_count: PageCount, limits: Limits, first_id: BatchId) -
 pub fn Migration.set_limit(edit self, change: LimitChange) { @limits = @limits.changed(change) }
 
 pub fn Migration.write(edit self, number: Int, generation: Generation) -> WriteOutcome {
+  claim (result is :dirtied | :already_dirty)
+    == ((old @guest.pages).get(number) is some(was) and generation > was.latest)
+  claim if result is :dirtied | :already_dirty { @guest.pages[number].latest == generation }
+
   @guest.write(number, generation)
 }
 
@@ -31,6 +85,16 @@ pub fn Migration.has_batch_ready(self) -> Bool {
 
 // Puts as many dirty pages in flight as the limits allow, each at its latest generation.
 pub fn Migration.take_batch(edit self, sender: Str) -> Batch? {
+  claim (result is none)
+    == (old @guest.queue.size == 0 or old @batches.size >= max_batches_in_flight)
+  claim if result is some(batch) {
+    @batches.get(batch.id) == batch
+      and not (old @batches).has(batch.id)
+      and 0 < batch.copies.size <= @limits.batch_size
+      and batch.copies.size * @limits.page_size <= @limits.byte_budget
+      and were_sent(old @guest.pages, @guest.pages, batch.copies, batch.id)
+  }
+
   if not @has_batch_ready() { return none }
   id = @next_id
   @next_id += 1
@@ -39,9 +103,36 @@ pub fn Migration.take_batch(edit self, sender: Str) -> Batch? {
   batch
 }
 
+// The copies are the latest generations of pages that were dirty, and only those pages have
+// changed.
+spec fn were_sent(before: [Page], after: [Page], copies: [PageCopy], id: BatchId) -> Bool {
+  after.size == before.size
+    and are_in_flight(after, copies, id)
+    and (every sent in copies {
+      before[sent.page].phase is :dirty and sent.generation == before[sent.page].latest
+    })
+    and every number, was in before {
+      after[number]
+        == if has_page(copies, number) {
+          Page { ..was, phase: :in_flight(id, was.latest) }
+        } else {
+          was
+        }
+    }
+}
+
 fn send_pages(edit guest: PageTable, id: BatchId, limit: Size) -> List<PageCopy> {
+  claim result.size == min(limit, old guest.queue.size)
+  claim were_sent(old guest.pages, guest.pages, result, id)
+
   var copies = List<PageCopy>()
-  while copies.size < limit { copies.push(guest.send_next(id) else break) }
+  while copies.size < limit {
+    invariant copies.size <= limit and copies.size + guest.queue.size == old guest.queue.size
+    invariant were_sent(old guest.pages, guest.pages, copies, id)
+
+    copies.push(guest.send_next(id) else break)
+  }
+
   copies
 }
 
@@ -50,15 +141,38 @@ pub data Acknowledgment { batch: Batch, requeued: List<PageCopy> }
 
 // Records that a batch has landed. Returns none if no such batch is in flight.
 pub fn Migration.acknowledge(edit self, id: BatchId) -> Acknowledgment? {
+  claim (result is none) == not (old @batches).has(id)
+  claim not @batches.has(id)
+  claim if (old @batches).get(id) is some(batch) {
+    have_landed(old @guest.pages, @guest.pages, batch.copies)
+  } else {
+    @guest.pages == old @guest.pages
+  }
+
   batch = try @batches.swap_remove(id)
   requeued = land_pages(edit @guest, batch)
   Acknowledgment { batch, requeued }
 }
 
+// The copies' generations are now acknowledged, and only their pages have changed.
+spec fn have_landed(before: [Page], after: [Page], copies: [PageCopy]) -> Bool {
+  after.size == before.size
+    and (every sent in copies {
+      0 <= sent.page < before.size
+        and after[sent.page] == before[sent.page].after_landing(sent.generation)
+    })
+    and every number, was in before { has_page(copies, number) or after[number] == was }
+}
+
 // Returns the pages that were queued again.
 fn land_pages(edit guest: PageTable, batch: Batch) -> List<PageCopy> {
+  proved require are_in_flight(guest.pages, batch.copies, batch.id)
+  claim have_landed(old guest.pages, guest.pages, batch.copies)
+
   var requeued = List<PageCopy>()
-  for sent in batch.copies {
+  for at, sent in batch.copies {
+    invariant have_landed(old guest.pages, guest.pages, batch.copies[..at])
+
     if guest.land(sent) is some(generation) {
       requeued.push(PageCopy { page: sent.page, generation })
     }
@@ -71,6 +185,12 @@ fn land_pages(edit guest: PageTable, batch: Batch) -> List<PageCopy> {
 pub data Progress { dirty: Int, in_flight: Int, done: Int, is_complete: Bool }
 
 pub fn Migration.progress(self) -> Progress {
+  claim result.is_complete
+    == (@batches.is_empty() and every page in @guest.pages { page.acknowledged == page.latest })
+  claim result.dirty == @guest.pages.count(page => page.phase is :dirty)
+  claim result.in_flight == @guest.pages.count(page => page.phase is :in_flight(_, _))
+  claim result.done == @guest.pages.count(page => page.acknowledged == page.latest)
+
   dirty = @guest.queue.size
   Progress {
     dirty,

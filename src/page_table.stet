@@ -11,6 +11,28 @@ pub type Phase = dirty | in_flight(batch: BatchId, generation: Generation) | don
 // Generation 0 is what a page holds before the guest's first reported write.
 pub data Page { latest: Generation = 0, acknowledged: Generation? = none, phase: Phase = :dirty }
 
+// The acknowledged generation, or -1 if there's none yet.
+pub spec fn Page.landed(self) -> Int {
+  if @acknowledged is some(generation) { generation } else { -1 }
+}
+
+spec fn Page.is_sound(self) -> Bool {
+  match @phase {
+    :dirty => @landed() < @latest
+    :in_flight(_, generation) => @landed() < generation <= @latest
+    :done => @landed() == @latest
+  }
+}
+
+// What a page becomes when its copy of `generation` is acknowledged.
+pub spec fn Page.after_landing(self, generation: Generation) -> Page {
+  Page {
+    latest: @latest,
+    acknowledged: generation,
+    phase: if @latest > generation { :dirty } else { :done },
+  }
+}
+
 pub data PageCopy { page: Int, generation: Generation }
 
 pub type PageTable {
@@ -18,9 +40,47 @@ pub type PageTable {
   pub readonly queue: Deque<Int>,  // the dirty pages, longest waiting first
   pub readonly in_flight: Int = 0,
 }
+  claim every page in @pages { page.is_sound() }
+
+  // The queue has each dirty page once, and nothing else.
+  claim every i in 0..@queue.size {
+    0 <= @queue[i] < @pages.size and @pages[@queue[i]].phase is :dirty
+  }
+  claim every i in 0..@queue.size {
+    every j in 0..i { @queue[i] != @queue[j] }
+  }
+  claim every number, page in @pages {
+    if page.phase is :dirty { @queue.has(number) }
+  }
+
+  claim @queue.size == @pages.count(page => page.phase is :dirty)
+  claim @in_flight == @pages.count(page => page.phase is :in_flight(_, _))
+  claim every method { never_goes_back(old @pages, @pages) }
+
+// The guest keeps its size, and no page's latest or acknowledged generation has gone down.
+pub spec fn never_goes_back(before: [Page], after: [Page]) -> Bool {
+  after.size == before.size and every number, page in before {
+    after[number].latest >= page.latest and after[number].landed() >= page.landed()
+  }
+}
+
+// Only the page `number` differs, and it's now `page`.
+spec fn only_changes(before: [Page], after: [Page], number: Int, page: Page) -> Bool {
+  after.size == before.size and every other, was in before {
+    after[other] == if other == number { page } else { was }
+  }
+}
+
+// Whether this copy is the one that its page has in flight, as part of `batch`.
+pub spec fn is_in_flight(pages: [Page], sent: PageCopy, batch: BatchId) -> Bool {
+  0 <= sent.page < pages.size and pages[sent.page].phase == :in_flight(batch, sent.generation)
+}
 
 // Every page starts dirty, since the destination has none of them.
 pub fn PageTable.new(page_count: PageCount) -> PageTable {
+  claim result.pages.size == page_count
+  claim every page in result.pages { page == Page {} }
+
   PageTable {
     pages: List.filled(page_count, Page {}),
     queue: Deque.of(List.filled_by(page_count, number => number)),
@@ -32,6 +92,14 @@ pub type WriteOutcome = dirtied | already_dirty | stale(latest: Generation) | no
 
 // Records that the guest wrote a page.
 pub fn PageTable.write(edit self, number: Int, generation: Generation) -> WriteOutcome {
+  claim if (old @pages).get(number) is some(was) and generation > was.latest {
+    phase: Phase = if was.phase is :done { :dirty } else { was.phase }
+    result is :dirtied | :already_dirty
+      and only_changes(old @pages, @pages, number, Page { ..was, latest: generation, phase })
+  } else {
+    result is :stale(_) | :no_such_page and @pages == old @pages
+  }
+
   edit page = @pages.get(number) else return :no_such_page
   if generation <= page.latest { return :stale(page.latest) }
   previous = replace(edit page.latest, generation)
@@ -50,7 +118,22 @@ pub fn PageTable.write(edit self, number: Int, generation: Generation) -> WriteO
 
 // Puts the page that has been dirty longest in flight, at its latest generation.
 pub fn PageTable.send_next(edit self, batch: BatchId) -> PageCopy? {
+  claim (result is none) == (old @queue).is_empty()
+  claim @queue.size == max(old @queue.size - 1, 0)
+  claim if result is some(sent) {
+    was = (old @pages)[sent.page]
+    was.phase is :dirty
+      and sent.generation == was.latest
+      and only_changes(old @pages, @pages, sent.page, Page {
+        ..was,
+        phase: :in_flight(batch, was.latest),
+      })
+  } else {
+    @pages == old @pages
+  }
+
   number = try @queue.pop_front()
+  prove every i in 0..@queue.size { @queue[i] == (old @queue)[i + 1] and @queue[i] != number }
   edit page = @pages[number]
   page.phase = :in_flight(batch, page.latest)
   @in_flight += 1
@@ -60,6 +143,16 @@ pub fn PageTable.send_next(edit self, batch: BatchId) -> PageCopy? {
 // Records that a copy in flight has landed. If its page was rewritten meanwhile, this queues it
 // again and returns the new generation.
 pub fn PageTable.land(edit self, sent: PageCopy) -> Generation? {
+  proved require 0 <= sent.page < @pages.size
+  proved require @pages[sent.page].phase is :in_flight(_, generation)
+    and generation == sent.generation
+  claim only_changes(
+    old @pages,
+    @pages,
+    sent.page,
+    (old @pages)[sent.page].after_landing(sent.generation),
+  )
+
   edit page = @pages[sent.page]
   page.acknowledged = sent.generation
   @in_flight -= 1
