@@ -1,4 +1,8 @@
 // A server that hands a guest's dirty pages to sender connections. README.md has the protocol.
+
+// A panic in a method of the Hub would end the server, and lose the migration.
+must only panic explicitly
+
 import cli
 import logging
 import net
