@@ -13,3 +13,14 @@
 4. Every batch stays within the batch size and the byte budget, and holds only pages of the guest.
 5. Migration is reported complete only when every page's latest generation is acknowledged and nothing is in flight.
 6. No write is forgotten: a page whose latest generation isn't acknowledged is queued or in flight.
+
+## Other rules
+- Pages go out in the order they became dirty, and a rewrite doesn't move a page in the queue. A batch leaves as soon as one page is dirty, without waiting to fill.
+- A new limit applies from the next batch. Batches in flight stay as they are, also in `show`.
+- At most 10,000 batches are in flight. Beyond that, senders wait for an acknowledgment.
+- A sender that disconnects or closes its sending side while it waits leaves the line, and takes nothing. At a shutdown, waiting senders get `none`.
+- Batch ids count up from a random number, so an id from before a restart is refused.
+- A sender's name is only a label, of up to 64 letters, digits, `-`, `_` and `.`.
+- A line that isn't a command, or is over 256 bytes, gets an error and closes the connection. Other errors leave it open. Numbers go up to 2^63 - 1.
+- A connection is closed after 60 seconds of silence before its first command, or partway through a line. Otherwise it may stay silent.
+- If standard error isn't read in time, log lines are dropped, and a later line says how many.

@@ -1,3 +1,65 @@
 # Dirty page dispatch server
 
-A TCP server that hands batches of a guest's dirty pages to waiting senders. SPEC.md describes it.
+A TCP server for testing live migration. A tracker reports the pages that a guest writes, and senders wait for batches of dirty pages, copy them and acknowledge them. A page that's rewritten in flight is queued again only after its earlier copy is acknowledged.
+
+## Running it
+
+    stet build
+    tmp/main --listen 127.0.0.1:9000 --pages 3
+
+`--pages` is the guest's size, up to 67,108,864 pages, and each takes up to 64 bytes of memory. The other options are `--page-size` (4096 bytes), `--batch-size` (256 pages, up to 65,536) and `--byte-budget` (1,048,576 bytes a batch).
+
+Every page starts dirty, at generation 0. Nothing is saved, so a restart begins a new migration. Any client may send any command, so listen only where the test's own machines can connect.
+
+The log is JSON on standard error, with a line for each page that's batched, acknowledged or requeued. `LOG_LEVEL=warn` leaves those out.
+
+## The protocol
+
+Each command is one line, and gets one line in reply. Commands may be pipelined. A refusal is `error` and a reason.
+
+| Command | Reply |
+|-|-|
+| `write PAGE GENERATION` | `ok`, or `stale LATEST` if the generation isn't above the page's latest |
+| `next SENDER [WAIT_MS]` | `batch ID PAGE:GENERATION …`, or `none` once `WAIT_MS` has passed. Senders wait in line, by default with no limit |
+| `ack ID` | `ok`. Send it once all of the batch's pages have landed |
+| `set batch_size PAGES`, `set byte_budget BYTES` | `ok` |
+| `status` | The counts, rates and limits, as below |
+| `page PAGE` | The page's state, and its latest and acknowledged generations |
+| `batches` | `batches ID:SENDER …`, for those in flight, oldest first |
+| `show ID` | That batch again, as `next` gave it |
+
+Here is a session, such as one with `nc 127.0.0.1 9000`. Your batch ids will differ.
+
+    > next ann
+    batch 5170 0:0 1:0 2:0
+    > write 1 7
+    ok
+    > next bob 0
+    none
+    > ack 5170
+    ok
+    > next bob
+    batch 5171 1:7
+    > ack 5171
+    ok
+    > status
+    status complete=true dirty=0 in_flight=0 done=3 writes_per_second=0.2 dirtied_per_second=0.2 sent_per_second=0.8 waiting_senders=0 batch_size=256 byte_budget=1048576
+
+Rates are averages over the last five seconds. `dirtied` counts the writes that make a page need one more copy, and `sent` counts acknowledged pages, so the migration is catching up while `sent` is higher. `complete` covers the writes reported so far, so pause the guest and wait for the tracker's replies before you rely on it.
+
+**If a sender dies,** its batch stays in flight. Make sure that it has stopped copying, find the batch with `batches`, and have another sender `show` it, copy it and `ack` it.
+
+## What's proved
+
+These hold of the dispatcher's state, for any sequence of writes, batches, acknowledgments and changes of limits:
+
+- No page is in two batches in flight, or twice in one.
+- A page stays in flight until its batch is acknowledged. If it was rewritten meanwhile, it's queued again then. A batch carries the newest generation that each page had when the batch was made.
+- A page's acknowledged generation never goes backward.
+- A batch is within the batch size and byte budget that held when it was made, and has only pages of the guest. One can be taken whenever a page is dirty and fewer than 10,000 are in flight.
+- The counts of dirty, in-flight and done pages are exact, and migration is complete exactly when every page's latest generation is acknowledged and nothing is in flight.
+- A page whose latest generation isn't acknowledged is always queued or in flight.
+
+No index or sum in the server's own code can panic, apart from 64-bit counters that step by one, which are checked at run time.
+
+The rest is only tested: parsing commands and writing replies, applying the operator's settings, the order of pages and of waiting senders, the rates, the log, and that concurrent clients' replies fit one sequential order.
