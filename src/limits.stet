@@ -24,6 +24,13 @@ InvalidLimits is Shown {
 }
 
 pub fn Limits.new(page_size: PageSize, batch_size: Int, byte_budget: Int) -> Limits {
+  claim succeeds == (1 <= batch_size <= max_batch_size and byte_budget >= page_size)
+  claim if succeeds {
+    result.page_size == page_size
+      and result.batch_size == batch_size
+      and result.byte_budget == byte_budget
+  }
+
   size = BatchSize.of(batch_size) else fail InvalidLimits.batch_size_out_of_range
   if byte_budget < page_size { fail InvalidLimits.budget_below_one_page }
   Limits { page_size, batch_size: size, byte_budget }
@@ -31,7 +38,25 @@ pub fn Limits.new(page_size: PageSize, batch_size: Int, byte_budget: Int) -> Lim
 
 pub type LimitChange = batch_size(Int) | byte_budget(Int)
 
+pub spec fn Limits.accepts(self, change: LimitChange) -> Bool {
+  match change {
+    :batch_size(pages) => 1 <= pages <= max_batch_size
+    :byte_budget(bytes) => bytes >= @page_size
+  }
+}
+
+// The value that was given is in force, and the other limits are as they were.
+pub spec fn was_applied(before: Limits, after: Limits, change: LimitChange) -> Bool {
+  after.page_size == before.page_size and match change {
+    :batch_size(pages) => after.batch_size == pages and after.byte_budget == before.byte_budget
+    :byte_budget(bytes) => after.byte_budget == bytes and after.batch_size == before.batch_size
+  }
+}
+
 pub fn Limits.changed(self, change: LimitChange) -> Limits {
+  claim succeeds == @accepts(change)
+  claim if succeeds { was_applied(self, result, change) }
+
   match change {
     :batch_size(pages) => Limits(@page_size, pages, @byte_budget)
     :byte_budget(bytes) => Limits(@page_size, @batch_size, bytes)

@@ -1,5 +1,5 @@
 // One guest's migration: its pages, and the batches that carry them.
-import ./limits { LimitChange, Limits }
+import ./limits { LimitChange, Limits, was_applied }
 import ./page_table {
   BatchId, Generation, Page, PageCopy, PageCount, PageTable, WriteOutcome, is_in_flight,
   never_goes_back,
@@ -27,6 +27,7 @@ pub type Migration {
   }
 
   claim every method { never_goes_back(old @guest.pages, @guest.pages) }
+  claim every method except [set_limit] { @limits == old @limits }
 
   // Only an acknowledgment ends a flight, or moves a page's acknowledged generation.
   claim every method except [acknowledge] {
@@ -65,11 +66,21 @@ pub proof fn no_write_is_forgotten(migration: Migration) {
 }
 
 pub fn Migration.new(page_count: PageCount, limits: Limits, first_id: BatchId) -> Migration {
+  claim result.limits == limits and result.batches.is_empty()
+  claim result.guest.pages.size == page_count
+  claim every page in result.guest.pages { page == Page {} }
+
   Migration { limits, guest: PageTable(page_count), next_id: first_id }
 }
 
 // Batches that are already in flight stay as they are.
-pub fn Migration.set_limit(edit self, change: LimitChange) { @limits = @limits.changed(change) }
+pub fn Migration.set_limit(edit self, change: LimitChange) {
+  claim succeeds == (old @limits).accepts(change)
+  claim if succeeds { was_applied(old @limits, @limits, change) } else { @limits == old @limits }
+  claim identical(self, Migration { ..old self, limits: @limits })
+
+  @limits = @limits.changed(change)
+}
 
 pub fn Migration.write(edit self, number: Int, generation: Generation) -> WriteOutcome {
   claim (result is :dirtied | :already_dirty)
@@ -90,9 +101,14 @@ pub fn Migration.take_batch(edit self, sender: Str) -> Batch? {
   claim if result is some(batch) {
     @batches.get(batch.id) == batch
       and not (old @batches).has(batch.id)
-      and 0 < batch.copies.size <= @limits.batch_size
-      and batch.copies.size * @limits.page_size <= @limits.byte_budget
+      and 0 < batch.copies.size <= old @limits.batch_size
+      and batch.copies.size * old @limits.page_size <= old @limits.byte_budget
       and were_sent(old @guest.pages, @guest.pages, batch.copies, batch.id)
+  }
+
+  // A dirty page is left behind only if it wouldn't fit.
+  claim if result is some(batch) {
+    @guest.queue.is_empty() or not (old @limits).allows(batch.copies.size + 1)
   }
 
   if not @has_batch_ready() { return none }
@@ -123,6 +139,7 @@ spec fn were_sent(before: [Page], after: [Page], copies: [PageCopy], id: BatchId
 
 fn send_pages(edit guest: PageTable, id: BatchId, limit: Size) -> List<PageCopy> {
   claim result.size == min(limit, old guest.queue.size)
+  claim guest.queue.size == old guest.queue.size - result.size
   claim were_sent(old guest.pages, guest.pages, result, id)
 
   var copies = List<PageCopy>()
