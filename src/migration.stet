@@ -166,6 +166,11 @@ pub fn Migration.acknowledge(edit self, id: BatchId) -> Acknowledgment? {
     @guest.pages == old @guest.pages
   }
 
+  claim if result is some(reported) {
+    (old @batches).get(id) == reported.batch
+      and reported.requeued == rewritten(old @guest.pages, reported.batch.copies)
+  }
+
   batch = try @batches.swap_remove(id)
   requeued = land_pages(edit @guest, batch)
   Acknowledgment { batch, requeued }
@@ -181,15 +186,25 @@ spec fn have_landed(before: [Page], after: [Page], copies: [PageCopy]) -> Bool {
     and every number, was in before { has_page(copies, number) or after[number] == was }
 }
 
+// The pages that have been rewritten since these copies were made, at their latest generations.
+spec fn rewritten(pages: [Page], copies: [PageCopy]) -> [PageCopy] {
+  copies.filter_map(sent => PageCopy {
+    page: sent.page,
+    generation: try (try pages.get(sent.page)).newer_than(sent.generation),
+  })
+}
+
 // Returns the pages that were queued again.
 fn land_pages(edit guest: PageTable, batch: Batch) -> List<PageCopy> {
   proved require are_in_flight(guest.pages, batch.copies, batch.id)
   claim have_landed(old guest.pages, guest.pages, batch.copies)
+  claim result == rewritten(old guest.pages, batch.copies)
 
   var requeued = List<PageCopy>()
   for at, sent in batch.copies {
     // A batch has no page twice, so the rest are still in flight.
     invariant have_landed(old guest.pages, guest.pages, batch.copies[..at])
+    invariant requeued == rewritten(old guest.pages, batch.copies[..at])
 
     if guest.land(sent) is some(generation) {
       requeued.push(PageCopy { page: sent.page, generation })

@@ -71,7 +71,17 @@ test "a migration agrees with the model" (steps: List<Step>) {
           | :already_dirty)
         == model.write(page, generation)
       :next => expect migration.next() == model.next()
-      :ack(id) => expect (migration.acknowledge(id) is not none) == model.ack(id)
+      :ack(id) => {
+        already_queued = model.queue.size
+        acknowledgment = migration.acknowledge(id)
+        expect (acknowledgment is not none) == model.ack(id)
+        if acknowledgment is some(reported) {
+          expect reported.requeued == model.queue[already_queued..].map(page => PageCopy {
+            page,
+            generation: model.latest[page],
+          })
+        }
+      }
       :batch_size(pages) =>
         expect migration.accepts(:batch_size(pages)) == model.set_batch_size(pages)
       :byte_budget(bytes) =>

@@ -33,6 +33,11 @@ pub spec fn Page.after_landing(self, generation: Generation) -> Page {
   }
 }
 
+// The latest generation, if the page has been rewritten since `generation`.
+pub spec fn Page.newer_than(self, generation: Generation) -> Generation? {
+  if @latest > generation { @latest } else { none }
+}
+
 pub data PageCopy { page: Int, generation: Generation }
 
 pub type PageTable {
@@ -152,6 +157,7 @@ pub fn PageTable.land(edit self, sent: PageCopy) -> Generation? {
     sent.page,
     (old @pages)[sent.page].after_landing(sent.generation),
   )
+  claim result == (old @pages)[sent.page].newer_than(sent.generation)
 
   edit page = @pages[sent.page]
   page.acknowledged = sent.generation
