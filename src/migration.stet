@@ -42,6 +42,8 @@ spec fn has_page(copies: [PageCopy], number: Int) -> Bool {
   any sent in copies { sent.page == number }
 }
 
+spec fn page_numbers(copies: [PageCopy]) -> [Int] { copies.map(sent => sent.page) }
+
 // The copies are of different pages, and all are in flight in this batch.
 spec fn are_in_flight(pages: [Page], copies: [PageCopy], id: BatchId) -> Bool {
   (every sent in copies { is_in_flight(pages, sent, id) }) and every i in 0..copies.size {
@@ -106,9 +108,12 @@ pub fn Migration.take_batch(edit self, sender: Str) -> Batch? {
       and were_sent(old @guest.pages, @guest.pages, batch.copies, batch.id)
   }
 
-  // A dirty page is left behind only if it wouldn't fit.
+  // Pages leave from the front of the queue, and one is left behind only if it wouldn't fit.
   claim if result is some(batch) {
-    @guest.queue.is_empty() or not (old @limits).allows(batch.copies.size + 1)
+    (old @guest).queued() == page_numbers(batch.copies) + @guest.queued()
+      and (@guest.queue.is_empty() or not (old @limits).allows(batch.copies.size + 1))
+  } else {
+    identical(self, old self)
   }
 
   if not @has_batch_ready() { return none }
@@ -139,12 +144,13 @@ spec fn were_sent(before: [Page], after: [Page], copies: [PageCopy], id: BatchId
 
 fn send_pages(edit guest: PageTable, id: BatchId, limit: Size) -> List<PageCopy> {
   claim result.size == min(limit, old guest.queue.size)
-  claim guest.queue.size == old guest.queue.size - result.size
+  claim (old guest).queued() == page_numbers(result) + guest.queued()
   claim were_sent(old guest.pages, guest.pages, result, id)
 
   var copies = List<PageCopy>()
   while copies.size < limit {
     invariant copies.size <= limit and copies.size + guest.queue.size == old guest.queue.size
+    invariant (old guest).queued() == page_numbers(copies) + guest.queued()
     invariant were_sent(old guest.pages, guest.pages, copies, id)
 
     copies.push(guest.send_next(id) else break)
@@ -163,12 +169,13 @@ pub fn Migration.acknowledge(edit self, id: BatchId) -> Acknowledgment? {
   claim if (old @batches).get(id) is some(batch) {
     have_landed(old @guest.pages, @guest.pages, batch.copies)
   } else {
-    @guest.pages == old @guest.pages
+    identical(self, old self)
   }
 
   claim if result is some(reported) {
     (old @batches).get(id) == reported.batch
       and reported.requeued == rewritten(old @guest.pages, reported.batch.copies)
+      and @guest.queued() == (old @guest).queued() + page_numbers(reported.requeued)
   }
 
   batch = try @batches.swap_remove(id)
@@ -199,12 +206,14 @@ fn land_pages(edit guest: PageTable, batch: Batch) -> List<PageCopy> {
   proved require are_in_flight(guest.pages, batch.copies, batch.id)
   claim have_landed(old guest.pages, guest.pages, batch.copies)
   claim result == rewritten(old guest.pages, batch.copies)
+  claim guest.queued() == (old guest).queued() + page_numbers(result)
 
   var requeued = List<PageCopy>()
   for at, sent in batch.copies {
     // A batch has no page twice, so the rest are still in flight.
     invariant have_landed(old guest.pages, guest.pages, batch.copies[..at])
     invariant requeued == rewritten(old guest.pages, batch.copies[..at])
+    invariant guest.queued() == (old guest).queued() + page_numbers(requeued)
 
     if guest.land(sent) is some(generation) {
       requeued.push(PageCopy { page: sent.page, generation })

@@ -62,6 +62,9 @@ pub type PageTable {
   claim @in_flight == @pages.count(page => page.phase is :in_flight(_, _))
   claim every method { never_goes_back(old @pages, @pages) }
 
+// The queue, as a list that claims can slice and join.
+pub spec fn PageTable.queued(self) -> [Int] { @queue.into_list() }
+
 // The guest keeps its size, and no page's latest or acknowledged generation has gone down.
 pub spec fn never_goes_back(before: [Page], after: [Page]) -> Bool {
   after.size == before.size and every number, page in before {
@@ -85,6 +88,7 @@ pub spec fn is_in_flight(pages: [Page], sent: PageCopy, batch: BatchId) -> Bool 
 pub fn PageTable.new(page_count: PageCount) -> PageTable {
   claim result.pages.size == page_count
   claim every page in result.pages { page == Page {} }
+  claim result.queued() == range_list(0, page_count)
 
   PageTable {
     pages: List.filled(page_count, Page {}),
@@ -104,6 +108,14 @@ pub fn PageTable.write(edit self, number: Int, generation: Generation) -> WriteO
   } else {
     result is :stale(_) | :no_such_page and @pages == old @pages
   }
+
+  // A page joins the queue at the back, and a rewrite doesn't move it.
+  claim @queued()
+    == if result is :dirtied and (old @pages)[number].phase is :done {
+      (old self).queued() + [number]
+    } else {
+      (old self).queued()
+    }
 
   edit page = @pages.get(number) else return :no_such_page
   if generation <= page.latest { return :stale(page.latest) }
@@ -127,7 +139,8 @@ pub fn PageTable.send_next(edit self, batch: BatchId) -> PageCopy? {
   claim @queue.size == max(old @queue.size - 1, 0)
   claim if result is some(sent) {
     was = (old @pages)[sent.page]
-    was.phase is :dirty
+    (old self).queued() == [sent.page] + @queued()
+      and was.phase is :dirty
       and sent.generation == was.latest
       and only_changes(old @pages, @pages, sent.page, Page {
         ..was,
@@ -158,6 +171,8 @@ pub fn PageTable.land(edit self, sent: PageCopy) -> Generation? {
     (old @pages)[sent.page].after_landing(sent.generation),
   )
   claim result == (old @pages)[sent.page].newer_than(sent.generation)
+  claim @queued()
+    == if result is none { (old self).queued() } else { (old self).queued() + [sent.page] }
 
   edit page = @pages[sent.page]
   page.acknowledged = sent.generation
