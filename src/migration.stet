@@ -26,17 +26,35 @@ pub type Migration {
     }
   }
 
-  claim every method { never_goes_back(old @guest.pages, @guest.pages) }
+  claim every method { moves_forward(old self, self) }
   claim every method except [set_limit] { @limits == old @limits }
+  claim every method except [acknowledge] { keeps_flights(old self, self) }
 
-  // Only an acknowledgment ends a flight, or moves a page's acknowledged generation.
-  claim every method except [acknowledge] {
-    every number, was in old @guest.pages {
-      page = @guest.pages[number]
-      page.acknowledged == was.acknowledged
+// No generation goes back, and no id is used again, so a repeated acknowledgment can't count for a
+// later batch.
+pub spec fn moves_forward(before: Migration, after: Migration) -> Bool {
+  never_goes_back(before.guest.pages, after.guest.pages) and every id: BatchId {
+    if before.is_spent(id) { after.is_spent(id) }
+  }
+}
+
+spec fn Migration.is_spent(self, id: BatchId) -> Bool { id < @next_id and not @batches.has(id) }
+
+// No flight has ended or changed, and no page's acknowledged generation has moved.
+pub spec fn keeps_flights(before: Migration, after: Migration) -> Bool {
+  (every id, batch in before.batches { after.batches.get(id) == batch })
+    and every number, was in before.guest.pages {
+      after.guest.pages.get(number) is some(page)
+        and page.acknowledged == was.acknowledged
         and (was.phase is not :in_flight(_, _) or page.phase == was.phase)
     }
+}
+
+spec fn keeps_other_batches(before: Migration, after: Migration, id: BatchId) -> Bool {
+  every other: BatchId {
+    other == id or after.batches.get(other) == before.batches.get(other)
   }
+}
 
 spec fn has_page(copies: [PageCopy], number: Int) -> Bool {
   any sent in copies { sent.page == number }
@@ -102,7 +120,9 @@ pub fn Migration.take_batch(edit self, sender: Str) -> Batch? {
     == (old @guest.queue.size == 0 or old @batches.size >= max_batches_in_flight)
   claim if result is some(batch) {
     @batches.get(batch.id) == batch
+      and batch.sender == sender
       and not (old @batches).has(batch.id)
+      and keeps_other_batches(old self, self, batch.id)
       and 0 < batch.copies.size <= old @limits.batch_size
       and batch.copies.size * old @limits.page_size <= old @limits.byte_budget
       and were_sent(old @guest.pages, @guest.pages, batch.copies, batch.id)
@@ -174,6 +194,8 @@ pub fn Migration.acknowledge(edit self, id: BatchId) -> Acknowledgment? {
 
   claim if result is some(reported) {
     (old @batches).get(id) == reported.batch
+      and @is_spent(id)
+      and keeps_other_batches(old self, self, id)
       and reported.requeued == rewritten(old @guest.pages, reported.batch.copies)
       and @guest.queued() == (old @guest).queued() + page_numbers(reported.requeued)
   }
