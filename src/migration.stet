@@ -2,7 +2,7 @@
 import ./limits { LimitChange, Limits, was_applied }
 import ./page_table {
   BatchId, Generation, Page, PageCopy, PageCount, PageTable, WriteOutcome, is_in_flight,
-  never_goes_back,
+  never_goes_back, records_write,
 }
 
 // This bounds the memory that senders can tie up by never acknowledging.
@@ -93,48 +93,57 @@ pub fn Migration.new(page_count: PageCount, limits: Limits, first_id: BatchId) -
   Migration { limits, guest: PageTable(page_count), next_id: first_id }
 }
 
-// Batches that are already in flight stay as they are.
+// A limit that can work is put in force, and nothing else changes, even the batches in flight.
+pub spec fn sets_limit(before: Migration, after: Migration, change: LimitChange) -> Bool {
+  if not before.limits.accepts(change) { return identical(after, before) }
+  was_applied(before.limits, after.limits, change)
+    and identical(after.guest, before.guest)
+    and identical(after.batches, before.batches)
+}
+
 pub fn Migration.set_limit(edit self, change: LimitChange) {
   claim succeeds == (old @limits).accepts(change)
-  claim if succeeds { was_applied(old @limits, @limits, change) } else { @limits == old @limits }
-  claim identical(self, Migration { ..old self, limits: @limits })
+  claim sets_limit(old self, self, change)
 
   @limits = @limits.changed(change)
 }
 
 pub fn Migration.write(edit self, number: Int, generation: Generation) -> WriteOutcome {
-  claim (result is :dirtied | :already_dirty)
-    == ((old @guest.pages).get(number) is some(was) and generation > was.latest)
-  claim if result is :dirtied | :already_dirty { @guest.pages[number].latest == generation }
+  claim records_write(old @guest, @guest, number, generation, result)
+  claim @batches == old @batches
 
   @guest.write(number, generation)
 }
 
+pub spec fn Migration.can_send(self) -> Bool {
+  @batches.size < max_batches_in_flight and any page in @guest.pages { page.phase is :dirty }
+}
+
 pub fn Migration.has_batch_ready(self) -> Bool {
+  claim result == @can_send()
+
   not @guest.queue.is_empty() and @batches.size < max_batches_in_flight
+}
+
+// A batch is made whenever one can be, within the limits that were in force.
+pub spec fn hands_out(before: Migration, after: Migration, sender: Str, taken: Batch?) -> Bool {
+  batch = taken else return not before.can_send() and identical(after, before)
+  before.can_send()
+    and batch.sender == sender
+    and not before.batches.has(batch.id)
+    and after.batches.get(batch.id) == batch
+    and keeps_other_batches(before, after, batch.id)
+    and 0 < batch.copies.size <= before.limits.batch_size
+    and batch.copies.size * before.limits.page_size <= before.limits.byte_budget
+    and were_sent(before.guest.pages, after.guest.pages, batch.copies, batch.id)
+    // Pages leave from the front of the queue, and one is left behind only if it wouldn't fit.
+    and before.guest.queued() == page_numbers(batch.copies) + after.guest.queued()
+    and (after.guest.queue.is_empty() or not before.limits.allows(batch.copies.size + 1))
 }
 
 // Puts as many dirty pages in flight as the limits allow, each at its latest generation.
 pub fn Migration.take_batch(edit self, sender: Str) -> Batch? {
-  claim (result is none)
-    == (old @guest.queue.size == 0 or old @batches.size >= max_batches_in_flight)
-  claim if result is some(batch) {
-    @batches.get(batch.id) == batch
-      and batch.sender == sender
-      and not (old @batches).has(batch.id)
-      and keeps_other_batches(old self, self, batch.id)
-      and 0 < batch.copies.size <= old @limits.batch_size
-      and batch.copies.size * old @limits.page_size <= old @limits.byte_budget
-      and were_sent(old @guest.pages, @guest.pages, batch.copies, batch.id)
-  }
-
-  // Pages leave from the front of the queue, and one is left behind only if it wouldn't fit.
-  claim if result is some(batch) {
-    (old @guest).queued() == page_numbers(batch.copies) + @guest.queued()
-      and (@guest.queue.is_empty() or not (old @limits).allows(batch.copies.size + 1))
-  } else {
-    identical(self, old self)
-  }
+  claim hands_out(old self, self, sender, result)
 
   if not @has_batch_ready() { return none }
   id = @next_id
@@ -182,23 +191,26 @@ fn send_pages(edit guest: PageTable, id: BatchId, limit: Size) -> List<PageCopy>
 // `requeued` has the batch's pages that were rewritten in flight, with their new generations.
 pub data Acknowledgment { batch: Batch, requeued: List<PageCopy> }
 
+// A batch that was in flight has landed, and the pages that are reported as requeued are those that
+// were rewritten, and those that joined the queue. Any other id changes nothing.
+pub spec fn acknowledges(
+  before: Migration,
+  after: Migration,
+  id: BatchId,
+  answer: Acknowledgment?,
+) -> Bool {
+  reported = answer else return not before.batches.has(id) and identical(after, before)
+  before.batches.get(id) == reported.batch
+    and after.is_spent(id)
+    and keeps_other_batches(before, after, id)
+    and have_landed(before.guest.pages, after.guest.pages, reported.batch.copies)
+    and reported.requeued == rewritten(before.guest.pages, reported.batch.copies)
+    and after.guest.queued() == before.guest.queued() + page_numbers(reported.requeued)
+}
+
 // Records that a batch has landed. Returns none if no such batch is in flight.
 pub fn Migration.acknowledge(edit self, id: BatchId) -> Acknowledgment? {
-  claim (result is none) == not (old @batches).has(id)
-  claim not @batches.has(id)
-  claim if (old @batches).get(id) is some(batch) {
-    have_landed(old @guest.pages, @guest.pages, batch.copies)
-  } else {
-    identical(self, old self)
-  }
-
-  claim if result is some(reported) {
-    (old @batches).get(id) == reported.batch
-      and @is_spent(id)
-      and keeps_other_batches(old self, self, id)
-      and reported.requeued == rewritten(old @guest.pages, reported.batch.copies)
-      and @guest.queued() == (old @guest).queued() + page_numbers(reported.requeued)
-  }
+  claim acknowledges(old self, self, id, result)
 
   batch = try @batches.swap_remove(id)
   requeued = land_pages(edit @guest, batch)
@@ -248,12 +260,17 @@ fn land_pages(edit guest: PageTable, batch: Batch) -> List<PageCopy> {
 // Each page counts once. One that has been rewritten in flight is still in flight.
 pub data Progress { dirty: Int, in_flight: Int, done: Int, is_complete: Bool }
 
+pub spec fn Progress.describes(self, migration: Migration) -> Bool {
+  pages = migration.guest.pages
+  @is_complete
+      == (migration.batches.is_empty() and every page in pages { page.acknowledged == page.latest })
+    and @dirty == pages.count(page => page.phase is :dirty)
+    and @in_flight == pages.count(page => page.phase is :in_flight(_, _))
+    and @done == pages.count(page => page.acknowledged == page.latest)
+}
+
 pub fn Migration.progress(self) -> Progress {
-  claim result.is_complete
-    == (@batches.is_empty() and every page in @guest.pages { page.acknowledged == page.latest })
-  claim result.dirty == @guest.pages.count(page => page.phase is :dirty)
-  claim result.in_flight == @guest.pages.count(page => page.phase is :in_flight(_, _))
-  claim result.done == @guest.pages.count(page => page.acknowledged == page.latest)
+  claim result.describes(self)
 
   dirty = @guest.queue.size
   Progress {

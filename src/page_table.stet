@@ -99,23 +99,35 @@ pub fn PageTable.new(page_count: PageCount) -> PageTable {
 // A write has `dirtied` its page if that now needs one more copy than it did.
 pub type WriteOutcome = dirtied | already_dirty | stale(latest: Generation) | no_such_page
 
-// Records that the guest wrote a page.
-pub fn PageTable.write(edit self, number: Int, generation: Generation) -> WriteOutcome {
-  claim if (old @pages).get(number) is some(was) and generation > was.latest {
-    phase: Phase = if was.phase is :done { :dirty } else { was.phase }
-    result is :dirtied | :already_dirty
-      and only_changes(old @pages, @pages, number, Page { ..was, latest: generation, phase })
-  } else {
-    result is :stale(_) | :no_such_page and @pages == old @pages
+// A newer generation of one of the guest's pages is recorded, and any other write changes nothing.
+pub spec fn records_write(
+  before: PageTable,
+  after: PageTable,
+  number: Int,
+  generation: Generation,
+  outcome: WriteOutcome,
+) -> Bool {
+  was = before.pages.get(number) else return outcome is :no_such_page and identical(after, before)
+  if generation <= was.latest {
+    return outcome == :stale(was.latest) and identical(after, before)
   }
 
   // A page joins the queue at the back, and a rewrite doesn't move it.
-  claim @queued()
-    == if result is :dirtied and (old @pages)[number].phase is :done {
-      (old self).queued() + [number]
-    } else {
-      (old self).queued()
-    }
+  phase: Phase = if was.phase is :done { :dirty } else { was.phase }
+  joined: [Int] = if was.phase is :done { [number] } else { [] }
+  outcome == (if was.needs_copy() { :already_dirty } else { :dirtied })
+    and only_changes(before.pages, after.pages, number, Page { ..was, latest: generation, phase })
+    and after.queued() == before.queued() + joined
+}
+
+// Whether the latest generation has neither landed nor left.
+spec fn Page.needs_copy(self) -> Bool {
+  @landed() != @latest and not (@phase is :in_flight(_, generation) and generation == @latest)
+}
+
+// Records that the guest wrote a page.
+pub fn PageTable.write(edit self, number: Int, generation: Generation) -> WriteOutcome {
+  claim records_write(old self, self, number, generation, result)
 
   edit page = @pages.get(number) else return :no_such_page
   if generation <= page.latest { return :stale(page.latest) }
