@@ -2,8 +2,11 @@
 import server/waiters { Waiters }
 import ./limits { InvalidLimits, LimitChange, Limits }
 import ./meter { Meter }
-import ./migration { Acknowledgment, Batch, Migration, Progress }
-import ./page_table { BatchId, Generation, Page, WriteOutcome }
+import ./migration {
+  Acknowledgment, Batch, Migration, Progress, acknowledges, hands_out, keeps_flights, moves_forward,
+  sets_limit,
+}
+import ./page_table { BatchId, Generation, Page, WriteOutcome, records_write }
 
 // All senders wait in one line, under this key.
 pub const sender_line = "senders"
@@ -27,10 +30,24 @@ pub type State {
   dirtied: Meter = Meter(),
   sent: Meter = Meter(),
 }
+  // The port calls nothing but these methods, so these hold whatever the connections do.
+  claim every method { moves_forward(old @migration, @migration) }
+  claim every method except [set_limit] { @migration.limits == old @migration.limits }
+  claim every method except [acknowledge] { keeps_flights(old @migration, @migration) }
+  claim every method except [write, take_batch, acknowledge, set_limit] {
+    identical(@migration, old @migration)
+  }
 
-pub fn new(take migration: Migration) -> State { State { migration } }
+pub fn new(take migration: Migration) -> State {
+  claim identical(result.migration, old migration)
+
+  State { migration }
+}
 
 pub fn State.write(edit self, page: Int, generation: Generation) -> WriteOutcome {
+  claim records_write(old @migration.guest, @migration.guest, page, generation, result)
+  claim @migration.batches == old @migration.batches
+
   outcome = @migration.write(page, generation)
   now = Clock.monotonic()
   if outcome is :dirtied | :already_dirty { @writes.add(now, 1) }
@@ -39,9 +56,15 @@ pub fn State.write(edit self, page: Int, generation: Generation) -> WriteOutcome
   outcome
 }
 
-pub fn State.take_batch(edit self, sender: Str) -> Batch? { @migration.take_batch(sender) }
+pub fn State.take_batch(edit self, sender: Str) -> Batch? {
+  claim hands_out(old @migration, @migration, sender, result)
+
+  @migration.take_batch(sender)
+}
 
 pub fn State.acknowledge(edit self, id: BatchId) -> Acknowledgment? {
+  claim acknowledges(old @migration, @migration, id, result)
+
   acknowledgment = try @migration.acknowledge(id)
   @sent.add(Clock.monotonic(), acknowledgment.batch.copies.size)
   @wake_sender()
@@ -49,6 +72,9 @@ pub fn State.acknowledge(edit self, id: BatchId) -> Acknowledgment? {
 }
 
 pub fn State.set_limit(edit self, change: LimitChange) fails InvalidLimits {
+  claim succeeds == (old @migration.limits).accepts(change)
+  claim sets_limit(old @migration, @migration, change)
+
   @migration.set_limit(change)
 }
 
@@ -62,6 +88,8 @@ pub data Status {
 }
 
 pub fn State.status(self) -> Status {
+  claim result.progress.describes(@migration) and result.limits == @migration.limits
+
   now = Clock.monotonic()
   Status {
     progress: @migration.progress(),
@@ -73,12 +101,23 @@ pub fn State.status(self) -> Status {
   }
 }
 
-pub fn State.page(self, number: Int) -> Page? { try @migration.guest.pages.get(number) }
+pub fn State.page(self, number: Int) -> Page? {
+  claim result == @migration.guest.pages.get(number)
 
-pub fn State.batch(self, id: BatchId) -> Batch? { try @migration.batches.get(id) }
+  try @migration.guest.pages.get(number)
+}
+
+pub fn State.batch(self, id: BatchId) -> Batch? {
+  claim result == @migration.batches.get(id)
+
+  try @migration.batches.get(id)
+}
 
 // Returns the id and the sender of each batch in flight, oldest first.
 pub fn State.holders(self) -> List<(BatchId, Text)> {
+  claim result.size == @migration.batches.size
+  claim every id, batch in @migration.batches { result.has((id, batch.sender)) }
+
   @migration.batches.map((id, batch) => (id, batch.sender)).sorted()
 }
 
