@@ -38,6 +38,16 @@ pub type State {
     identical(@migration, old @migration)
   }
 
+  // Whatever makes a batch ready wakes the line. If more is ready once a sender has taken its
+  // batch, server/waiters gives the next one its turn.
+  claim every method {
+    if @migration.can_send() and not (old @migration).can_send() { wakes_sender() }
+  }
+
+spec fn wakes_sender() -> Bool {
+  last Waiters.wake(_, line, count) returned _ and line == sender_line and count == 1
+}
+
 pub fn new(take migration: Migration) -> State {
   claim identical(result.migration, old migration)
 
@@ -122,13 +132,20 @@ pub fn State.holders(self) -> List<(BatchId, Text)> {
 }
 
 pub fn State.answer_waiter(edit self, query: waiters.Query) -> waiters.Reply {
-  turns = @turns()
-  @senders.answer(query, _ => turns)
+  claim Waiters.answer returned result
+
+  @senders.answer(query, _ => {
+    claim (result > 0) == @migration.can_send()
+
+    turns(@migration)
+  })
 }
 
-fn State.wake_sender(edit self) { @senders.wake(sender_line, @turns()) }
+fn State.wake_sender(edit self) { @senders.wake(sender_line, turns(@migration)) }
 
 // Senders go one at a time, so that the one who has waited longest gets the next batch.
-fn State.turns(self) -> Size {
-  if @migration.has_batch_ready() { 1 } else { 0 }
+fn turns(migration: Migration) -> Size {
+  claim result == if migration.can_send() { 1 } else { 0 }
+
+  if migration.has_batch_ready() { 1 } else { 0 }
 }
