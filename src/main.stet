@@ -23,8 +23,21 @@ data Options is cli.Cli {
   byte_budget: Int = 1_048_576,  // the most bytes of pages in a batch
 }
 
+// Nothing but a client's command reaches the hub.
+claim never uses Hub except [talk.run_command]
+
 // The exit code is 2 for a bad option, and 1 for any other failure.
 fn main() {
+  // The migration starts with the guest and the limits that the operator chose.
+  claim before hub.new(start) {
+    any cli.read<Options>(_, _, _, _, _) returned chosen {
+      start.guest.pages.size == chosen.pages
+        and start.limits.page_size == chosen.page_size
+        and start.limits.batch_size == chosen.batch_size
+        and start.limits.byte_budget == chosen.byte_budget
+    }
+  }
+
   options = cli.read<Options>("dispatch")
   limits = Limits(options.page_size, options.batch_size, options.byte_budget) catch e {
     fail cli.invalid("dispatch", "{e}")

@@ -19,6 +19,10 @@ pub const options: listener.Options = listener.Options {
 }
 
 pub fn handle_connection(edit connection: listener.Connection) {
+  claim before run_command(_, command) {
+    last protocol.parse_command returned some(parsed) and parsed == command
+  }
+
   loop {
     connection.mark_idle()
     line = connection.read_line(max_line_size)
@@ -34,6 +38,36 @@ pub fn handle_connection(edit connection: listener.Connection) {
 }
 
 fn run_command(edit connection: listener.Connection, command: Command) -> Text {
+  // The hub is changed only as the command asks.
+  claim before Hub.write(page, generation) { command == :write(page, generation) }
+  claim before Hub.take_batch(sender) { command is :next(name, _) and name == sender }
+  claim before Hub.acknowledge(id) { command == :ack(id) }
+  claim before Hub.set_limit(change) { command == :set(change) }
+
+  // Each change is tried, and the client is told `ok` exactly when it was made.
+  claim if command is :write(_, _) {
+    Hub.write.calls.size == 1
+      and succeeds
+      and (result == "ok") == (Hub.write returned :dirtied | :already_dirty)
+  }
+
+  claim if command is :ack(_) {
+    Hub.acknowledge.calls.size == 1
+      and succeeds
+      and (result == "ok") == (Hub.acknowledge returned some(_))
+  }
+
+  claim if command is :set(_) {
+    Hub.set_limit.calls.size == 1 and succeeds and (result == "ok") == (Hub.set_limit returned _)
+  }
+
+  // The log is given what the hub reported.
+  claim after Hub.acknowledge(_) returned some(reported) {
+    journal.batch_acknowledged(reported) called
+  }
+
+  claim after Hub.take_batch(_) returned some(batch) { journal.batch_taken(batch) called }
+
   match command {
     :write(page, generation) => protocol.write_reply(Hub.write(page, generation))
     :next(sender, timeout) => {
