@@ -65,6 +65,8 @@ pub fn batches_reply(holders: [(BatchId, Text)]) -> Text {
 }
 
 pub fn status_reply(status: Status) -> Text {
+  claim result.starts_with("status complete=true ") == status.progress.is_complete
+
   progress = status.progress
   [
     "status",

@@ -61,6 +61,20 @@ fn run_command(edit connection: listener.Connection, command: Command) -> Text {
     Hub.set_limit.calls.size == 1 and succeeds and (result == "ok") == (Hub.set_limit returned _)
   }
 
+  // A batch that's taken is the one in the reply, so none is left in flight with no sender.
+  claim before Hub.take_batch(_) { not Hub.take_batch returned some(_) }
+  claim if succeeds {
+    every Hub.take_batch(_) returned taken {
+      if taken is some(batch) { result == protocol.batch_reply(batch) }
+    }
+  }
+
+  claim if command is :status {
+    succeeds
+      and last Hub.status returned status
+      and result.starts_with("status complete=true ") == status.progress.is_complete
+  }
+
   // The log is given what the hub reported.
   claim after Hub.acknowledge(_) returned some(reported) {
     journal.batch_acknowledged(reported) called
