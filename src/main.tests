@@ -84,6 +84,32 @@ test "waiting senders are served in the order they came, as soon as there are pa
   })
 }
 
+// No page is rewritten, so it's only the room for a batch that wakes a sender. A missed wake-up
+// would be made good within a second, which `receive` doesn't wait for.
+test "at 10,000 batches in flight, each acknowledgment serves the next waiting sender" {
+  with_server("--pages 10003 --batch-size 1 LOG_LEVEL=warn", () => {
+    var ids = List<Text>()
+    for _ in 0..10 {
+      for reply in ask("early", "next early 0\n".repeat(1000).trim()).lines() {
+        ids.push(parse_batch(reply).0)
+      }
+    }
+
+    for sender in ["ann", "bob"] { expect ask(sender, "next {sender}") == "" }
+    wait(5s)
+    expect status("dirty in_flight waiting_senders") == "dirty=3 in_flight=10000 waiting_senders=2"
+
+    expect ask("early", "ack {ids[0]}") == "ok"
+    expect parse_batch(receive("ann")).1 == "10000:0"
+    expect ask("early", "ack {ids[0]}") == "error no such batch"
+    expect receive("bob") == ""
+
+    expect ask("early", "ack {ids[9999]}\nnext early 0") == "ok\nnone"
+    expect parse_batch(receive("bob")).1 == "10001:0"
+    expect status("dirty in_flight waiting_senders") == "dirty=1 in_flight=10000 waiting_senders=0"
+  })
+}
+
 test "a sender that leaves while it waits takes nothing" {
   with_server("--pages 1", () => {
     (id, _) = take_batch("ann")
