@@ -12,7 +12,14 @@ const pace: Timing = Timing { gaps: [0s, 0s, 1ms, 100ms] }
 
 with scenarios, Hub = hub.new(Migration(page_count, Limits(10, 2, 100), first_id: 0))
 
-type Request = write(page: Int, generation: Int) | next | ack(Int) | set_batch_size(Int) | status
+type Request =
+  | write(page: Int, generation: Int)
+  | next
+  | ack(Int)
+  | set_batch_size(Int)
+  | set_byte_budget(Int)
+  | status
+
 type Exchange = Call<Request, Text>
 
 fn serve() -> u8 {
@@ -33,6 +40,7 @@ fn ask(client: Str, request: Request) -> Exchange {
     :next => "next {client} 300"
     :ack(id) => "ack {id}"
     :set_batch_size(pages) => "set batch_size {pages}"
+    :set_byte_budget(bytes) => "set byte_budget {bytes}"
     :status => "status"
   }
 
@@ -57,9 +65,21 @@ fn run_sender(name: Str, rounds: Int) -> List<Exchange> {
   exchanges
 }
 
+// A page has 10 bytes, so either limit may be the tighter, and some changes are refused.
 fn run_operator() -> List<Exchange> {
-  script: List<Request> = [:status, :set_batch_size(1), :status, :status, :status]
-  script.map(request => ask("operator", request))
+  var exchanges: List<Exchange> = [ask("operator", :status)]
+  for _ in 0..4 {
+    change: Request = if Sim.below(2) == 0 {
+      :set_batch_size(Sim.below(4))
+    } else {
+      :set_byte_budget(sim.one_of([9, 10, 19, 20, 30]))
+    }
+
+    exchanges.push(ask("operator", change))
+    exchanges.push(ask("operator", :status))
+  }
+
+  exchanges
 }
 
 fn run_clients() -> List<List<Exchange>> {
@@ -94,12 +114,23 @@ fn fits(edit model: Model, exchange: Exchange) -> Bool {
       reply == if pages.is_empty() { "none" } else { "batch {id} {pages.join(" ")}" }
     }
     :ack(id) => model.ack(id) and reply == "ok"
-    :set_batch_size(pages) => model.set_batch_size(pages) and reply == "ok"
+    :set_batch_size(pages) => reply
+      == if model.set_batch_size(pages) {
+        "ok"
+      } else {
+        "error the batch size must be from 1 to 65536"
+      }
+    :set_byte_budget(bytes) => reply
+      == if model.set_byte_budget(bytes) {
+        "ok"
+      } else {
+        "error the byte budget must hold at least one page"
+      }
     :status => {
       (dirty, in_flight, done) = model.counts()
       reply.starts_with(
         "status complete={model.is_complete()} dirty={dirty} in_flight={in_flight} done={done} "
-      )
+      ) and reply.ends_with(" batch_size={model.batch_size} byte_budget={model.byte_budget}")
     }
   }
 }
