@@ -27,6 +27,10 @@ fn Model.is_in_flight(self, page: Int) -> Bool {
   @batches.any(batch => batch.any(sent => sent.0 == page))
 }
 
+pub fn Model.ids_in_flight(self) -> List<Int> {
+  List.filled_by(@batches.size, id => id).filter(id => not @batches[id].is_empty())
+}
+
 // A page joins the queue when the destination is behind on it and no copy is on its way.
 fn Model.queue_if_due(edit self, page: Int) {
   if @destination[page] != @latest[page] and not @is_in_flight(page) { @queue.push_unique(page) }

@@ -2,7 +2,7 @@
 // owns the Hub, so that it can look at the state after every step.
 import concurrency_check { Call, Timing }
 import sim
-import server/scenarios { write_bytes }
+import server/scenarios { close, write_bytes }
 import ./limits { Limits }
 import ./migration { Migration }
 import ./model { Model }
@@ -19,6 +19,8 @@ type Request =
   | set_batch_size(Int)
   | set_byte_budget(Int)
   | status
+  | batches
+  | show(Int)
 
 type Exchange = Call<Request, Text>
 
@@ -34,19 +36,41 @@ fn serve() -> u8 {
   if has_listened { 0 } else { 1 }
 }
 
-fn ask(client: Str, request: Request) -> Exchange {
-  line = match request {
+fn request_line(client: Str, request: Request) -> Text {
+  match request {
     :write(page, generation) => "write {page} {generation}"
     :next => "next {client} 300"
     :ack(id) => "ack {id}"
     :set_batch_size(pages) => "set batch_size {pages}"
     :set_byte_budget(bytes) => "set byte_budget {bytes}"
     :status => "status"
+    :batches => "batches"
+    :show(id) => "show {id}"
   }
+}
 
+fn ask(client: Str, request: Request) -> Exchange {
   concurrency_check.call(request, pace, _ => {
-    write_bytes(client, "{line}\n", 5s).bytes().utf8_lossy().trim_suffix("\n")
+    reply = write_bytes(client, "{request_line(client, request)}\n", 5s)
+    reply.bytes().utf8_lossy().trim_suffix("\n")
   })
+}
+
+// Sends a request and disconnects with no look at the reply, so it may or may not take effect. The
+// client's next request opens a new connection.
+fn hang_up(client: Str, request: Request) -> Exchange {
+  concurrency_check.call_or_unknown<Request, Text>(request, pace, _ => {
+    _ = write_bytes(client, "{request_line(client, request)}\n", sim.one_of([1ms, 100ms]))
+    close(client)
+    none
+  })
+}
+
+fn batch_id(next: Exchange) -> Int? { next.result?.words().get(1)?.to_int() }
+
+// Returns the ids in a reply to `batches`.
+fn listed_ids(reply: Str) -> List<Int> {
+  reply.words().filter_map(word => word.cut(':').0.to_int())
 }
 
 fn run_tracker() -> List<Exchange> {
@@ -58,8 +82,45 @@ fn run_sender(name: Str, rounds: Int) -> List<Exchange> {
   for _ in 0..rounds {
     next = ask(name, :next)
     exchanges.push(next)
-    id = next.result?.words().get(1)?.to_int() else continue
+    id = batch_id(next) else continue
     exchanges.push(ask(name, :ack(id)))
+  }
+
+  exchanges
+}
+
+// It may disconnect while it waits, while it holds a batch or as it acknowledges one, and it
+// repeats its acknowledgments, both at once and after later batches.
+fn run_unreliable_sender(name: Str) -> List<Exchange> {
+  var exchanges = List<Exchange>(), ids = List<Int>()
+  for _ in 0..3 {
+    next = if Sim.below(4) == 0 { hang_up(name, :next) } else { ask(name, :next) }
+    exchanges.push(next)
+    if batch_id(next) is some(id) {
+      ids.push(id)
+      match Sim.below(4) {
+        0 => close(name)
+        1 => exchanges.push(hang_up(name, :ack(id)))
+        else => exchanges.push(ask(name, :ack(id)))
+      }
+    }
+
+    if not ids.is_empty() { exchanges.push(ask(name, :ack(sim.one_of(ids)))) }
+  }
+
+  exchanges
+}
+
+// Finishes other senders' batches, whether or not they've stopped.
+fn run_rescuer(rounds: Int) -> List<Exchange> {
+  var exchanges = List<Exchange>()
+  for _ in 0..rounds {
+    listing = ask("rescuer", :batches)
+    exchanges.push(listing)
+    for id in listed_ids(listing.result else panic("no reply")) {
+      exchanges.push(ask("rescuer", :show(id)))
+      exchanges.push(ask("rescuer", :ack(id)))
+    }
   }
 
   exchanges
@@ -82,11 +143,15 @@ fn run_operator() -> List<Exchange> {
   exchanges
 }
 
-fn run_clients() -> List<List<Exchange>> {
-  tasks.map_index(4, client => match client {
+type Senders = reliable | unreliable
+
+fn run_clients(senders: Senders) -> List<List<Exchange>> {
+  tasks.map_index(if senders is :reliable { 4 } else { 5 }, client => match client {
     0 => run_tracker()
     1 => run_operator()
-    else => run_sender("sender-{client}", rounds: 3)
+    4 => run_rescuer(rounds: 4)
+    _ if senders is :reliable => run_sender("sender-{client}", rounds: 3)
+    else => run_unreliable_sender("sender-{client}")
   })
 }
 
@@ -102,18 +167,23 @@ fn has_no_page_in_two_batches() -> Bool {
   true
 }
 
-// Applies a request to the model, and returns whether the server's reply agrees.
+fn batch_line(id: Int, copies: [(Int, Int)]) -> Text {
+  "batch {id} {copies.map(((page, generation)) => "{page}:{generation}").join(" ")}"
+}
+
+// Applies a request to the model, and returns whether the server's reply agrees. A request whose
+// client hung up has no reply, but still has to be applied.
 fn fits(edit model: Model, exchange: Exchange) -> Bool {
-  reply = exchange.result else return false
+  reply = exchange.result else ""
   match exchange.request {
     :write(page, generation) => reply
       == if model.write(page, generation) { "ok" } else { "stale {model.latest[page]}" }
     :next => {
       id = model.batches.size
-      pages = model.next().map(((page, generation)) => "{page}:{generation}")
-      reply == if pages.is_empty() { "none" } else { "batch {id} {pages.join(" ")}" }
+      copies = model.next()
+      reply == if copies.is_empty() { "none" } else { batch_line(id, copies) }
     }
-    :ack(id) => model.ack(id) and reply == "ok"
+    :ack(id) => reply == if model.ack(id) { "ok" } else { "error no such batch" }
     :set_batch_size(pages) => reply
       == if model.set_batch_size(pages) {
         "ok"
@@ -132,27 +202,53 @@ fn fits(edit model: Model, exchange: Exchange) -> Bool {
         "status complete={model.is_complete()} dirty={dirty} in_flight={in_flight} done={done} "
       ) and reply.ends_with(" batch_size={model.batch_size} byte_budget={model.byte_budget}")
     }
+    :batches => reply.starts_with("batches") and listed_ids(reply) == model.ids_in_flight()
+    :show(id) => reply
+      == if model.ids_in_flight().has(id) {
+        batch_line(id, model.batches[id])
+      } else {
+        "error no such batch"
+      }
   }
 }
 
-test "no page is ever in two batches, and the senders finish once the guest stops" {
+fn expect_safe_finish(senders: Senders) {
   scenarios.run(serve, () => {
     always(has_no_page_in_two_batches, () => {
-      _ = simulate(only: [], run_clients)
+      _ = simulate(only: [], () => run_clients(senders))
+      if senders is :unreliable { _ = run_rescuer(rounds: 1) }
       _ = run_sender("last", rounds: page_count)
     })
 
     expect Hub.status().progress.is_complete
+    expect Hub.status().waiting_senders == 0
     for number in 0..page_count {
       expect Hub.page(number) is some(page) and page.acknowledged == page.latest
     }
   })
 }
 
-test "the replies to concurrent clients fit one sequential order" {
+fn expect_sequential_order(senders: Senders) {
   scenarios.run(serve, () => {
-    exchanges = concurrency_check.merge(simulate(only: [], run_clients))
+    exchanges = concurrency_check.merge(simulate(only: [], () => run_clients(senders)))
     model = Model(page_count, page_size: 10, batch_size: 2, byte_budget: 100)
     expect concurrency_check.find_violation(model, exchanges, fits) is none
   })
+}
+
+// These are four tests, and not two with `each`, so that each gets its full number of runs.
+test "no page is ever in two batches, and the senders finish once the guest stops" {
+  expect_safe_finish(:reliable)
+}
+
+test "no page is ever in two batches, or lost, when senders disconnect and take over" {
+  expect_safe_finish(:unreliable)
+}
+
+test "the replies to concurrent clients fit one sequential order" {
+  expect_sequential_order(:reliable)
+}
+
+test "the replies fit one sequential order when senders disconnect, repeat and take over" {
+  expect_sequential_order(:unreliable)
 }
