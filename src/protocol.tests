@@ -1,0 +1,49 @@
+test "a command carries the numbers that were given" (first: Number, second: Number) {
+  expect parse_command("write {first} {second}") == :write(first, second)
+  expect parse_command("next ann {first}") == :next("ann", Duration.from_ms(first))
+  expect parse_command("ack {first}") == :ack(first)
+  expect parse_command("set batch_size {first}") == :set(:batch_size(first))
+  expect parse_command("set byte_budget {first}") == :set(:byte_budget(first))
+  expect parse_command("page {first}") == :page(first)
+  expect parse_command("show {first}") == :show(first)
+}
+
+expect parse_command("next ann") == :next("ann", forever)
+
+test "a command with a word too many is refused" {
+  line = each(
+    "write 1 1",
+    "next ann 1",
+    "ack 1",
+    "set batch_size 1",
+    "set byte_budget 1",
+    "status",
+    "page 1",
+    "batches",
+    "show 1",
+  )
+  expect parse_command(line) is not none
+  expect parse_command("{line} 1") is none
+}
+
+test "a sender's name is up to 64 letters, digits, hyphens, underscores and dots" {
+  allowed = "abcdefghijklmnopqrstuvwxyzABCDEFGHIJKLMNOPQRSTUVWXYZ0123456789-_."
+  wait = each("", " 5")
+  for code in 0..256 {
+    byte = u8(code)
+    expect (parse_command(concat(["next a", [byte], "z", wait])) is not none)
+      == allowed.bytes.has(byte)
+  }
+
+  expect parse_command("next {"a".repeat(64)}{wait}") is not none
+  expect parse_command("next {"a".repeat(65)}{wait}") is none
+}
+
+test "a batch's reply has each page with its generation, in order" (batch: Batch) {
+  words = batch_reply(batch).split(' ').list().map(word => Text(word))
+  expect words[..2] == ["batch", "{batch.id}"]
+  expect words[2..] == batch.copies.map(sent => "{sent.page}:{sent.generation}")
+}
+
+expect page_reply(Page { latest: 7, acknowledged: 2, phase: :in_flight(40, 5) })
+  == "page state=in_flight batch=40 sending=5 latest=7 acknowledged=2"
