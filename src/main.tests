@@ -193,6 +193,16 @@ test "a lost sender's batch stays in flight until another finishes it" {
   })
 }
 
+test "batches are listed oldest first, and a new limit doesn't change one in flight" {
+  with_server("--pages 6 --batch-size 2", () => {
+    ids = ["ann", "bob", "cat"].map(sender => take_batch(sender).0)
+    expect ask("ann", "ack {ids[0]}") == "ok"
+    expect ask("operator", "set batch_size 1\nset byte_budget 4096") == "ok\nok"
+    expect ask("operator", "batches") == "batches {ids[1]}:bob {ids[2]}:cat"
+    expect ask("operator", "show {ids[1]}") == "batch {ids[1]} 2:0 3:0"
+  })
+}
+
 test "an id from before a restart acknowledges nothing" {
   with_server("--pages 2", () => {
     (old_id, _) = take_batch("ann")
@@ -278,6 +288,24 @@ test "a bad line closes the connection, and what follows it isn't run" {
   })
 }
 
+test "a line that's cut off by a disconnect isn't run" {
+  with_server("--pages 1", () => {
+    (id, _) = take_batch("ann")
+    expect write_bytes("ann", each("ack {id}", "write 0 12"), 1s).bytes() == ""
+    close("ann")
+    wait(1s)
+    expect ask("operator", "page 0")
+      == "page state=in_flight batch={id} sending=0 latest=0 acknowledged=none"
+  })
+}
+
+test "a line may have 256 bytes and no more" {
+  with_server("--pages 4", () => {
+    expect ask("a", "write 1 {1.zero_pad(248)}") == "ok"
+    expect ask("a", "write 1 {2.zero_pad(249)}") == "error line too long"
+  })
+}
+
 test "a line that's too long closes the connection" {
   with_server("--pages 4", () => {
     reply = write_bytes("a", "write 1 {"0".repeat(300)}\n", 1s)
@@ -292,6 +320,16 @@ test "a client that has sent a command may stay silent, but not partway through 
     wait(5m)
     expect ask("quiet", "write 0 2") == "ok"
     expect write_bytes("stuck", "", 1s).is_closed()
+  })
+}
+
+test "a client has 60 seconds for its first command, or for the rest of a line" {
+  with_server("--pages 4", () => {
+    _ = write_bytes("slow", each("", "write 1 1\nwrite"), 1s)
+    wait(57s)
+    expect not write_bytes("slow", "", 1s).is_closed()
+    wait(2s)
+    expect write_bytes("slow", "", 1s).is_closed()
   })
 }
 
