@@ -75,7 +75,9 @@ fn run_command(edit connection: listener.Connection, command: Command) -> Text {
       and result.starts_with("status complete=true ") == status.progress.is_complete
   }
 
-  // The log is given what the hub reported.
+  // The log is given what the hub reported, and nothing else.
+  claim before journal.batch_acknowledged(reported) { Hub.acknowledge returned some(reported) }
+  claim before journal.batch_taken(batch) { Hub.take_batch returned some(batch) }
   claim after Hub.acknowledge(_) returned some(reported) {
     journal.batch_acknowledged(reported) called
   }
