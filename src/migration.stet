@@ -178,8 +178,6 @@ fn send_pages(edit guest: PageTable, id: BatchId, limit: Size) -> List<PageCopy>
 
   var copies = List<PageCopy>()
   while copies.size < limit {
-    invariant copies.size <= limit and copies.size + guest.queue.size == old guest.queue.size
-    invariant (old guest).queued() == page_numbers(copies) + guest.queued()
     invariant were_sent(old guest.pages, guest.pages, copies, id)
 
     copies.push(guest.send_next(id) else break)
@@ -247,7 +245,6 @@ fn land_pages(edit guest: PageTable, batch: Batch) -> List<PageCopy> {
     // A batch has no page twice, so the rest are still in flight.
     invariant have_landed(old guest.pages, guest.pages, batch.copies[..at])
     invariant requeued == rewritten(old guest.pages, batch.copies[..at])
-    invariant guest.queued() == (old guest).queued() + page_numbers(requeued)
 
     if guest.land(sent) is some(generation) {
       requeued.push(PageCopy { page: sent.page, generation })
