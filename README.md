@@ -51,15 +51,35 @@ Rates are averages over the last five seconds. `dirtied` counts the writes that 
 
 ## What's proved
 
-These hold of the dispatcher's state, for any sequence of writes, batches, acknowledgments and changes of limits:
+These hold of the state that the connections share, for any sequence of writes, batches, acknowledgments and changes of limits:
 
 - No page is in two batches in flight, or twice in one.
-- A page stays in flight until its batch is acknowledged. If it was rewritten meanwhile, it's queued again then. A batch carries the newest generation that each page had when the batch was made.
+- A batch stays in flight, unchanged, until it's acknowledged. Its id is then never used again while the server runs, so a repeated `ack` changes nothing.
+- An acknowledgment queues again exactly those of the batch's pages that were rewritten in flight, and reports just those as requeued, with their newest generations.
+- A batch carries the newest generation that each page had when the batch was made, and pages go out in the order they were queued.
 - A page's acknowledged generation never goes backward.
-- A batch is within the batch size and byte budget that held when it was made, and has only pages of the guest. One can be taken whenever a page is dirty and fewer than 10,000 are in flight.
+- The limits start as the options give them, and only `set` changes them. It puts the given value in force and leaves the other limits alone. A value that can't work is refused, and changes nothing.
+- A batch is within the batch size and byte budget that held before it was made, is as full as they and the dirty pages allow, and has only pages of the guest. One can be taken whenever a page is dirty and fewer than 10,000 are in flight.
+- Any change that makes a batch available wakes the line of waiting senders, and the line is given a turn exactly when one is available.
 - The counts of dirty, in-flight and done pages are exact, and migration is complete exactly when every page's latest generation is acknowledged and nothing is in flight.
-- A page whose latest generation isn't acknowledged is always queued or in flight.
+- A write to a page of the guest is recorded exactly when its generation is newer, and a page whose latest generation isn't acknowledged is always queued or in flight.
+
+These hold of each command, once it's parsed:
+
+- Nothing but a command changes that state, and only with the values that it gives.
+- The reply to `write`, `ack` or `set` is `ok` exactly when the change was made.
+- `next` takes at most one batch, and its reply is written from that batch. A connection that ends first leaves the batch in flight.
+- The reply to `status` begins `status complete=true` exactly when the migration was complete as the command ran.
+- Each batch that's taken and each acknowledgment is passed to the log as it was made, and no other is.
 
 No index or sum in the server's own code can panic, apart from 64-bit counters that step by one, which are checked at run time.
 
-The rest is only tested: parsing commands and writing replies, applying the operator's settings, the order of pages and of waiting senders, the rates, the log, and that concurrent clients' replies fit one sequential order.
+## What's only tested
+
+- Reading and parsing commands, the rest of the replies' text, including a batch's list of pages, and sending them.
+- That a woken sender is in fact served, promptly and in its turn, and that one who has left takes nothing. The proof stops where the line is handed to Stet's `server/waiters`.
+- The lines that the log writes, and that a log which nobody reads doesn't hold the server up.
+- The rates, the count of waiting senders, the order of `batches`, timeouts, shutdown, and refusing an id from before a restart.
+- That concurrent clients' replies fit one sequential order, also when the limits change, and senders disconnect, repeat an `ack` or finish each other's batches.
+
+The server takes an `ack` on trust. Nothing checks that the pages did land, or that a sender whose batch was taken over has stopped copying.

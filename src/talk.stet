@@ -61,7 +61,7 @@ fn run_command(edit connection: listener.Connection, command: Command) -> Text {
     Hub.set_limit.calls.size == 1 and succeeds and (result == "ok") == (Hub.set_limit returned _)
   }
 
-  // A batch that's taken is the one in the reply, so none is left in flight with no sender.
+  // A command takes at most one batch, and that's the one in its reply.
   claim before Hub.take_batch(_) { not Hub.take_batch returned some(_) }
   claim if succeeds {
     every Hub.take_batch(_) returned taken {
