@@ -1,0 +1,86 @@
+// Runs the built server under a small memory limit, which a simulation doesn't have.
+import exec
+import net
+import settings
+import tasks
+import server/listener { Connection }
+
+const largest_batch = 1 << 16
+
+fn start_server(port: net.Port, page_count: Int, batch_size: Int) -> exec.Child {
+  program = Env.get("PROGRAM") else panic("PROGRAM isn't set")
+  command = exec.any_program(program, [
+    "--listen=127.0.0.1:{port}",
+    "--pages={page_count}",
+    "--batch-size={batch_size}",
+    "--byte-budget=1000000000",
+  ])
+
+  start = exec.Start {
+    output: :pipe,
+    error: :discard,
+    settings: [
+      exec.EnvVar { name: "STET_MEMORY", value: "64M" },
+      exec.EnvVar { name: "LOG_LEVEL", value: "warn" },
+    ],
+  }
+
+  :started(server) = exec.start(command, start) else panic("the program didn't run")
+  server
+}
+
+fn is_listening(server: exec.Child) -> Bool { Exec.stream(server, :output)?.next() is not none }
+
+fn ask(edit connection: Connection, line: Str) -> Text {
+  connection.send("{line}\n")
+  connection.read_line(4 << 20).utf8_lossy()
+}
+
+// Asks as `nc -N` does, by closing the sending side. The server then won't wait for memory.
+fn ask_once(port: net.Port, line: Str) -> Text {
+  socket = net.connect("127.0.0.1", port)
+  _ = Net.write(socket, "{line}\n")
+  Net.shutdown(socket)
+  var connection = listener.wrap_outgoing(socket.id(), 60s)
+  connection.read_line(4 << 20).utf8_lossy()
+}
+
+// Adds clients that ask for a batch and never read it, until there's no memory to show it again.
+fn crowd_out(port: net.Port, id: Str) -> List<net.Conn> {
+  var crowd = List<net.Conn>()
+  while ask_once(port, "show {id}") != "error server full" {
+    if crowd.size >= 500 { panic("memory never ran short") }
+    for _ in 0..20 {
+      socket = net.connect("127.0.0.1", port)
+      _ = Net.write(socket, "show {id}\n".repeat(50))
+      crowd.push(socket)
+    }
+
+    _ = tasks.sleep(200ms)
+  }
+
+  crowd
+}
+
+fn expect_refused_sender_holds_nothing(port: net.Port) {
+  server = start_server(port, 2 * largest_batch, largest_batch)
+  if not is_listening(server) { panic("the server didn't start") }
+  socket = net.connect("127.0.0.1", port)
+  var operator = listener.wrap_outgoing(socket.id(), 60s)
+  first = ask(edit operator, "next ann")
+  crowd = crowd_out(port, first.words().get(1) else panic("no batch"))
+
+  reply = ask_once(port, "next bob")
+  holders = ask(edit operator, "batches")
+  if holders.ends_with(":bob") != reply.starts_with("batch ") {
+    panic("bob was told `{reply.first_bytes(30)}`, but the server has `{holders}`")
+  }
+
+  _ = take crowd
+  _ = exec.stop(server, :kill, 10s)
+}
+
+fn main() {
+  port = settings.port("PORT") else panic("PORT isn't set")
+  expect_refused_sender_holds_nothing(port)
+}
