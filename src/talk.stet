@@ -61,12 +61,10 @@ fn run_command(edit connection: listener.Connection, command: Command) -> Text {
     Hub.set_limit.calls.size == 1 and succeeds and (result == "ok") == (Hub.set_limit returned _)
   }
 
-  // A command takes at most one batch, and that's the one in its reply.
+  // A command takes at most one batch. It's then never refused, and that batch is its reply.
   claim before Hub.take_batch(_) { not Hub.take_batch returned some(_) }
-  claim if succeeds {
-    every Hub.take_batch(_) returned taken {
-      if taken is some(batch) { result == protocol.batch_reply(batch) }
-    }
+  claim every Hub.take_batch(_) returned taken {
+    if taken is some(batch) { succeeds and result == protocol.batch_reply(batch) }
   }
 
   claim if command is :status {
