@@ -1,6 +1,6 @@
 // The state that all connections share. Each call of the port runs without interruption.
 import server/waiters { Waiters }
-import ./limits { InvalidLimits, LimitChange, Limits }
+import ./limits { InvalidLimits, LimitChange, Limits, max_batch_size }
 import ./meter { Meter }
 import ./migration {
   Acknowledgment, Batch, Migration, Progress, acknowledges, hands_out, keeps_flights, moves_forward,
@@ -11,14 +11,20 @@ import ./page_table { BatchId, Generation, Page, WriteOutcome, records_write }
 // All senders wait in one line, under this key.
 pub const sender_line = "senders"
 
+// How many pages or batches a reply lists.
+pub type ItemCount = Int where 0 <= it <= max_batch_size
+
 pub shared port Hub = State {
   write,
+  next_batch_size,
   take_batch,
   acknowledge,
   set_limit,
   status,
   page,
+  batch_size,
   batch,
+  batch_count,
   holders,
   answer_waiter,
 }
@@ -64,6 +70,12 @@ pub fn State.write(edit self, page: Int, generation: Generation) -> WriteOutcome
   if outcome is :dirtied { @dirtied.add(now, 1) }
   @wake_sender()
   outcome
+}
+
+// Returns how many pages a batch would have if it were taken now.
+pub fn State.next_batch_size(self) -> ItemCount {
+  if not @migration.has_batch_ready() { return 0 }
+  min(@migration.guest.queue.size, @migration.limits.pages_per_batch())
 }
 
 pub fn State.take_batch(edit self, sender: Str) -> Batch? {
@@ -117,11 +129,17 @@ pub fn State.page(self, number: Int) -> Page? {
   try @migration.guest.pages.get(number)
 }
 
+pub fn State.batch_size(self, id: BatchId) -> ItemCount? {
+  (try @migration.batches.get(id)).copies.size
+}
+
 pub fn State.batch(self, id: BatchId) -> Batch? {
   claim result == @migration.batches.get(id)
 
   try @migration.batches.get(id)
 }
+
+pub fn State.batch_count(self) -> ItemCount { @migration.batches.size }
 
 // Returns the id and the sender of each batch in flight, oldest first.
 pub fn State.holders(self) -> List<(BatchId, Text)> {

@@ -1,5 +1,5 @@
 // One guest's migration: its pages, and the batches that carry them.
-import ./limits { LimitChange, Limits, was_applied }
+import ./limits { LimitChange, Limits, max_batch_size, was_applied }
 import ./page_table {
   BatchId, Generation, Page, PageCopy, PageCount, PageTable, WriteOutcome, is_in_flight,
   never_goes_back, records_write,
@@ -16,7 +16,10 @@ pub type Migration {
   pub readonly batches: Map<BatchId, Batch> = Map(),  // those in flight
   next_id: BatchId,
 }
-  claim every id, batch in @batches { batch.id == id and id < @next_id and batch.copies.size > 0 }
+  claim @batches.size <= max_batches_in_flight
+  claim every id, batch in @batches {
+    batch.id == id and id < @next_id and 0 < batch.copies.size <= max_batch_size
+  }
 
   // The batches and the pages agree on what's in flight.
   claim every id, batch in @batches { are_in_flight(@guest.pages, batch.copies, id) }

@@ -3,7 +3,7 @@ import net
 import tasks
 import server/listener
 import server/waiters
-import ./hub { Hub }
+import ./hub { Hub, ItemCount }
 import ./journal
 import ./migration { Batch }
 import ./protocol { Command }
@@ -85,9 +85,10 @@ fn run_command(edit connection: listener.Connection, command: Command) -> Text {
   match command {
     :write(page, generation) => protocol.write_reply(Hub.write(page, generation))
     :next(sender, timeout) => {
+      reserve_reply(edit connection, Hub.next_batch_size())
       batch = wait_for_batch(edit connection, sender, timeout) else return "none"
       journal.batch_taken(batch)
-      describe_batch(edit connection, batch)
+      protocol.batch_reply(batch)
     }
     :ack(id) => {
       journal.batch_acknowledged(Hub.acknowledge(id) else return "error no such batch")
@@ -100,11 +101,13 @@ fn run_command(edit connection: listener.Connection, command: Command) -> Text {
     :status => protocol.status_reply(Hub.status())
     :page(number) => protocol.page_reply(Hub.page(number) else return "error no such page")
     :batches => {
-      holders = Hub.holders()
-      connection.reserve_memory(holders.size * memory_per_item)
-      protocol.batches_reply(holders)
+      reserve_reply(edit connection, Hub.batch_count())
+      protocol.batches_reply(Hub.holders())
     }
-    :show(id) => describe_batch(edit connection, Hub.batch(id) else return "error no such batch")
+    :show(id) => {
+      reserve_reply(edit connection, Hub.batch_size(id) else return "error no such batch")
+      protocol.batch_reply(Hub.batch(id) else return "error no such batch")
+    }
   }
 }
 
@@ -120,9 +123,9 @@ fn wait_for_batch(edit connection: listener.Connection, sender: Str, timeout: Du
   )
 }
 
-fn describe_batch(edit connection: listener.Connection, batch: Batch) -> Text {
-  connection.reserve_memory(batch.copies.size * memory_per_item)
-  protocol.batch_reply(batch)
+// This may wait or fail, so call it before taking or copying anything from the hub.
+fn reserve_reply(edit connection: listener.Connection, item_count: ItemCount) {
+  connection.reserve_memory(item_count * memory_per_item)
 }
 
 pub fn send_goodbye(socket: net.Conn, reason: listener.EndReason) {

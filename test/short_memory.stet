@@ -46,9 +46,10 @@ fn ask_once(port: net.Port, line: Str) -> Text {
 }
 
 // Adds clients that ask for a batch and never read it, until there's no memory to show it again.
+// Those who wait for memory mustn't use it up, or this would be reset and not refused.
 fn crowd_out(port: net.Port, id: Str) -> List<net.Conn> {
   var crowd = List<net.Conn>()
-  while ask_once(port, "show {id}") != "error server full" {
+  while ask_once(port, "show {id}") != "error server full" or crowd.size < 100 {
     if crowd.size >= 500 { panic("memory never ran short") }
     for _ in 0..20 {
       socket = net.connect("127.0.0.1", port)
