@@ -81,7 +81,14 @@ fn expect_refused_sender_holds_nothing(port: net.Port) {
   _ = exec.stop(server, :kill, 10s)
 }
 
+fn expect_oversized_guest_is_refused(port: net.Port) {
+  server = start_server(port, 1_350_000, 256)
+  if is_listening(server) { panic("the server took a guest that fills its memory") }
+  if Exec.wait(server) is not :exited(2) { panic("the guest wasn't refused as a bad option") }
+}
+
 fn main() {
   port = settings.port("PORT") else panic("PORT isn't set")
   expect_refused_sender_holds_nothing(port)
+  expect_oversized_guest_is_refused(port)
 }
