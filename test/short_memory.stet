@@ -87,8 +87,54 @@ fn expect_oversized_guest_is_refused(port: net.Port) {
   if Exec.wait(server) is not :exited(2) { panic("the guest wasn't refused as a bad option") }
 }
 
+// Returns the largest guest that the server starts with, to the nearest 1,000 pages.
+fn largest_guest(port: net.Port) -> Int {
+  var accepted = 0, refused = 2_000_000
+  while refused - accepted > 1000 {
+    page_count = (accepted + refused) / 2
+    server = start_server(port, page_count, 1)
+    if is_listening(server) { accepted = page_count } else { refused = page_count }
+    _ = exec.stop(server, :kill, 10s)
+  }
+
+  accepted
+}
+
+// Puts all that it can in flight before it acknowledges anything, which takes the most memory.
+fn expect_to_migrate(port: net.Port, page_count: Int, batch_size: Int) {
+  server = start_server(port, page_count, batch_size)
+  if not is_listening(server) { panic("the server didn't start") }
+  socket = net.connect("127.0.0.1", port)
+  var sender = listener.wrap_outgoing(socket.id(), 60s)
+  while not ask(edit sender, "status").starts_with("status complete=true ") {
+    var ids = List<Text>()
+    loop {
+      reply = ask(edit sender, "next {"n".repeat(64)} 0")
+      if reply == "none" { break }
+      ids.push((reply.strip_prefix("batch ") else panic("next: {reply}")).cut(' ').0)
+    }
+
+    if ask(edit sender, "batches").words().count() != ids.size + 1 { panic("batches failed") }
+    if not ask(edit sender, "show {ids[0]}").starts_with("batch ") { panic("show failed") }
+    for id in ids {
+      if ask(edit sender, "ack {id}") != "ok" { panic("an acknowledgment was refused") }
+    }
+  }
+
+  _ = exec.stop(server, :kill, 10s)
+}
+
+fn expect_any_accepted_guest_migrates(port: net.Port) {
+  page_count = largest_guest(port)
+  if page_count < 450_000 { panic("64 MB holds only {page_count} pages") }
+  for batch_size in [33, 256, 1025, largest_batch] {
+    expect_to_migrate(port, page_count, batch_size)
+  }
+}
+
 fn main() {
   port = settings.port("PORT") else panic("PORT isn't set")
   expect_refused_sender_holds_nothing(port)
+  expect_any_accepted_guest_migrates(port)
   expect_oversized_guest_is_refused(port)
 }
