@@ -7,7 +7,9 @@ A TCP server for testing live migration. A tracker reports the pages that a gues
     stet build
     tmp/main --listen 127.0.0.1:9000 --pages 3
 
-`--pages` is the guest's size, up to 67,108,864 pages, and each takes up to 64 bytes of memory. The other options are `--page-size` (4096 bytes), `--batch-size` (256 pages, up to 65,536) and `--byte-budget` (1,048,576 bytes a batch).
+`--pages` is the guest's size, up to 67,108,864 pages. The other options are `--page-size` (4096 bytes), `--batch-size` (256 pages, up to 65,536) and `--byte-budget` (1,048,576 bytes a batch).
+
+Allow 120 bytes of memory for each page, and 16 MB more. The server doesn't start if the guest won't fit its limit, which is the machine's or the container's memory unless you set one, as in `STET_MEMORY=2G`.
 
 Every page starts dirty, at generation 0. Nothing is saved, so a restart begins a new migration. Any client may send any command, so listen only where the test's own machines can connect.
 

@@ -7,10 +7,11 @@ import cli
 import logging
 import net
 import tasks
+import server/config
 import server/listener
 import ./hub { Hub }
 import ./limits { Limits, PageSize }
-import ./migration { Migration }
+import ./migration { Migration, max_memory }
 import ./page_table { PageCount }
 import ./talk
 
@@ -41,6 +42,12 @@ fn main() {
   options = cli.read<Options>("dispatch")
   limits = Limits(options.page_size, options.batch_size, options.byte_budget) catch e {
     fail cli.invalid("dispatch", "{e}")
+  }
+
+  // Running out of memory partway would cut senders off, and strand their batches.
+  needed = max_memory(options.pages) + talk.max_reply_memory(options.pages)
+  if not config.has_memory_for_growth(needed) {
+    fail cli.invalid("dispatch", "the memory limit is too low for {options.pages} pages")
   }
 
   // Ids start at random, so that one from before a restart doesn't name a batch of this run.

@@ -8,6 +8,12 @@ import ./page_table {
 // This bounds the memory that senders can tie up by never acknowledging.
 pub const max_batches_in_flight = 10_000
 
+// Returns the bytes that a migration takes with all that it can have in flight. A page in flight
+// measures about 65 bytes, or 81 in a test's build. test/short_memory.stet checks these sizes.
+pub fn max_memory(page_count: PageCount) -> Size {
+  page_count * 84 + min(page_count, max_batches_in_flight) * 256
+}
+
 pub data Batch { id: BatchId, sender: Text, copies: List<PageCopy> }
 
 pub type Migration {

@@ -5,7 +5,9 @@ import server/listener
 import server/waiters
 import ./hub { Hub, ItemCount }
 import ./journal
+import ./limits { max_batch_size }
 import ./migration { Batch }
+import ./page_table { PageCount }
 import ./protocol { Command }
 
 const max_line_size = 256
@@ -121,6 +123,10 @@ fn wait_for_batch(edit connection: listener.Connection, sender: Str, timeout: Du
     query => Hub.answer_waiter(query),
     _ => Hub.take_batch(sender),
   )
+}
+
+pub fn max_reply_memory(page_count: PageCount) -> Size {
+  min(page_count, max_batch_size) * memory_per_item
 }
 
 // This may wait or fail, so call it before taking or copying anything from the hub.

@@ -88,11 +88,11 @@ fn expect_oversized_guest_is_refused(port: net.Port) {
 }
 
 // Returns the largest guest that the server starts with, to the nearest 1,000 pages.
-fn largest_guest(port: net.Port) -> Int {
+fn largest_guest(port: net.Port, batch_size: Int) -> Int {
   var accepted = 0, refused = 2_000_000
   while refused - accepted > 1000 {
     page_count = (accepted + refused) / 2
-    server = start_server(port, page_count, 1)
+    server = start_server(port, page_count, batch_size)
     if is_listening(server) { accepted = page_count } else { refused = page_count }
     _ = exec.stop(server, :kill, 10s)
   }
@@ -125,9 +125,11 @@ fn expect_to_migrate(port: net.Port, page_count: Int, batch_size: Int) {
 }
 
 fn expect_any_accepted_guest_migrates(port: net.Port) {
-  page_count = largest_guest(port)
-  if page_count < 450_000 { panic("64 MB holds only {page_count} pages") }
   for batch_size in [33, 256, 1025, largest_batch] {
+    page_count = largest_guest(port, batch_size)
+
+    // README.md asks for 120 bytes a page, and 16 MB more.
+    if page_count < (48 << 20) / 120 { panic("64 MB holds only {page_count} pages") }
     expect_to_migrate(port, page_count, batch_size)
   }
 }
