@@ -25,6 +25,14 @@ pub fn handle_connection(edit connection: listener.Connection) {
     last protocol.parse_command returned some(parsed) and parsed == command
   }
 
+  // Each line is run once, and its reply is sent before the next is run.
+  claim before run_command(_, _) {
+    after run_command(_, _) returned reply {
+      protocol.parse_command called
+        and any listener.Connection.send(_, sent) returned _ { sent == "{reply}\n" }
+    }
+  }
+
   loop {
     connection.mark_idle()
     line = connection.read_line(max_line_size)
@@ -67,6 +75,12 @@ fn run_command(edit connection: listener.Connection, command: Command) -> Text {
   claim before Hub.take_batch(_) { not Hub.take_batch returned some(_) }
   claim every Hub.take_batch(_) returned taken {
     if taken is some(batch) { succeeds and result == protocol.batch_reply(batch) }
+  }
+
+  // Whoever takes a batch over is shown the one that it will acknowledge.
+  claim before Hub.batch(id) { command == :show(id) }
+  claim every Hub.batch(_) returned found {
+    if found is some(batch) { succeeds and result == protocol.batch_reply(batch) }
   }
 
   claim if command is :status {
