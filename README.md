@@ -13,11 +13,11 @@ Allow 120 bytes of memory for each page, and 16 MB more. The server doesn't star
 
 Every page starts dirty, at generation 0. Nothing is saved, so a restart begins a new migration. Any client may send any command, so listen only where the test's own machines can connect.
 
-The log is JSON on standard error, with a line for each page that's batched, acknowledged or requeued. `LOG_LEVEL=warn` leaves those out.
+The log is JSON on standard error, with a line for each page that's batched, acknowledged or requeued. Other clients wait while a batch is logged, so with large batches, set `LOG_LEVEL=warn` to leave those out.
 
 ## The protocol
 
-Each command is one line, and gets one line in reply. Commands may be pipelined. A refusal is `error` and a reason.
+Each command is one line, and gets one line in reply. Commands may be pipelined, but read the replies as they come, and all of them before you disconnect, or later commands may be lost. A refusal is `error` and a reason.
 
 | Command | Reply |
 |-|-|
@@ -68,9 +68,11 @@ These hold of the state that the connections share, for any sequence of writes, 
 
 These hold of each command, once it's parsed:
 
+- It's run at most once, and its reply is passed to the connection before the next is run.
 - Nothing but a command changes that state, and only with the values that it gives.
 - The reply to `write`, `ack` or `set` is `ok` exactly when the change was made.
-- `next` takes at most one batch, and its reply is written from that batch. A connection that ends first leaves the batch in flight.
+- `next` takes at most one batch. Once it has, it isn't refused, and its reply is written from that batch. A connection that ends first leaves the batch in flight.
+- `show` looks up only the batch that was asked for, and its reply is written from the one that it finds.
 - The reply to `status` begins `status complete=true` exactly when the migration was complete as the command ran.
 - Each batch that's taken and each acknowledgment is passed to the log as it was made, and no other is.
 
@@ -81,6 +83,7 @@ No index or sum in the server's own code can panic, apart from 64-bit counters t
 - Reading and parsing commands, the rest of the replies' text, including a batch's list of pages, and sending them.
 - That a woken sender is in fact served, promptly and in its turn, and that one who has left takes nothing. The proof stops where the line is handed to Stet's `server/waiters`.
 - The lines that the log writes, and that a log which nobody reads doesn't hold the server up.
+- That a guest which the server starts with fits in memory, even with all of its pages in flight.
 - The rates, the count of waiting senders, the order of `batches`, timeouts, shutdown, and refusing an id from before a restart.
 - That concurrent clients' replies fit one sequential order, also when the limits change, and senders disconnect, repeat an `ack` or finish each other's batches.
 
