@@ -23,7 +23,7 @@ Each command is one line, and gets one line in reply. Commands may be pipelined,
 |-|-|
 | `write PAGE GENERATION` | `ok`, or `stale LATEST` if the generation isn't above the page's latest |
 | `next SENDER [WAIT_MS]` | `batch ID PAGE:GENERATION …`, or `none` once `WAIT_MS` has passed. Senders wait in line, by default with no limit |
-| `ack ID` | `ok`. Send it once all of the batch's pages have landed |
+| `ack ID SENDER` | `ok`. Send it once all of the batch's pages have landed |
 | `set batch_size PAGES`, `set byte_budget BYTES` | `ok` |
 | `status` | The counts, rates and limits, as below |
 | `page PAGE` | The page's state, and its latest and acknowledged generations |
@@ -38,11 +38,11 @@ Here is a session, such as one with `nc 127.0.0.1 9000`. Your batch ids will dif
     ok
     > next bob 0
     none
-    > ack 5170
+    > ack 5170 ann
     ok
     > next bob
     batch 5171 1:7
-    > ack 5171
+    > ack 5171 bob
     ok
     > status
     status complete=true dirty=0 in_flight=0 done=3 writes_per_second=0.2 dirtied_per_second=0.2 sent_per_second=0.8 waiting_senders=0 batch_size=256 byte_budget=1048576

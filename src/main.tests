@@ -60,16 +60,16 @@ test "a rewritten page reaches no sender until its earlier copy is acknowledged"
     (id, _) = take_batch("ann")
     expect ask("tracker", "write 1 1\nwrite 1 2") == "ok\nok"
     expect ask("bob", "next bob 0") == "none"
-    expect ask("ann", "ack {id}") == "ok"
+    expect ask("ann", "ack {id} ann") == "ok"
     expect take_batch("bob").1 == "1:2"
-    expect ask("ann", "ack {id}") == "error no such batch"
+    expect ask("ann", "ack {id} ann") == "error no such batch"
   })
 }
 
 test "waiting senders are served in the order they came, as soon as there are pages" {
   with_server("--pages 3 --batch-size 1", () => {
     ids = List.filled_by(3, _ => take_batch("early").0)
-    for id in ids[..2] { expect ask("early", "ack {id}") == "ok" }
+    for id in ids[..2] { expect ask("early", "ack {id} early") == "ok" }
     for sender in ["ann", "bob", "cat", "dan"] { expect ask(sender, "next {sender}") == "" }
     expect status("waiting_senders") == "waiting_senders=4"
 
@@ -78,7 +78,7 @@ test "waiting senders are served in the order they came, as soon as there are pa
     expect parse_batch(receive("bob")).1 == "0:1"
     expect receive("cat") == ""
 
-    expect ask("early", "ack {ids[2]}") == "ok"
+    expect ask("early", "ack {ids[2]} early") == "ok"
     expect parse_batch(receive("cat")).1 == "2:1"
     expect receive("dan") == ""
   })
@@ -99,12 +99,12 @@ test "at 10,000 batches in flight, each acknowledgment serves the next waiting s
     wait(5s)
     expect status("dirty in_flight waiting_senders") == "dirty=3 in_flight=10000 waiting_senders=2"
 
-    expect ask("early", "ack {ids[0]}") == "ok"
+    expect ask("early", "ack {ids[0]} early") == "ok"
     expect parse_batch(receive("ann")).1 == "10000:0"
-    expect ask("early", "ack {ids[0]}") == "error no such batch"
+    expect ask("early", "ack {ids[0]} early") == "error no such batch"
     expect receive("bob") == ""
 
-    expect ask("early", "ack {ids[9999]}\nnext early 0") == "ok\nnone"
+    expect ask("early", "ack {ids[9999]} early\nnext early 0") == "ok\nnone"
     expect parse_batch(receive("bob")).1 == "10001:0"
     expect status("dirty in_flight waiting_senders") == "dirty=1 in_flight=10000 waiting_senders=0"
   })
@@ -113,7 +113,7 @@ test "at 10,000 batches in flight, each acknowledgment serves the next waiting s
 test "a sender that leaves while it waits takes nothing" {
   with_server("--pages 1", () => {
     (id, _) = take_batch("ann")
-    expect ask("ann", "ack {id}\nnext ann") == "ok"
+    expect ask("ann", "ack {id} ann\nnext ann") == "ok"
     expect ask("bob", "next bob 9223372036854775807") == ""
     close("ann")
     wait(5m)
@@ -138,9 +138,9 @@ test "migration is complete only while every latest generation is acknowledged" 
     (first, _) = take_batch("ann")
     expect ask("tracker", "write 2 1") == "ok"
     expect status(counts) == "complete=false dirty=0 in_flight=3 done=0"
-    expect ask("ann", "ack {first}") == "ok"
+    expect ask("ann", "ack {first} ann") == "ok"
     expect status(counts) == "complete=false dirty=1 in_flight=0 done=2"
-    expect ask("ann", "ack {take_batch("ann").0}") == "ok"
+    expect ask("ann", "ack {take_batch("ann").0} ann") == "ok"
     expect status(counts) == "complete=true dirty=0 in_flight=0 done=3"
     expect ask("tracker", "write 0 1") == "ok"
     expect status(counts) == "complete=false dirty=1 in_flight=0 done=2"
@@ -153,7 +153,7 @@ test "the rates cover the last five seconds, and a page is dirtied once for each
     (id, _) = take_batch("ann")
     expect ask("tracker", "write 0 1\nwrite 0 2\nwrite 0 2") == "ok\nok\nstale 2"
     expect status(rates) == "writes_per_second=0.4 dirtied_per_second=0.2 sent_per_second=0.0"
-    expect ask("ann", "ack {id}") == "ok"
+    expect ask("ann", "ack {id} ann") == "ok"
     expect ask("tracker", "write 0 3\nwrite 1 1\nwrite 1 2") == "ok\nok\nok"
     expect status(rates) == "writes_per_second=1.0 dirtied_per_second=0.4 sent_per_second=2.0"
     wait(5s)
@@ -168,7 +168,7 @@ test "an operator can follow one page" {
     (id, _) = take_batch("ann")
     expect ask("operator", "page 0")
       == "page state=in_flight batch={id} sending=3 latest=3 acknowledged=none"
-    expect ask("ann", "ack {id}") == "ok"
+    expect ask("ann", "ack {id} ann") == "ok"
     expect ask("operator", "page 0") == "page state=done latest=3 acknowledged=3"
     expect ask("operator", "page 1") == "error no such page"
   })
@@ -185,7 +185,7 @@ test "a lost sender's batch stays in flight until another finishes it" {
 
     expect ask("cat", "batches") == "batches {anns}:ann {bobs}:bob"
     expect ask("cat", "show {anns}") == "batch {anns} 0:0 1:0"
-    expect ask("cat", "ack {anns}") == "ok"
+    expect ask("cat", "ack {anns} ann") == "ok"
     (cats, pages) = take_batch("cat")
     expect pages == "1:5"
     expect ask("cat", "show {anns}") == "error no such batch"
@@ -196,7 +196,7 @@ test "a lost sender's batch stays in flight until another finishes it" {
 test "batches are listed oldest first, and a new limit doesn't change one in flight" {
   with_server("--pages 6 --batch-size 2", () => {
     ids = ["ann", "bob", "cat"].map(sender => take_batch(sender).0)
-    expect ask("ann", "ack {ids[0]}") == "ok"
+    expect ask("ann", "ack {ids[0]} ann") == "ok"
     expect ask("operator", "set batch_size 1\nset byte_budget 4096") == "ok\nok"
     expect ask("operator", "batches") == "batches {ids[1]}:bob {ids[2]}:cat"
     expect ask("operator", "show {ids[1]}") == "batch {ids[1]} 2:0 3:0"
@@ -209,7 +209,7 @@ test "an id from before a restart acknowledges nothing" {
     kill()
     start([])
     expect take_batch("bob").1 == "0:0 1:0"
-    expect ask("ann again", "ack {old_id}") == "error no such batch"
+    expect ask("ann again", "ack {old_id} bob") == "error no such batch"
   })
 }
 
@@ -246,7 +246,7 @@ test "batches, acknowledgments and requeues are logged with their pages and gene
     since = checkpoint()
     (id, _) = take_batch("ann")
     expect ask("tracker", "write 1 7") == "ok"
-    expect ask("ann", "ack {id}") == "ok"
+    expect ask("ann", "ack {id} ann") == "ok"
 
     lines = since.log_lines().filter_map(line => Text(try line.cut_text(`"level":"info",`).1))
     batch = `"sender":"ann","batch":` + id
@@ -263,7 +263,7 @@ test "batches, acknowledgments and requeues are logged with their pages and gene
 test "LOG_LEVEL=warn leaves the pages out of the log" {
   with_server("--pages 2 LOG_LEVEL=warn", () => {
     since = checkpoint()
-    expect ask("ann", "ack {take_batch("ann").0}") == "ok"
+    expect ask("ann", "ack {take_batch("ann").0} ann") == "ok"
     expect since.log_lines() == []
   })
 }
@@ -280,6 +280,8 @@ test "a bad line closes the connection, and what follows it isn't run" {
     "next a=b",
     "next a -1",
     "next {"a".repeat(65)}",
+    "ack 1",
+    "ack 1 a=b",
   )
   with_server("--pages 4", () => {
     reply = write_bytes("a", "{line}\nwrite 1 1\n", 1s)
@@ -291,7 +293,7 @@ test "a bad line closes the connection, and what follows it isn't run" {
 test "a line that's cut off by a disconnect isn't run" {
   with_server("--pages 1", () => {
     (id, _) = take_batch("ann")
-    expect write_bytes("ann", each("ack {id}", "write 0 12"), 1s).bytes() == ""
+    expect write_bytes("ann", each("ack {id} ann", "write 0 12"), 1s).bytes() == ""
     close("ann")
     wait(1s)
     expect ask("operator", "page 0")

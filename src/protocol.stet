@@ -12,7 +12,7 @@ const name_characters =
 pub type Command =
   | write(page: Int, generation: Generation)
   | next(sender: Text, timeout: Duration)
-  | ack(BatchId)
+  | ack(id: BatchId, sender: Text)
   | set(LimitChange)
   | status
   | page(Int)
@@ -25,7 +25,7 @@ pub fn parse_command(line: [u8]) -> Command? {
     ["next", sender] if is_name(sender) => :next(sender, forever)
     ["next", sender, wait_ms] if is_name(sender) =>
       :next(sender, Duration.from_ms(try parse_number(wait_ms)))
-    ["ack", id] => :ack(try parse_number(id))
+    ["ack", id, sender] if is_name(sender) => :ack(try parse_number(id), sender)
     ["set", "batch_size", pages] => :set(:batch_size(try parse_number(pages)))
     ["set", "byte_budget", bytes] => :set(:byte_budget(try parse_number(bytes)))
     ["status"] => :status

@@ -1,7 +1,7 @@
 test "a command carries the numbers that were given" (first: Number, second: Number) {
   expect parse_command("write {first} {second}") == :write(first, second)
   expect parse_command("next ann {first}") == :next("ann", Duration.from_ms(first))
-  expect parse_command("ack {first}") == :ack(first)
+  expect parse_command("ack {first} ann") == :ack(first, "ann")
   expect parse_command("set batch_size {first}") == :set(:batch_size(first))
   expect parse_command("set byte_budget {first}") == :set(:byte_budget(first))
   expect parse_command("page {first}") == :page(first)
@@ -14,7 +14,7 @@ test "a command with a word too many is refused" {
   line = each(
     "write 1 1",
     "next ann 1",
-    "ack 1",
+    "ack 1 ann",
     "set batch_size 1",
     "set byte_budget 1",
     "status",
@@ -28,15 +28,15 @@ test "a command with a word too many is refused" {
 
 test "a sender's name is up to 64 letters, digits, hyphens, underscores and dots" {
   allowed = "abcdefghijklmnopqrstuvwxyzABCDEFGHIJKLMNOPQRSTUVWXYZ0123456789-_."
-  wait = each("", " 5")
+  (before, after) = each(("next ", ""), ("next ", " 5"), ("ack 1 ", ""))
   for code in 0..256 {
     byte = u8(code)
-    expect (parse_command(concat(["next a", [byte], "z", wait])) is not none)
+    expect (parse_command(concat([before, "a", [byte], "z", after])) is not none)
       == allowed.bytes.has(byte)
   }
 
-  expect parse_command("next {"a".repeat(64)}{wait}") is not none
-  expect parse_command("next {"a".repeat(65)}{wait}") is none
+  expect parse_command("{before}{"a".repeat(64)}{after}") is not none
+  expect parse_command("{before}{"a".repeat(65)}{after}") is none
 }
 
 test "a batch's reply has each page with its generation, in order" (batch: Batch) {

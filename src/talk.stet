@@ -51,7 +51,7 @@ fn run_command(edit connection: listener.Connection, command: Command) -> Text {
   // The hub is changed only as the command asks.
   claim before Hub.write(page, generation) { command == :write(page, generation) }
   claim before Hub.take_batch(sender) { command is :next(name, _) and name == sender }
-  claim before Hub.acknowledge(id) { command == :ack(id) }
+  claim before Hub.acknowledge(id) { command is :ack(given, _) and given == id }
   claim before Hub.set_limit(change) { command == :set(change) }
 
   // Each change is tried, and the client is told `ok` exactly when it was made.
@@ -61,7 +61,7 @@ fn run_command(edit connection: listener.Connection, command: Command) -> Text {
       and (result == "ok") == (Hub.write returned :dirtied | :already_dirty)
   }
 
-  claim if command is :ack(_) {
+  claim if command is :ack(_, _) {
     Hub.acknowledge.calls.size == 1
       and succeeds
       and (result == "ok") == (Hub.acknowledge returned some(_))
@@ -106,7 +106,7 @@ fn run_command(edit connection: listener.Connection, command: Command) -> Text {
       journal.batch_taken(batch)
       protocol.batch_reply(batch)
     }
-    :ack(id) => {
+    :ack(id, _) => {
       journal.batch_acknowledged(Hub.acknowledge(id) else return "error no such batch")
       "ok"
     }

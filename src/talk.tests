@@ -15,7 +15,7 @@ with scenarios, Hub = hub.new(Migration(page_count, Limits(10, 2, 100), first_id
 type Request =
   | write(page: Int, generation: Int)
   | next
-  | ack(Int)
+  | ack(id: Int, sender: Text)
   | set_batch_size(Int)
   | set_byte_budget(Int)
   | status
@@ -40,7 +40,7 @@ fn request_line(client: Str, request: Request) -> Text {
   match request {
     :write(page, generation) => "write {page} {generation}"
     :next => "next {client} 300"
-    :ack(id) => "ack {id}"
+    :ack(id, sender) => "ack {id} {sender}"
     :set_batch_size(pages) => "set batch_size {pages}"
     :set_byte_budget(bytes) => "set byte_budget {bytes}"
     :status => "status"
@@ -68,9 +68,12 @@ fn hang_up(client: Str, request: Request) -> Exchange {
 
 fn batch_id(next: Exchange) -> Int? { next.result?.words().get(1)?.to_int() }
 
-// Returns the ids in a reply to `batches`.
-fn listed_ids(reply: Str) -> List<Int> {
-  reply.words().filter_map(word => word.cut(':').0.to_int())
+// Returns the ids and the senders in a reply to `batches`.
+fn listed_holders(reply: Str) -> List<(Int, Text)> {
+  reply.words().filter_map(word => {
+    (id, sender) = word.cut(':')
+    (try id.to_int(), Text(try sender))
+  })
 }
 
 fn run_tracker() -> List<Exchange> {
@@ -83,7 +86,7 @@ fn run_sender(name: Str, rounds: Int) -> List<Exchange> {
     next = ask(name, :next)
     exchanges.push(next)
     id = batch_id(next) else continue
-    exchanges.push(ask(name, :ack(id)))
+    exchanges.push(ask(name, :ack(id, name)))
   }
 
   exchanges
@@ -100,12 +103,12 @@ fn run_unreliable_sender(name: Str) -> List<Exchange> {
       ids.push(id)
       match Sim.below(4) {
         0 => close(name)
-        1 => exchanges.push(hang_up(name, :ack(id)))
-        else => exchanges.push(ask(name, :ack(id)))
+        1 => exchanges.push(hang_up(name, :ack(id, name)))
+        else => exchanges.push(ask(name, :ack(id, name)))
       }
     }
 
-    if not ids.is_empty() { exchanges.push(ask(name, :ack(sim.one_of(ids)))) }
+    if not ids.is_empty() { exchanges.push(ask(name, :ack(sim.one_of(ids), name))) }
   }
 
   exchanges
@@ -117,9 +120,9 @@ fn run_rescuer(rounds: Int) -> List<Exchange> {
   for _ in 0..rounds {
     listing = ask("rescuer", :batches)
     exchanges.push(listing)
-    for id in listed_ids(listing.result else panic("no reply")) {
+    for (id, holder) in listed_holders(listing.result else panic("no reply")) {
       exchanges.push(ask("rescuer", :show(id)))
-      exchanges.push(ask("rescuer", :ack(id)))
+      exchanges.push(ask("rescuer", :ack(id, holder)))
     }
   }
 
@@ -183,7 +186,7 @@ fn fits(edit model: Model, exchange: Exchange) -> Bool {
       copies = model.next()
       reply == if copies.is_empty() { "none" } else { batch_line(id, copies) }
     }
-    :ack(id) => reply == if model.ack(id) { "ok" } else { "error no such batch" }
+    :ack(id, _) => reply == if model.ack(id) { "ok" } else { "error no such batch" }
     :set_batch_size(pages) => reply
       == if model.set_batch_size(pages) {
         "ok"
@@ -202,7 +205,8 @@ fn fits(edit model: Model, exchange: Exchange) -> Bool {
         "status complete={model.is_complete()} dirty={dirty} in_flight={in_flight} done={done} "
       ) and reply.ends_with(" batch_size={model.batch_size} byte_budget={model.byte_budget}")
     }
-    :batches => reply.starts_with("batches") and listed_ids(reply) == model.ids_in_flight()
+    :batches => reply.starts_with("batches")
+      and listed_holders(reply).map(held => held.0) == model.ids_in_flight()
     :show(id) => reply
       == if model.ids_in_flight().has(id) {
         batch_line(id, model.batches[id])

@@ -52,7 +52,7 @@ fn with_connection(port: net.Port, talk: fn(edit Connection) fails listener.EndR
 }
 
 // Lands a batch at the destination and acknowledges it. Returns how many pages it had.
-fn finish_batch(edit connection: Connection, reply: Str) -> Int {
+fn finish_batch(edit connection: Connection, name: Str, reply: Str) -> Int {
   words = reply.words().list()
   ["batch", id, ..] = words else panic("not a batch: {reply}")
   for word in words[2..] {
@@ -63,7 +63,7 @@ fn finish_batch(edit connection: Connection, reply: Str) -> Int {
     )
   }
 
-  expect_ok(edit connection, "ack {id}")
+  expect_ok(edit connection, "ack {id} {name}")
   words.size - 2
 }
 
@@ -72,13 +72,15 @@ fn try_largest_replies(edit connection: Connection) {
   expect_ok(edit connection, "set byte_budget 1000000000")
   expect_ok(edit connection, "set batch_size 65536")
   largest = ask(edit connection, "next {name}")
-  if finish_batch(edit connection, largest) != 65_536 { panic("the largest batch wasn't full") }
+  if finish_batch(edit connection, name, largest) != 65_536 {
+    panic("the largest batch wasn't full")
+  }
 
   expect_ok(edit connection, "set batch_size 1")
   batches = List.filled_by(10_000, _ => ask(edit connection, "next {name}"))
   if ask(edit connection, "next {name} 0") != "none" { panic("too many batches are in flight") }
   if ask(edit connection, "batches").words().count() != 10_001 { panic("a batch isn't listed") }
-  for batch in batches { _ = finish_batch(edit connection, batch) }
+  for batch in batches { _ = finish_batch(edit connection, name, batch) }
   expect_ok(edit connection, "set batch_size 256")
 }
 
@@ -104,7 +106,7 @@ fn run_sender(edit connection: Connection, name: Str) {
   loop {
     reply = ask(edit connection, "next {name} 100")
     if reply != "none" {
-      _ = finish_batch(edit connection, reply)
+      _ = finish_batch(edit connection, name, reply)
     } else if Memory.is_paused() and ask(edit connection, "status").contains("complete=true") {
       if not Memory.is_migrated() { panic("migration was reported complete too soon") }
       return

@@ -106,10 +106,11 @@ fn expect_to_migrate(port: net.Port, page_count: Int, batch_size: Int) {
   if not is_listening(server) { panic("the server didn't start") }
   socket = net.connect("127.0.0.1", port)
   var sender = listener.wrap_outgoing(socket.id(), 60s)
+  name = "n".repeat(64)
   while not ask(edit sender, "status").starts_with("status complete=true ") {
     var ids = List<Text>()
     loop {
-      reply = ask(edit sender, "next {"n".repeat(64)} 0")
+      reply = ask(edit sender, "next {name} 0")
       if reply == "none" { break }
       ids.push((reply.strip_prefix("batch ") else panic("next: {reply}")).cut(' ').0)
     }
@@ -117,7 +118,7 @@ fn expect_to_migrate(port: net.Port, page_count: Int, batch_size: Int) {
     if ask(edit sender, "batches").words().count() != ids.size + 1 { panic("batches failed") }
     if not ask(edit sender, "show {ids[0]}").starts_with("batch ") { panic("show failed") }
     for id in ids {
-      if ask(edit sender, "ack {id}") != "ok" { panic("an acknowledgment was refused") }
+      if ask(edit sender, "ack {id} {name}") != "ok" { panic("an acknowledgment was refused") }
     }
   }
 

@@ -15,7 +15,7 @@ fn ask(edit connection: Connection, line: Str) -> Text {
 
 fn migrate(edit connection: Connection) {
   while ask(edit connection, "next ann 0").words().get(1) is some(id) {
-    if ask(edit connection, "ack {id}") != "ok" { panic("an acknowledgment was refused") }
+    if ask(edit connection, "ack {id} ann") != "ok" { panic("an acknowledgment was refused") }
   }
 
   if not ask(edit connection, "status").contains("complete=true") { panic("it didn't complete") }
