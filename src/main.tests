@@ -193,6 +193,45 @@ test "a lost sender's batch stays in flight until another finishes it" {
   })
 }
 
+test "an acknowledgment under another name doesn't release a batch's pages" {
+  with_server("--pages 2 --batch-size 1", () => {
+    expect take_batch("ann").1 == "0:0"
+    (bobs, pages) = take_batch("bob")
+    expect pages == "1:0"
+    expect ask("tracker", "write 1 5") == "ok"
+
+    since = checkpoint()
+    expect ask("ann", "ack {bobs} ann") == "error batch held by bob"
+    expect ask("ann", "ack {bobs} Bob") == "error batch held by bob"
+    expect ask("ann", "next ann 0") == "none"
+    expect ask("operator", "page 1")
+      == "page state=in_flight batch={bobs} sending=0 latest=5 acknowledged=none"
+    expect status("dirty in_flight done sent_per_second")
+      == "dirty=0 in_flight=2 done=0 sent_per_second=0.0"
+    expect since.log_lines() == []
+
+    expect ask("bob", "ack {bobs} bob") == "ok"
+    expect parse_batch(ask("ann", "next ann 0")).1 == "1:5"
+    expect ask("bob", "ack {bobs} bob") == "error no such batch"
+    expect ask("ann", "ack {bobs} ann") == "error no such batch"
+  })
+}
+
+test "a dead sender's batch is acknowledged under its name, from any connection" {
+  with_server("--pages 1", () => {
+    (id, _) = take_batch("ann")
+    close("ann")
+    reply = write_bytes("nameless", "ack {id}\n", 1s)
+    expect reply.bytes() == "error bad command\n" and reply.is_closed()
+
+    expect ask("bob", "batches") == "batches {id}:ann"
+    expect ask("bob", "show {id}") == "batch {id} 0:0"
+    expect ask("bob", "ack {id} bob") == "error batch held by ann"
+    expect ask("bob", "ack {id} ann") == "ok"
+    expect status("complete") == "complete=true"
+  })
+}
+
 test "batches are listed oldest first, and a new limit doesn't change one in flight" {
   with_server("--pages 6 --batch-size 2", () => {
     ids = ["ann", "bob", "cat"].map(sender => take_batch(sender).0)
