@@ -84,10 +84,10 @@ pub fn State.take_batch(edit self, sender: Str) -> Batch? {
   @migration.take_batch(sender)
 }
 
-pub fn State.acknowledge(edit self, id: BatchId) -> Acknowledgment? {
-  claim acknowledges(old @migration, @migration, id, result)
+pub fn State.acknowledge(edit self, id: BatchId, sender: Str) -> Acknowledgment? {
+  claim acknowledges(old @migration, @migration, id, sender, result)
 
-  acknowledgment = try @migration.acknowledge(id)
+  acknowledgment = try @migration.acknowledge(id, sender)
   @sent.add(Clock.monotonic(), acknowledgment.batch.copies.size)
   @wake_sender()
   acknowledgment

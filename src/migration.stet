@@ -198,16 +198,19 @@ fn send_pages(edit guest: PageTable, id: BatchId, limit: Size) -> List<PageCopy>
 // `requeued` has the batch's pages that were rewritten in flight, with their new generations.
 pub data Acknowledgment { batch: Batch, requeued: List<PageCopy> }
 
-// A batch that was in flight has landed, and the pages that are reported as requeued are those that
-// were rewritten, and those that joined the queue. Any other id changes nothing.
+// The batch that this sender held has landed, and the pages that are reported as requeued are those
+// that were rewritten, and those that joined the queue. Any other id or name changes nothing.
 pub spec fn acknowledges(
   before: Migration,
   after: Migration,
   id: BatchId,
+  sender: Str,
   answer: Acknowledgment?,
 ) -> Bool {
-  reported = answer else return not before.batches.has(id) and identical(after, before)
+  reported =
+    answer else return before.batches.get(id)?.sender != sender and identical(after, before)
   before.batches.get(id) == reported.batch
+    and reported.batch.sender == sender
     and after.is_spent(id)
     and keeps_other_batches(before, after, id)
     and have_landed(before.guest.pages, after.guest.pages, reported.batch.copies)
@@ -216,8 +219,13 @@ pub spec fn acknowledges(
 }
 
 // Records that a batch has landed. Returns none if no such batch is in flight.
-pub fn Migration.acknowledge(edit self, id: BatchId) -> Acknowledgment? {
-  claim acknowledges(old self, self, id, result)
+pub fn Migration.acknowledge(edit self, id: BatchId, sender: Str) -> Acknowledgment? {
+  claim acknowledges(old self, self, id, sender, result)
+
+  // Whatever is asked, no other sender's batch leaves flight.
+  claim every held_id, held in old @batches {
+    if held_id != id or held.sender != sender { @batches.get(held_id) == held }
+  }
 
   batch = try @batches.swap_remove(id)
   requeued = land_pages(edit @guest, batch)

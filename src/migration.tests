@@ -6,8 +6,8 @@ fn new_migration(page_count: PageCount, batch_size: Int) -> Migration {
 }
 
 // Takes a batch, and returns its pages with their generations.
-fn Migration.next(edit self) -> List<(Int, Int)> {
-  batch = @take_batch("sender") else return []
+fn Migration.next(edit self, sender: Str = "ann") -> List<(Int, Int)> {
+  batch = @take_batch(sender) else return []
   batch.copies.map(each => (each.page, each.generation))
 }
 
@@ -29,7 +29,7 @@ test "no batch is handed out while too many are in flight" {
   var migration = new_migration(max_batches_in_flight + 1, batch_size: 1)
   for page in 0..max_batches_in_flight { expect migration.next() == [(page, 0)] }
   expect migration.next() == []
-  expect migration.acknowledge(7) is not none
+  expect migration.acknowledge(7, "ann") is not none
   expect migration.next() == [(max_batches_in_flight, 0)]
 }
 
@@ -39,7 +39,7 @@ test "a page rewritten in flight waits for its acknowledgment, then goes out at 
   expect migration.write(1, 3) == :dirtied
   expect migration.next() == []
 
-  expect migration.acknowledge(1)?.requeued == [PageCopy { page: 1, generation: 3 }]
+  expect migration.acknowledge(1, "ann")?.requeued == [PageCopy { page: 1, generation: 3 }]
   expect migration.guest.pages[1].acknowledged == 0
   expect migration.write(1, 4) == :already_dirty
   expect migration.next() == [(1, 4)]
@@ -48,11 +48,11 @@ test "a page rewritten in flight waits for its acknowledgment, then goes out at 
 test "a repeated acknowledgment doesn't count for the page's next copy" {
   var migration = new_migration(1, batch_size: 1)
   expect migration.next() == [(0, 0)]
-  expect migration.acknowledge(1) is not none
+  expect migration.acknowledge(1, "ann") is not none
   expect migration.write(0, 1) == :dirtied
   expect migration.next() == [(0, 1)]
 
-  expect migration.acknowledge(1) is none
+  expect migration.acknowledge(1, "ann") is none
   expect migration.guest.pages[0] == Page { latest: 1, acknowledged: 0, phase: :in_flight(2, 1) }
 }
 
@@ -60,7 +60,19 @@ test "a repeated acknowledgment doesn't count for the page's next copy" {
 type SomePage = Int where -1 <= it <= 4
 type Few = Int where 0 <= it <= 6
 type SomeBudget = Int where 0 <= it <= 41
-type Step = write(SomePage, Few) | next | ack(Few) | batch_size(Few) | byte_budget(SomeBudget)
+
+table Sender  | label: Str {
+  ann         | "ann"
+  capital_ann | "Ann"
+  anna        | "anna"
+}
+
+type Step =
+  | write(SomePage, Few)
+  | next(Sender)
+  | ack(Few, Sender)
+  | batch_size(Few)
+  | byte_budget(SomeBudget)
 
 test "a migration agrees with the model" (steps: List<Step>) {
   var migration = Migration(4, Limits(10, 3, 29), first_id: 0)
@@ -70,11 +82,11 @@ test "a migration agrees with the model" (steps: List<Step>) {
       :write(page, generation) => expect (migration.write(page, generation) is :dirtied
           | :already_dirty)
         == model.write(page, generation)
-      :next => expect migration.next() == model.next()
-      :ack(id) => {
+      :next(sender) => expect migration.next(sender.label) == model.next(sender.label)
+      :ack(id, sender) => {
         already_queued = model.queue.size
-        acknowledgment = migration.acknowledge(id)
-        expect (acknowledgment is not none) == model.ack(id)
+        acknowledgment = migration.acknowledge(id, sender.label)
+        expect (acknowledgment is not none) == model.ack(id, sender.label)
         if acknowledgment is some(reported) {
           expect reported.requeued == model.queue[already_queued..].map(page => PageCopy {
             page,

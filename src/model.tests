@@ -10,6 +10,7 @@ pub data Model {
 
   // The pages and generations of every batch so far. An acknowledged batch is empty.
   batches: List<List<(Int, Int)>> = [],
+  senders: List<Text> = [],  // who took each of those
 }
 
 pub fn Model.new(page_count: Size, page_size: Int, batch_size: Int, byte_budget: Int) -> Model {
@@ -31,6 +32,10 @@ pub fn Model.ids_in_flight(self) -> List<Int> {
   List.filled_by(@batches.size, id => id).filter(id => not @batches[id].is_empty())
 }
 
+pub fn Model.holder(self, id: Int) -> Text? {
+  if @ids_in_flight().has(id) { @senders[id] } else { none }
+}
+
 // A page joins the queue when the destination is behind on it and no copy is on its way.
 fn Model.queue_if_due(edit self, page: Int) {
   if @destination[page] != @latest[page] and not @is_in_flight(page) { @queue.push_unique(page) }
@@ -44,7 +49,7 @@ pub fn Model.write(edit self, page: Int, generation: Int) -> Bool {
 }
 
 // Returns no pages if there's no batch to give. Batches are numbered from 0.
-pub fn Model.next(edit self) -> List<(Int, Int)> {
+pub fn Model.next(edit self, sender: Str) -> List<(Int, Int)> {
   var batch = List<(Int, Int)>()
   while @queue.size > 0
       and batch.size < @batch_size
@@ -53,19 +58,23 @@ pub fn Model.next(edit self) -> List<(Int, Int)> {
     batch.push((page, @latest[page]))
   }
 
-  if batch.size > 0 { @batches.push(batch) }
+  if batch.size > 0 {
+    @batches.push(batch)
+    @senders.push(sender)
+  }
+
   batch
 }
 
-pub fn Model.ack(edit self, number: Int) -> Bool {
-  if not (0 <= number < @batches.size) { return false }
+pub fn Model.ack(edit self, number: Int, sender: Str) -> Bool {
+  if @holder(number) != sender { return false }
   batch = replace(edit @batches[number], [])
   for (page, generation) in batch {
     @destination[page] = generation
     @queue_if_due(page)
   }
 
-  batch.size > 0
+  true
 }
 
 pub fn Model.set_batch_size(edit self, pages: Int) -> Bool {

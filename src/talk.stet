@@ -51,7 +51,7 @@ fn run_command(edit connection: listener.Connection, command: Command) -> Text {
   // The hub is changed only as the command asks.
   claim before Hub.write(page, generation) { command == :write(page, generation) }
   claim before Hub.take_batch(sender) { command is :next(name, _) and name == sender }
-  claim before Hub.acknowledge(id) { command is :ack(given, _) and given == id }
+  claim before Hub.acknowledge(id, sender) { command == :ack(id, sender) }
   claim before Hub.set_limit(change) { command == :set(change) }
 
   // Each change is tried, and the client is told `ok` exactly when it was made.
@@ -92,7 +92,7 @@ fn run_command(edit connection: listener.Connection, command: Command) -> Text {
   // The log is given what the hub reported, and nothing else.
   claim before journal.batch_acknowledged(reported) { Hub.acknowledge returned some(reported) }
   claim before journal.batch_taken(batch) { Hub.take_batch returned some(batch) }
-  claim after Hub.acknowledge(_) returned some(reported) {
+  claim after Hub.acknowledge(_, _) returned some(reported) {
     journal.batch_acknowledged(reported) called
   }
 
@@ -106,8 +106,8 @@ fn run_command(edit connection: listener.Connection, command: Command) -> Text {
       journal.batch_taken(batch)
       protocol.batch_reply(batch)
     }
-    :ack(id, _) => {
-      journal.batch_acknowledged(Hub.acknowledge(id) else return "error no such batch")
+    :ack(id, sender) => {
+      journal.batch_acknowledged(Hub.acknowledge(id, sender) else return "error no such batch")
       "ok"
     }
     :set(change) => {

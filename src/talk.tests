@@ -14,7 +14,7 @@ with scenarios, Hub = hub.new(Migration(page_count, Limits(10, 2, 100), first_id
 
 type Request =
   | write(page: Int, generation: Int)
-  | next
+  | next(sender: Text)
   | ack(id: Int, sender: Text)
   | set_batch_size(Int)
   | set_byte_budget(Int)
@@ -36,10 +36,10 @@ fn serve() -> u8 {
   if has_listened { 0 } else { 1 }
 }
 
-fn request_line(client: Str, request: Request) -> Text {
+fn request_line(request: Request) -> Text {
   match request {
     :write(page, generation) => "write {page} {generation}"
-    :next => "next {client} 300"
+    :next(sender) => "next {sender} 300"
     :ack(id, sender) => "ack {id} {sender}"
     :set_batch_size(pages) => "set batch_size {pages}"
     :set_byte_budget(bytes) => "set byte_budget {bytes}"
@@ -51,7 +51,7 @@ fn request_line(client: Str, request: Request) -> Text {
 
 fn ask(client: Str, request: Request) -> Exchange {
   concurrency_check.call(request, pace, _ => {
-    reply = write_bytes(client, "{request_line(client, request)}\n", 5s)
+    reply = write_bytes(client, "{request_line(request)}\n", 5s)
     reply.bytes().utf8_lossy().trim_suffix("\n")
   })
 }
@@ -60,7 +60,7 @@ fn ask(client: Str, request: Request) -> Exchange {
 // client's next request opens a new connection.
 fn hang_up(client: Str, request: Request) -> Exchange {
   concurrency_check.call_or_unknown<Request, Text>(request, pace, _ => {
-    _ = write_bytes(client, "{request_line(client, request)}\n", sim.one_of([1ms, 100ms]))
+    _ = write_bytes(client, "{request_line(request)}\n", sim.one_of([1ms, 100ms]))
     close(client)
     none
   })
@@ -83,7 +83,7 @@ fn run_tracker() -> List<Exchange> {
 fn run_sender(name: Str, rounds: Int) -> List<Exchange> {
   var exchanges = List<Exchange>()
   for _ in 0..rounds {
-    next = ask(name, :next)
+    next = ask(name, :next(name))
     exchanges.push(next)
     id = batch_id(next) else continue
     exchanges.push(ask(name, :ack(id, name)))
@@ -93,14 +93,19 @@ fn run_sender(name: Str, rounds: Int) -> List<Exchange> {
 }
 
 // It may disconnect while it waits, while it holds a batch or as it acknowledges one, and it
-// repeats its acknowledgments, both at once and after later batches.
+// repeats its acknowledgments, both at once and after later batches. Some have an id that's off by
+// one.
 fn run_unreliable_sender(name: Str) -> List<Exchange> {
   var exchanges = List<Exchange>(), ids = List<Int>()
   for _ in 0..3 {
-    next = if Sim.below(4) == 0 { hang_up(name, :next) } else { ask(name, :next) }
+    next = if Sim.below(4) == 0 { hang_up(name, :next(name)) } else { ask(name, :next(name)) }
     exchanges.push(next)
     if batch_id(next) is some(id) {
       ids.push(id)
+      if Sim.below(2) == 0 {
+        exchanges.push(ask(name, :ack(id + sim.one_of([-1, 1]), name)))
+      }
+
       match Sim.below(4) {
         0 => close(name)
         1 => exchanges.push(hang_up(name, :ack(id, name)))
@@ -181,12 +186,19 @@ fn fits(edit model: Model, exchange: Exchange) -> Bool {
   match exchange.request {
     :write(page, generation) => reply
       == if model.write(page, generation) { "ok" } else { "stale {model.latest[page]}" }
-    :next => {
+    :next(sender) => {
       id = model.batches.size
-      copies = model.next()
+      copies = model.next(sender)
       reply == if copies.is_empty() { "none" } else { batch_line(id, copies) }
     }
-    :ack(id, _) => reply == if model.ack(id) { "ok" } else { "error no such batch" }
+    :ack(id, sender) => reply
+      == if model.ack(id, sender) {
+        "ok"
+      } else if model.holder(id) is some(holder) {
+        "error batch held by {holder}"
+      } else {
+        "error no such batch"
+      }
     :set_batch_size(pages) => reply
       == if model.set_batch_size(pages) {
         "ok"
@@ -206,7 +218,7 @@ fn fits(edit model: Model, exchange: Exchange) -> Bool {
       ) and reply.ends_with(" batch_size={model.batch_size} byte_budget={model.byte_budget}")
     }
     :batches => reply.starts_with("batches")
-      and listed_holders(reply).map(held => held.0) == model.ids_in_flight()
+      and listed_holders(reply) == model.ids_in_flight().map(id => (id, model.senders[id]))
     :show(id) => reply
       == if model.ids_in_flight().has(id) {
         batch_line(id, model.batches[id])
