@@ -5,7 +5,6 @@
 - **Does a page that the guest never writes need sending?** We assume so: every page starts dirty, at generation 0. Otherwise a server that had just started would call the migration complete.
 - **Can two writes to a page share a generation?** We assume not. A write whose generation isn't above the page's latest changes nothing, and the tracker is told `stale`. A tracker that numbers its writes by round, or from 0, would lose some, and the migration could still be called complete. The alternative is to send the page again for an equal generation.
 - **Must a tracker read its replies?** We assume so. One that sends its writes and disconnects loses those that the server hadn't reached, and the migration can be called complete without them. One that sends several hundred thousand before it reads is blocked, and then cut off. The alternative is a command that takes writes without replying to each.
-- **Who may acknowledge a batch?** We assume anyone, so that a dead sender's can be finished. But ids are consecutive, so a sender's wrong id can mark another's pages as done. The alternative is to accept an `ack` only from the connection that took the batch, or explicitly took it over.
 - **Should a migration survive a restart?** We assume not. Every page then goes out again at generation 0, so the destination has to start afresh too.
 - **Is a log line for each page worth its cost?** We assume so. But every client waits while a batch is logged: about 0.1 seconds for 65,536 pages to a file, and far longer to a slow terminal. And a pipe's reader that falls behind loses lines. The alternative is one line for each batch, without its pages.
 - **Is the byte budget for each batch, or for each second?** We assume each batch, counting the pages' bytes alone.
@@ -18,6 +17,7 @@
 5. Migration is reported complete only when every page's latest generation is acknowledged and nothing is in flight.
 6. No write is forgotten: a page whose latest generation isn't acknowledged is queued or in flight.
 7. A sender whose `next` is refused holds no batch because of it.
+8. A batch leaves flight only by an `ack` that gives both its id and its holder's name.
 
 ## Other rules
 - Pages go out in the order they became dirty, and a rewrite doesn't move a page in the queue. A batch leaves as soon as one page is dirty, without waiting to fill.
@@ -25,7 +25,8 @@
 - At most 10,000 batches are in flight. Beyond that, senders wait for an acknowledgment.
 - A sender that disconnects or closes its sending side while it waits leaves the line with no reply, takes nothing, and has no later commands run. If it had sent over 64 KB of those, its leaving may go unnoticed, and it's given a batch. At a shutdown, waiting senders get `none`.
 - Batch ids count up from a random number, so an id from before a restart is refused.
-- A sender's name is only a label, of up to 64 letters, digits, `-`, `_` and `.`.
+- A sender's name has up to 64 letters, digits, `-`, `_` and `.`, and case matters. In `next` or `ack`, any other makes a bad command. Nothing stops two senders from using the same one.
+- An `ack` of an id that isn't in flight gets `error no such batch`, whatever the name.
 - A line that isn't a command, or is over 256 bytes, gets an error and closes the connection. Numbers go up to 2^63 - 1.
 - If there's no room for a connection, or for a long reply after a wait, the client gets `error server full` and the connection is closed. Other errors leave it open.
 - A connection is closed after 60 seconds of silence before its first command, or partway through a line. Otherwise it may stay silent, so a tracker with nothing to report yet should send `status`. It's also closed if a reply can't be sent for 60 seconds.

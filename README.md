@@ -23,7 +23,7 @@ Each command is one line, and gets one line in reply. Commands may be pipelined,
 |-|-|
 | `write PAGE GENERATION` | `ok`, or `stale LATEST` if the generation isn't above the page's latest |
 | `next SENDER [WAIT_MS]` | `batch ID PAGE:GENERATION …`, or `none` once `WAIT_MS` has passed. Senders wait in line, by default with no limit |
-| `ack ID SENDER` | `ok`. Send it once all of the batch's pages have landed |
+| `ack ID SENDER` | `ok`, or `error batch held by NAME` if `SENDER` isn't exactly the name that took the batch. Send it, on any connection, once all of the batch's pages have landed |
 | `set batch_size PAGES`, `set byte_budget BYTES` | `ok` |
 | `status` | The counts, rates and limits, as below |
 | `page PAGE` | The page's state, and its latest and acknowledged generations |
@@ -49,14 +49,16 @@ Here is a session, such as one with `nc 127.0.0.1 9000`. Your batch ids will dif
 
 Rates are averages over the last five seconds. `dirtied` counts the writes that make a page need one more copy, and `sent` counts acknowledged pages, so the migration is catching up while `sent` is higher. `complete` covers the writes reported so far, so pause the guest and wait for the tracker's replies before you rely on it.
 
-**If a sender dies,** its batch stays in flight. Make sure that it has stopped copying, find the batch with `batches`, and have another sender `show` it, copy it and `ack` it.
+**Give each sender a name of its own.** The name is all that stops a wrong id from releasing another sender's pages.
+
+**If a sender dies,** its batch stays in flight. Make sure that it has stopped copying, find the batch with `batches`, and have another sender `show` it and copy it. Then `ack` it under the dead sender's name, which `batches` shows.
 
 ## What's proved
 
 These hold of the state that the connections share, for any sequence of writes, batches, acknowledgments and changes of limits:
 
 - No page is in two batches in flight, or twice in one.
-- A batch stays in flight, unchanged, until it's acknowledged. Its id is then never used again while the server runs, so a repeated `ack` changes nothing.
+- A batch stays in flight, unchanged, until it's acknowledged with its id and its holder's name. Any other `ack` changes no page, count or rate. The id is then never used again while the server runs, so a repeated `ack` changes nothing.
 - An acknowledgment queues again exactly those of the batch's pages that were rewritten in flight, and reports just those as requeued, with their newest generations.
 - A batch carries the newest generation that each page had when the batch was made, and pages go out in the order they were queued.
 - A page's acknowledged generation never goes backward.
@@ -85,6 +87,6 @@ No index or sum in the server's own code can panic, apart from 64-bit counters t
 - The lines that the log writes, and that a log which nobody reads doesn't hold the server up.
 - That a guest which the server starts with fits in memory, even with all of its pages in flight.
 - The rates, the count of waiting senders, the order of `batches`, timeouts, shutdown, and refusing an id from before a restart.
-- That concurrent clients' replies fit one sequential order, also when the limits change, and senders disconnect, repeat an `ack` or finish each other's batches.
+- That concurrent clients' replies fit one sequential order, also when the limits change, and senders disconnect, repeat an `ack`, give a wrong id or finish each other's batches.
 
 The server takes an `ack` on trust. Nothing checks that the pages did land, or that a sender whose batch was taken over has stopped copying.

@@ -3,7 +3,7 @@ import server/waiters { Waiters }
 import ./limits { InvalidLimits, LimitChange, Limits, max_batch_size }
 import ./meter { Meter }
 import ./migration {
-  Acknowledgment, Batch, Migration, Progress, acknowledges, hands_out, keeps_flights, moves_forward,
+  AckOutcome, Batch, Migration, Progress, acknowledges, hands_out, keeps_flights, moves_forward,
   sets_limit,
 }
 import ./page_table { BatchId, Generation, Page, WriteOutcome, records_write }
@@ -84,13 +84,17 @@ pub fn State.take_batch(edit self, sender: Str) -> Batch? {
   @migration.take_batch(sender)
 }
 
-pub fn State.acknowledge(edit self, id: BatchId, sender: Str) -> Acknowledgment? {
+pub fn State.acknowledge(edit self, id: BatchId, sender: Str) -> AckOutcome {
   claim acknowledges(old @migration, @migration, id, sender, result)
+  claim result is :landed(_) or identical(self, old self)
 
-  acknowledgment = try @migration.acknowledge(id, sender)
-  @sent.add(Clock.monotonic(), acknowledgment.batch.copies.size)
-  @wake_sender()
-  acknowledgment
+  outcome = @migration.acknowledge(id, sender)
+  if outcome is :landed(acknowledgment) {
+    @sent.add(Clock.monotonic(), acknowledgment.batch.copies.size)
+    @wake_sender()
+  }
+
+  outcome
 }
 
 pub fn State.set_limit(edit self, change: LimitChange) fails InvalidLimits {

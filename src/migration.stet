@@ -198,6 +198,8 @@ fn send_pages(edit guest: PageTable, id: BatchId, limit: Size) -> List<PageCopy>
 // `requeued` has the batch's pages that were rewritten in flight, with their new generations.
 pub data Acknowledgment { batch: Batch, requeued: List<PageCopy> }
 
+pub type AckOutcome = landed(Acknowledgment) | held_by(sender: Text) | no_such_batch
+
 // The batch that this sender held has landed, and the pages that are reported as requeued are those
 // that were rewritten, and those that joined the queue. Any other id or name changes nothing.
 pub spec fn acknowledges(
@@ -205,12 +207,15 @@ pub spec fn acknowledges(
   after: Migration,
   id: BatchId,
   sender: Str,
-  answer: Acknowledgment?,
+  outcome: AckOutcome,
 ) -> Bool {
-  reported =
-    answer else return before.batches.get(id)?.sender != sender and identical(after, before)
-  before.batches.get(id) == reported.batch
-    and reported.batch.sender == sender
+  batch = before.batches.get(id) else return outcome is :no_such_batch and identical(after, before)
+  if batch.sender != sender {
+    return outcome == :held_by(batch.sender) and identical(after, before)
+  }
+
+  outcome is :landed(reported)
+    and reported.batch == batch
     and after.is_spent(id)
     and keeps_other_batches(before, after, id)
     and have_landed(before.guest.pages, after.guest.pages, reported.batch.copies)
@@ -218,8 +223,8 @@ pub spec fn acknowledges(
     and after.guest.queued() == before.guest.queued() + page_numbers(reported.requeued)
 }
 
-// Records that a batch has landed. Returns none if no such batch is in flight.
-pub fn Migration.acknowledge(edit self, id: BatchId, sender: Str) -> Acknowledgment? {
+// Records that a batch has landed, if `sender` is the name that took it.
+pub fn Migration.acknowledge(edit self, id: BatchId, sender: Str) -> AckOutcome {
   claim acknowledges(old self, self, id, sender, result)
 
   // Whatever is asked, no other sender's batch leaves flight.
@@ -227,9 +232,10 @@ pub fn Migration.acknowledge(edit self, id: BatchId, sender: Str) -> Acknowledgm
     if held_id != id or held.sender != sender { @batches.get(held_id) == held }
   }
 
-  batch = try @batches.swap_remove(id)
+  if @batches.get(id) is some(held) and held.sender != sender { return :held_by(held.sender) }
+  batch = @batches.swap_remove(id) else return :no_such_batch
   requeued = land_pages(edit @guest, batch)
-  Acknowledgment { batch, requeued }
+  :landed(Acknowledgment { batch, requeued })
 }
 
 // The copies' generations are now acknowledged, and only their pages have changed.

@@ -29,7 +29,7 @@ test "no batch is handed out while too many are in flight" {
   var migration = new_migration(max_batches_in_flight + 1, batch_size: 1)
   for page in 0..max_batches_in_flight { expect migration.next() == [(page, 0)] }
   expect migration.next() == []
-  expect migration.acknowledge(7, "ann") is not none
+  expect migration.acknowledge(7, "ann") is :landed(_)
   expect migration.next() == [(max_batches_in_flight, 0)]
 }
 
@@ -39,7 +39,8 @@ test "a page rewritten in flight waits for its acknowledgment, then goes out at 
   expect migration.write(1, 3) == :dirtied
   expect migration.next() == []
 
-  expect migration.acknowledge(1, "ann")?.requeued == [PageCopy { page: 1, generation: 3 }]
+  expect migration.acknowledge(1, "ann") is :landed(reported)
+    and reported.requeued == [PageCopy { page: 1, generation: 3 }]
   expect migration.guest.pages[1].acknowledged == 0
   expect migration.write(1, 4) == :already_dirty
   expect migration.next() == [(1, 4)]
@@ -48,11 +49,11 @@ test "a page rewritten in flight waits for its acknowledgment, then goes out at 
 test "a repeated acknowledgment doesn't count for the page's next copy" {
   var migration = new_migration(1, batch_size: 1)
   expect migration.next() == [(0, 0)]
-  expect migration.acknowledge(1, "ann") is not none
+  expect migration.acknowledge(1, "ann") is :landed(_)
   expect migration.write(0, 1) == :dirtied
   expect migration.next() == [(0, 1)]
 
-  expect migration.acknowledge(1, "ann") is none
+  expect migration.acknowledge(1, "ann") is :no_such_batch
   expect migration.guest.pages[0] == Page { latest: 1, acknowledged: 0, phase: :in_flight(2, 1) }
 }
 
@@ -85,9 +86,9 @@ test "a migration agrees with the model" (steps: List<Step>) {
       :next(sender) => expect migration.next(sender.label) == model.next(sender.label)
       :ack(id, sender) => {
         already_queued = model.queue.size
-        acknowledgment = migration.acknowledge(id, sender.label)
-        expect (acknowledgment is not none) == model.ack(id, sender.label)
-        if acknowledgment is some(reported) {
+        outcome = migration.acknowledge(id, sender.label)
+        expect (outcome is :landed(_)) == model.ack(id, sender.label)
+        if outcome is :landed(reported) {
           expect reported.requeued == model.queue[already_queued..].map(page => PageCopy {
             page,
             generation: model.latest[page],

@@ -1,7 +1,7 @@
 // The text of commands and replies. README.md describes them.
 import ./hub { Status }
 import ./limits { LimitChange }
-import ./migration { Batch }
+import ./migration { AckOutcome, Batch }
 import ./page_table { BatchId, Generation, Page, WriteOutcome }
 
 const max_name_size = 64
@@ -49,6 +49,14 @@ pub fn write_reply(outcome: WriteOutcome) -> Text {
     :dirtied | :already_dirty => "ok"
     :stale(latest) => "stale {latest}"
     :no_such_page => "error no such page"
+  }
+}
+
+pub fn ack_reply(outcome: AckOutcome) -> Text {
+  match outcome {
+    :landed(_) => "ok"
+    :held_by(sender) => "error batch held by {sender}"
+    :no_such_batch => "error no such batch"
   }
 }
 

@@ -9,6 +9,7 @@ test "a command carries the numbers that were given" (first: Number, second: Num
 }
 
 expect parse_command("next ann") == :next("ann", forever)
+expect parse_command("ack -1 ann") is none
 
 test "a command with a word too many is refused" {
   line = each(

@@ -64,7 +64,7 @@ fn run_command(edit connection: listener.Connection, command: Command) -> Text {
   claim if command is :ack(_, _) {
     Hub.acknowledge.calls.size == 1
       and succeeds
-      and (result == "ok") == (Hub.acknowledge returned some(_))
+      and (result == "ok") == (Hub.acknowledge returned :landed(_))
   }
 
   claim if command is :set(_) {
@@ -90,9 +90,9 @@ fn run_command(edit connection: listener.Connection, command: Command) -> Text {
   }
 
   // The log is given what the hub reported, and nothing else.
-  claim before journal.batch_acknowledged(reported) { Hub.acknowledge returned some(reported) }
+  claim before journal.batch_acknowledged(reported) { Hub.acknowledge returned :landed(reported) }
   claim before journal.batch_taken(batch) { Hub.take_batch returned some(batch) }
-  claim after Hub.acknowledge(_, _) returned some(reported) {
+  claim after Hub.acknowledge(_, _) returned :landed(reported) {
     journal.batch_acknowledged(reported) called
   }
 
@@ -107,8 +107,9 @@ fn run_command(edit connection: listener.Connection, command: Command) -> Text {
       protocol.batch_reply(batch)
     }
     :ack(id, sender) => {
-      journal.batch_acknowledged(Hub.acknowledge(id, sender) else return "error no such batch")
-      "ok"
+      outcome = Hub.acknowledge(id, sender)
+      if outcome is :landed(acknowledgment) { journal.batch_acknowledged(acknowledgment) }
+      protocol.ack_reply(outcome)
     }
     :set(change) => {
       Hub.set_limit(change) catch e { return "error {e}" }

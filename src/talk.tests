@@ -102,9 +102,8 @@ fn run_unreliable_sender(name: Str) -> List<Exchange> {
     exchanges.push(next)
     if batch_id(next) is some(id) {
       ids.push(id)
-      if Sim.below(2) == 0 {
-        exchanges.push(ask(name, :ack(id + sim.one_of([-1, 1]), name)))
-      }
+      wrong_id = if id == 0 { 1 } else { id + sim.one_of([-1, 1]) }
+      if Sim.below(2) == 0 { exchanges.push(ask(name, :ack(wrong_id, name))) }
 
       match Sim.below(4) {
         0 => close(name)
