@@ -34,6 +34,13 @@ fn status(names: Str) -> Text {
   fields.filter(field => names.words().has(field.cut('=').0)).join(" ")
 }
 
+// Takes and acknowledges all that's dirty.
+fn finish_pages() {
+  while ask("finisher", "next finisher 0").words().get(1) is some(id) {
+    expect ask("finisher", "ack {id} finisher") == "ok"
+  }
+}
+
 test "a write is recorded only if it's newer, and inside the guest" {
   with_server("--pages 4", () => {
     expect ask("tracker", "write 3 5") == "ok"
@@ -144,6 +151,18 @@ test "migration is complete only while every latest generation is acknowledged" 
     expect status(counts) == "complete=true dirty=0 in_flight=0 done=3"
     expect ask("tracker", "write 0 1") == "ok"
     expect status(counts) == "complete=false dirty=1 in_flight=0 done=2"
+  })
+}
+
+test "migration isn't complete after a bad line has cut off a tracker's later writes" {
+  with_server("--pages 3", () => {
+    finish_pages()
+    reply = write_bytes("tracker", "write 0 1\nwrite 1 x\nwrite 2 1\n", 1s)
+    expect reply.bytes() == "ok\nerror bad command\n" and reply.is_closed()
+    (id, pages) = take_batch("ann")
+    expect pages == "0:1"
+    expect ask("ann", "ack {id} ann") == "ok"
+    expect status("complete dirty in_flight done") == "complete=false dirty=0 in_flight=0 done=3"
   })
 }
 
