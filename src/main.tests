@@ -1,4 +1,5 @@
 // These tests run the real main on a simulated network and clock.
+import net
 import server/scenarios {
   checkpoint, close, kill, run_command, send_sigterm, start, wait, write_bytes,
 }
@@ -163,6 +164,52 @@ test "migration isn't complete after a bad line has cut off a tracker's later wr
     expect pages == "0:1"
     expect ask("ann", "ack {id} ann") == "ok"
     expect status("complete dirty in_flight done") == "complete=false dirty=0 in_flight=0 done=3"
+  })
+}
+
+// With three pages, page 3 doesn't exist, and generation 0 is always stale.
+type Few = Int where 0 <= it <= 3
+type Line = write(page: Few, generation: Few) | query | bad | overlong
+type Ending = stays_open | closes | resets | closes_partway | stalls_partway
+data Client { lines: List<Line>, ending: Ending }
+
+fn Line.text(self) -> Text {
+  match self {
+    :write(page, generation) => "write {page} {generation}\n"
+    :query => "status\n"
+    :bad => "write 1 x\n"
+    :overlong => "write 1 {"0".repeat(300)}\n"
+  }
+}
+
+// Sends all of its lines at once, and reads the replies. Returns the socket if it's left open.
+fn Client.run(self) -> net.Conn? {
+  socket = net.connect("127.0.0.1", scenarios.port)
+  _ = Net.write(socket, @lines.map(line => line.text()).join(""))
+  if @ending is :closes_partway | :stalls_partway { _ = Net.write(socket, "write 2 9") }
+  var replies = List<u8>()
+  while tasks.limit_waits(1s, () => Net.read(socket, edit replies, 1 << 16)) is :ok(_) {}
+  if @ending is :resets { Net.reset_on_close(socket) }
+  if @ending is :stays_open | :stalls_partway { socket } else { none }
+}
+
+fn Client.is_broken_tracker(self) -> Bool {
+  refused = @lines.find_where(line => line is :bad | :overlong)
+  were_run = @lines[..(refused else @lines.size)]
+  were_run.any(line => line is :write(_, _))
+    and (refused is not none or @ending is not :stays_open | :closes)
+}
+
+test "however clients end, migration completes exactly if no tracker broke" (
+  clients: List<Client>,
+) {
+  with_server("--pages 3", () => {
+    sockets = tasks.map(clients, client => client.run())
+    wait(2m)
+    finish_pages()
+    broken = clients.count(client => client.is_broken_tracker())
+    expect status("complete done") == "complete={broken == 0} done=3"
+    _ = take sockets
   })
 }
 
