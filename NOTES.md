@@ -4,7 +4,6 @@
 - **What happens to a batch whose sender dies?** The spec queues a page again only after its earlier copy is acknowledged, and a sender that has lost its connection may still be copying. So the batch stays in flight, with no timeout, until someone acknowledges it. Whoever takes it over has to know that the first sender has stopped, which the server can't check.
 - **Does a page that the guest never writes need sending?** We assume so: every page starts dirty, at generation 0. Otherwise a server that had just started would call the migration complete.
 - **Can two writes to a page share a generation?** We assume not. A write whose generation isn't above the page's latest changes nothing, and the tracker is told `stale`. A tracker that numbers its writes by round, or from 0, would lose some, and the migration could still be called complete. The alternative is to send the page again for an equal generation.
-- **Must a tracker read its replies?** We assume so. One that sends its writes and disconnects loses those that the server hadn't reached, and the migration can be called complete without them. One that sends several hundred thousand before it reads is blocked, and then cut off. The alternative is a command that takes writes without replying to each.
 - **Should a migration survive a restart?** We assume not. Every page then goes out again at generation 0, so the destination has to start afresh too.
 - **Is a log line for each page worth its cost?** We assume so. But every client waits while a batch is logged: about 0.1 seconds for 65,536 pages to a file, and far longer to a slow terminal. And a pipe's reader that falls behind loses lines. The alternative is one line for each batch, without its pages.
 - **Is the byte budget for each batch, or for each second?** We assume each batch, counting the pages' bytes alone.
@@ -18,12 +17,17 @@
 6. No write is forgotten: a page whose latest generation isn't acknowledged is queued or in flight.
 7. A sender whose `next` is refused holds no batch because of it.
 8. A batch leaves flight only by an `ack` that gives both its id and its holder's name.
+9. Once the server has seen a tracker break, it doesn't report the migration complete until it's told `resynced`.
+10. With no broken tracker, the migration is complete exactly when every page's latest generation is acknowledged and nothing is in flight.
 
 ## Other rules
 - Pages go out in the order they became dirty, and a rewrite doesn't move a page in the queue. A batch leaves as soon as one page is dirty, without waiting to fill.
 - A new limit applies from the next batch. Batches in flight stay as they are, also in `show`.
 - At most 10,000 batches are in flight. Beyond that, senders wait for an acknowledgment.
 - A sender that disconnects or closes its sending side while it waits leaves the line with no reply, takes nothing, and has no later commands run. If it had sent over 64 KB of those, its leaving may go unnoticed, and it's given a batch. At a shutdown, waiting senders get `none`.
+- A tracker that leaves while it waits in `next` is broken, since that line was never answered. So is one that sends several hundred thousand writes before it reads, which is blocked and then cut off.
+- A reply counts as answered once the system has taken it. So a tracker that closes without reading may still end cleanly, but only if all of its lines were run.
+- `resynced` clears only the breaks that the server has seen so far, and a tracker that sends it is still a tracker.
 - Batch ids count up from a random number, so an id from before a restart is refused.
 - A sender's name has up to 64 letters, digits, `-`, `_` and `.`, and case matters. In `next` or `ack`, any other makes a bad command. Nothing stops two senders from using the same one.
 - An `ack` of an id that isn't in flight gets `error no such batch`, whatever the name.

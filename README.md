@@ -13,7 +13,7 @@ Allow 120 bytes of memory for each page, and 16 MB more. The server doesn't star
 
 Every page starts dirty, at generation 0. Nothing is saved, so a restart begins a new migration. Any client may send any command, so listen only where the test's own machines can connect.
 
-The log is JSON on standard error, with a line for each page that's batched, acknowledged or requeued. Other clients wait while a batch is logged, so with large batches, set `LOG_LEVEL=warn` to leave those out.
+The log is JSON on standard error, with a line for each page that's batched, acknowledged or requeued, and a warning for each broken tracker. Other clients wait while a batch is logged, so with large batches, set `LOG_LEVEL=warn` to leave the pages out.
 
 ## The protocol
 
@@ -25,6 +25,7 @@ Each command is one line, and gets one line in reply. Commands may be pipelined,
 | `next SENDER [WAIT_MS]` | `batch ID PAGE:GENERATION …`, or `none` once `WAIT_MS` has passed. Senders wait in line, by default with no limit |
 | `ack ID SENDER` | `ok`, or `error batch held by NAME` if `SENDER` isn't exactly the name that took the batch. Send it, on any connection, once all of the batch's pages have landed |
 | `set batch_size PAGES`, `set byte_budget BYTES` | `ok` |
+| `resynced` | `ok`. It says that every unanswered write has been sent again, and sets `broken_trackers` to 0 |
 | `status` | The counts, rates and limits, as below |
 | `page PAGE` | The page's state, and its latest and acknowledged generations |
 | `batches` | `batches ID:SENDER …`, for those in flight, oldest first |
@@ -45,9 +46,19 @@ Here is a session, such as one with `nc 127.0.0.1 9000`. Your batch ids will dif
     > ack 5171 bob
     ok
     > status
-    status complete=true dirty=0 in_flight=0 done=3 writes_per_second=0.2 dirtied_per_second=0.2 sent_per_second=0.8 waiting_senders=0 batch_size=256 byte_budget=1048576
+    status complete=true dirty=0 in_flight=0 done=3 writes_per_second=0.2 dirtied_per_second=0.2 sent_per_second=0.8 waiting_senders=0 batch_size=256 byte_budget=1048576 broken_trackers=0
 
 Rates are averages over the last five seconds. `dirtied` counts the writes that make a page need one more copy, and `sent` counts acknowledged pages, so the migration is catching up while `sent` is higher. `complete` covers the writes reported so far, so pause the guest and wait for the tracker's replies before you rely on it.
+
+**If a tracker's connection breaks,** writes may have been lost. A connection is a tracker once the server has run a `write` from it, whatever the reply. It ends cleanly if the client closes after whole lines, all of which were run and answered. Any other end but the server's own shutdown breaks it: a reset, a reply that can't be sent, a timeout, half a line, a bad or overlong line, or lack of memory. Each adds one to `broken_trackers`, and while that's above 0, `status` says `complete=false`. Everything else goes on as usual. To recover:
+
+1. Connect again, and send every write whose reply you didn't read. One that had arrived after all gets `stale`, which does no harm.
+2. Read all of the replies.
+3. Send `resynced`. It clears the count for all trackers, so if several broke, wait until each has caught up.
+
+If the server only notices the old connection's end after that, the count goes up again and needs another `resynced`.
+
+The server can't know of writes that were never sent, or of a connection that broke before its first `write` was run. So a tracker should recover in this way after any lost connection, even if `broken_trackers` is 0.
 
 **Give each sender a name of its own.** The name is all that stops a wrong id from releasing another sender's pages.
 
@@ -65,13 +76,13 @@ These hold of the state that the connections share, for any sequence of writes, 
 - The limits start as the options give them, and only `set` changes them. It puts the given value in force and leaves the other limits alone. A value that can't work is refused, and changes nothing.
 - A batch is within the batch size and byte budget that held before it was made, is as full as they and the dirty pages allow, and has only pages of the guest. One can be taken whenever a page is dirty and fewer than 10,000 are in flight.
 - Any change that makes a batch available wakes the line of waiting senders, and the line is given a turn exactly when one is available.
-- The counts of dirty, in-flight and done pages are exact, and migration is complete exactly when every page's latest generation is acknowledged and nothing is in flight.
+- The counts of dirty, in-flight and done pages are exact, and migration is complete exactly when every page's latest generation is acknowledged, nothing is in flight and `broken_trackers` is 0.
 - A write to a page of the guest is recorded exactly when its generation is newer, and a page whose latest generation isn't acknowledged is always queued or in flight.
 
 These hold of each command, once it's parsed:
 
 - It's run at most once, and its reply is passed to the connection before the next is run.
-- Nothing but a command changes that state, and only with the values that it gives.
+- Nothing but a command or a broken tracker changes that state, and a command only with the values that it gives.
 - The reply to `write`, `ack` or `set` is `ok` exactly when the change was made.
 - `next` takes at most one batch. Once it has, it isn't refused, and its reply is written from that batch. A connection that ends first leaves the batch in flight.
 - `show` looks up only the batch that was asked for, and its reply is written from the one that it finds.
@@ -89,4 +100,4 @@ No index or sum in the server's own code can panic, apart from 64-bit counters t
 - The rates, the count of waiting senders, the order of `batches`, timeouts, shutdown, and refusing an id from before a restart.
 - That concurrent clients' replies fit one sequential order, also when the limits change, and senders disconnect, repeat an `ack`, give a wrong id or finish each other's batches.
 
-The server takes an `ack` on trust. Nothing checks that the pages did land, or that a sender whose batch was taken over has stopped copying.
+The server takes `ack` and `resynced` on trust. Nothing checks that the pages did land, that a sender whose batch was taken over has stopped copying, or that lost writes were sent again.

@@ -20,6 +20,8 @@ pub shared port Hub = State {
   take_batch,
   acknowledge,
   set_limit,
+  count_broken_tracker,
+  mark_resynced,
   status,
   page,
   batch_size,
@@ -40,9 +42,14 @@ pub type State {
   claim every method { moves_forward(old @migration, @migration) }
   claim every method except [set_limit] { @migration.limits == old @migration.limits }
   claim every method except [acknowledge] { keeps_flights(old @migration, @migration) }
-  claim every method except [write, take_batch, acknowledge, set_limit] {
-    identical(@migration, old @migration)
-  }
+  claim every method except [
+    write,
+    take_batch,
+    acknowledge,
+    set_limit,
+    count_broken_tracker,
+    mark_resynced,
+  ] { identical(@migration, old @migration) }
 
   // Whatever makes a batch ready wakes the line. If more is ready once a sender has taken its
   // batch, server/waiters gives the next one its turn.
@@ -103,6 +110,14 @@ pub fn State.set_limit(edit self, change: LimitChange) fails InvalidLimits {
 
   @migration.set_limit(change)
 }
+
+// Returns the new count.
+pub fn State.count_broken_tracker(edit self) -> Int {
+  @migration.count_broken_tracker()
+  @migration.broken_trackers
+}
+
+pub fn State.mark_resynced(edit self) { @migration.mark_resynced() }
 
 pub data Status {
   progress: Progress,

@@ -1,4 +1,4 @@
-// Logs each page of a batch as it's handed out, acknowledged or requeued.
+// Logs each page of a batch as it's handed out, acknowledged or requeued, and each broken tracker.
 import logging
 import ./migration { Acknowledgment, Batch }
 import ./page_table { PageCopy }
@@ -9,6 +9,10 @@ pub fn batch_acknowledged(acknowledgment: Acknowledgment) {
   batch = acknowledgment.batch
   log_pages("page acknowledged", batch, batch.copies)
   log_pages("page requeued", batch, acknowledgment.requeued)
+}
+
+pub fn tracker_broke(broken_trackers: Int) {
+  logging.log(:warn, "broken tracker", numbers: [("broken_trackers", broken_trackers)])
 }
 
 fn log_pages(message: LogLine, batch: Batch, copies: [PageCopy]) {

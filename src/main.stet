@@ -14,6 +14,7 @@ import ./limits { Limits, PageSize }
 import ./migration { Migration, max_memory }
 import ./page_table { PageCount }
 import ./talk
+import ./trackers
 
 // Hands batches of a guest's dirty pages to sender connections.
 data Options is cli.Cli {
@@ -24,8 +25,8 @@ data Options is cli.Cli {
   byte_budget: Int = 1_048_576,  // the most bytes of pages in a batch
 }
 
-// Nothing but a client's command reaches the hub.
-claim never uses Hub except [talk.run_command]
+// Nothing but a client's command, or a tracker's breaking, reaches the hub.
+claim never uses Hub except [talk.run_command, trackers.report_break]
 
 // The exit code is 2 for a bad option, and 1 for any other failure.
 fn main() {

@@ -1,7 +1,7 @@
 // These tests run the real main on a simulated network and clock.
 import net
 import server/scenarios {
-  checkpoint, close, kill, run_command, send_sigterm, start, wait, write_bytes,
+  Checkpoint, checkpoint, close, kill, run_command, send_sigterm, start, wait, write_bytes,
 }
 
 with scenarios
@@ -18,6 +18,22 @@ fn ask(connection: Str, line: Str) -> Text {
 // Returns what has already arrived on a connection, with no time for a late wake-up.
 fn receive(connection: Str) -> Text {
   write_bytes(connection, "", 1ms).bytes().utf8_lossy().trim_suffix("\n")
+}
+
+// Asks on a new connection, and resets that once the reply has come.
+fn ask_and_reset(line: Str) -> Text {
+  socket = net.connect("127.0.0.1", scenarios.port) catch _ { panic("no connection") }
+  Net.reset_on_close(socket)
+  _ = Net.write(socket, "{line}\n")
+  var reply = List<u8>()
+  _ = Net.read(socket, edit reply, 1 << 16)
+  _ = take socket
+  wait(1s)
+  reply.utf8_lossy().trim_suffix("\n")
+}
+
+fn warnings(since: Checkpoint) -> List<Text> {
+  since.log_lines().filter_map(line => Text(try line.cut_text(`"level":"warn",`).1))
 }
 
 // Splits a reply such as "batch 7 0:0 1:3" into its id and its pages.
@@ -155,15 +171,56 @@ test "migration is complete only while every latest generation is acknowledged" 
   })
 }
 
-test "migration isn't complete after a bad line has cut off a tracker's later writes" {
+test "after a bad line cuts a tracker off, migration isn't complete until it has resynced" {
+  counts = "complete dirty in_flight done broken_trackers"
   with_server("--pages 3", () => {
     finish_pages()
+    since = checkpoint()
     reply = write_bytes("tracker", "write 0 1\nwrite 1 x\nwrite 2 1\n", 1s)
     expect reply.bytes() == "ok\nerror bad command\n" and reply.is_closed()
     (id, pages) = take_batch("ann")
     expect pages == "0:1"
     expect ask("ann", "ack {id} ann") == "ok"
-    expect status("complete dirty in_flight done") == "complete=false dirty=0 in_flight=0 done=3"
+    expect status(counts) == "complete=false dirty=0 in_flight=0 done=3 broken_trackers=1"
+    expect warnings(since) == [`"msg":"broken tracker","broken_trackers":1}`]
+
+    expect ask("new tracker", "write 2 1\nresynced") == "ok\nok"
+    expect status(counts) == "complete=false dirty=1 in_flight=0 done=2 broken_trackers=0"
+    (resent, resent_pages) = take_batch("ann")
+    expect resent_pages == "2:1"
+    expect ask("ann", "ack {resent} ann") == "ok"
+    expect status(counts) == "complete=true dirty=0 in_flight=0 done=3 broken_trackers=0"
+  })
+}
+
+test "a tracker that closes cleanly isn't counted, and nor is any client that hasn't written" {
+  with_server("--pages 3", () => {
+    finish_pages()
+    expect ask("tracker", "write 0 1") == "ok"
+    close("tracker")
+    expect ask("stranger", "status").ends_with(" byte_budget=1048576 broken_trackers=0")
+    expect ask("stranger", "hello") == "error bad command"
+    (id, pages) = parse_batch(ask_and_reset("next ann"))
+    expect pages == "0:1"
+    expect status("broken_trackers") == "broken_trackers=0"
+    expect ask("bob", "ack {id} ann") == "ok"
+    expect status("complete") == "complete=true"
+  })
+}
+
+test "a tracker whose write was refused still counts, and one resynced clears them all" {
+  counts = "complete done broken_trackers"
+  with_server("--pages 3", () => {
+    finish_pages()
+    expect ask("tracker", "write 0 0") == "stale 0"
+    expect write_bytes("tracker", "write 1 5", 1s).bytes() == ""
+    close("tracker")
+    expect ask_and_reset("write 9 1") == "error no such page"
+    expect status(counts) == "complete=false done=3 broken_trackers=2"
+    for _ in 0..2 {
+      expect ask("operator", "resynced") == "ok"
+      expect status(counts) == "complete=true done=3 broken_trackers=0"
+    }
   })
 }
 
@@ -204,11 +261,14 @@ test "however clients end, migration completes exactly if no tracker broke" (
   clients: List<Client>,
 ) {
   with_server("--pages 3", () => {
+    since = checkpoint()
     sockets = tasks.map(clients, client => client.run())
     wait(2m)
     finish_pages()
     broken = clients.count(client => client.is_broken_tracker())
-    expect status("complete done") == "complete={broken == 0} done=3"
+    expect status("complete done broken_trackers")
+      == "complete={broken == 0} done=3 broken_trackers={broken}"
+    expect warnings(since).size == broken
     _ = take sockets
   })
 }

@@ -20,8 +20,10 @@ pub type Migration {
   pub readonly limits: Limits,
   pub readonly guest: PageTable,
   pub readonly batches: Map<BatchId, Batch> = Map(),  // those in flight
+  pub readonly broken_trackers: Int = 0,              // since the last resync
   next_id: BatchId,
 }
+  claim @broken_trackers >= 0
   claim @batches.size <= max_batches_in_flight
   claim every id, batch in @batches {
     batch.id == id and id < @next_id and 0 < batch.copies.size <= max_batch_size
@@ -277,13 +279,22 @@ fn land_pages(edit guest: PageTable, batch: Batch) -> List<PageCopy> {
   requeued
 }
 
+// Records that a tracker may have sent writes that never arrived.
+pub fn Migration.count_broken_tracker(edit self) { @broken_trackers += 1 }
+
+// Records that every unanswered write has been sent again.
+pub fn Migration.mark_resynced(edit self) { @broken_trackers = 0 }
+
 // Each page counts once. One that has been rewritten in flight is still in flight.
-pub data Progress { dirty: Int, in_flight: Int, done: Int, is_complete: Bool }
+pub data Progress { dirty: Int, in_flight: Int, done: Int, broken_trackers: Int, is_complete: Bool }
 
 pub spec fn Progress.describes(self, migration: Migration) -> Bool {
   pages = migration.guest.pages
   @is_complete
-      == (migration.batches.is_empty() and every page in pages { page.acknowledged == page.latest })
+      == (migration.broken_trackers == 0
+        and migration.batches.is_empty()
+        and every page in pages { page.acknowledged == page.latest })
+    and @broken_trackers == migration.broken_trackers
     and @dirty == pages.count(page => page.phase is :dirty)
     and @in_flight == pages.count(page => page.phase is :in_flight(_, _))
     and @done == pages.count(page => page.acknowledged == page.latest)
@@ -297,6 +308,7 @@ pub fn Migration.progress(self) -> Progress {
     dirty,
     in_flight: @guest.in_flight,
     done: @guest.pages.size - dirty - @guest.in_flight,
-    is_complete: dirty == 0 and @batches.is_empty(),
+    broken_trackers: @broken_trackers,
+    is_complete: dirty == 0 and @batches.is_empty() and @broken_trackers == 0,
   }
 }

@@ -14,6 +14,7 @@ pub type Command =
   | next(sender: Text, timeout: Duration)
   | ack(id: BatchId, sender: Text)
   | set(LimitChange)
+  | resynced
   | status
   | page(Int)
   | batches
@@ -28,6 +29,7 @@ pub fn parse_command(line: [u8]) -> Command? {
     ["ack", id, sender] if is_name(sender) => :ack(try parse_number(id), sender)
     ["set", "batch_size", pages] => :set(:batch_size(try parse_number(pages)))
     ["set", "byte_budget", bytes] => :set(:byte_budget(try parse_number(bytes)))
+    ["resynced"] => :resynced
     ["status"] => :status
     ["page", page] => :page(try parse_number(page))
     ["batches"] => :batches
@@ -88,6 +90,7 @@ pub fn status_reply(status: Status) -> Text {
     "waiting_senders={status.waiting_senders}",
     "batch_size={status.limits.batch_size}",
     "byte_budget={status.limits.byte_budget}",
+    "broken_trackers={progress.broken_trackers}",
   ].join(" ")
 }
 

@@ -18,6 +18,7 @@ test "a command with a word too many is refused" {
     "ack 1 ann",
     "set batch_size 1",
     "set byte_budget 1",
+    "resynced",
     "status",
     "page 1",
     "batches",

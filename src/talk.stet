@@ -9,6 +9,7 @@ import ./limits { max_batch_size }
 import ./migration { Batch }
 import ./page_table { PageCount }
 import ./protocol { Command }
+import ./trackers { Tracker, excuse }
 
 const max_line_size = 256
 const memory_per_item = 128  // About what each page or batch adds to the cost of a long reply.
@@ -21,6 +22,19 @@ pub const options: listener.Options = listener.Options {
 }
 
 pub fn handle_connection(edit connection: listener.Connection) {
+  var tracker: Tracker? = none
+  answer_lines(edit connection, edit tracker) catch reason {
+    if is_shutdown(reason) { excuse(tracker.take()) }
+    fail reason
+  }
+}
+
+// A shutdown cancels a connection that's stuck on a reply, which then fails as if it were reset.
+fn is_shutdown(reason: listener.EndReason) -> Bool {
+  reason is :draining or (listener.is_stopping() and tasks.is_canceled())
+}
+
+fn answer_lines(edit connection: listener.Connection, edit tracker: Tracker?) {
   claim before run_command(_, command) {
     last protocol.parse_command returned some(parsed) and parsed == command
   }
@@ -35,10 +49,23 @@ pub fn handle_connection(edit connection: listener.Connection) {
 
   loop {
     connection.mark_idle()
-    line = connection.read_line(max_line_size)
+    line = connection.read_line(max_line_size) catch reason {
+      // The client has closed after a whole line. That's a clean end, once it has every reply.
+      if reason is :closed and connection.buffered_size() == 0 {
+        connection.flush()
+        excuse(tracker.take())
+      }
+
+      fail reason
+    }
 
     // A bad line closes the connection, since the client may be speaking some other protocol.
-    command = protocol.parse_command(line) else return connection.send("error bad command\n")
+    command = protocol.parse_command(line) else {
+      tracker = none  // This counts the break now, since the reply may have to wait.
+      return connection.send("error bad command\n")
+    }
+
+    if command is :write(_, _) and tracker is none { tracker = Tracker() }
 
     // A tracker is silent for as long as its guest is, and a sender while it copies.
     connection.idle_timeout = forever
@@ -113,6 +140,10 @@ fn run_command(edit connection: listener.Connection, command: Command) -> Text {
     }
     :set(change) => {
       Hub.set_limit(change) catch e { return "error {e}" }
+      "ok"
+    }
+    :resynced => {
+      Hub.mark_resynced()
       "ok"
     }
     :status => protocol.status_reply(Hub.status())

@@ -214,7 +214,10 @@ fn fits(edit model: Model, exchange: Exchange) -> Bool {
       (dirty, in_flight, done) = model.counts()
       reply.starts_with(
         "status complete={model.is_complete()} dirty={dirty} in_flight={in_flight} done={done} "
-      ) and reply.ends_with(" batch_size={model.batch_size} byte_budget={model.byte_budget}")
+      )
+        and reply.ends_with(
+          " batch_size={model.batch_size} byte_budget={model.byte_budget} broken_trackers=0"
+        )
     }
     :batches => reply.starts_with("batches")
       and listed_holders(reply) == model.ids_in_flight().map(id => (id, model.senders[id]))

@@ -1,5 +1,4 @@
 // Breaks trackers' connections to the built server, to see how real sockets end.
-import error
 import exec
 import net
 import settings
@@ -7,20 +6,6 @@ import tasks
 import server/listener { Connection }
 
 const page_count = 1000
-
-fn with_server(port: net.Port, scene: fn(edit Connection) fails listener.EndReason | error.Error) {
-  program = Env.get("PROGRAM") else panic("PROGRAM isn't set")
-  command = exec.any_program(program, ["--listen", "127.0.0.1:{port}", "--pages", "{page_count}"])
-  :started(server) = exec.start(command, exec.Start { output: :pipe, error: :discard })
-    else panic("the program didn't run")
-  if Exec.stream(server, :output)?.next() is none { panic("the server didn't start") }
-
-  socket = net.connect("127.0.0.1", port)
-  var operator = listener.wrap_outgoing(socket.id(), 60s)
-  finish_pages(edit operator)
-  scene(edit operator)
-  _ = exec.stop(server, :kill, 10s)
-}
 
 fn ask(edit connection: Connection, line: Str) -> Text {
   connection.send("{line}\n")
@@ -50,17 +35,72 @@ fn expect_lost_writes_are_noticed(port: net.Port, edit operator: Connection) {
   tracker = net.connect("127.0.0.1", port)
   _ = Net.write(tracker, write_every_page())
   _ = take tracker
-  _ = tasks.sleep(500ms)
+  _ = tasks.sleep(1s)
 
   finish_pages(edit operator)
   landed = count_landed(edit operator)
   status = ask(edit operator, "status")
-  if landed < page_count and not status.contains(" complete=false ") {
+  is_noticed = status.contains(" complete=false ") and status.ends_with(" broken_trackers=1")
+  if landed < page_count and not is_noticed {
     panic("{landed} writes landed, and the server says `{status}`")
   }
 }
 
+fn expect_recovery(port: net.Port, edit operator: Connection) {
+  socket = net.connect("127.0.0.1", port)
+  var tracker = listener.wrap_outgoing(socket.id(), 60s)
+  tracker.send(write_every_page())
+  for _ in 0..page_count {
+    reply = tracker.read_line(256).utf8_lossy()
+    if reply != "ok" and reply != "stale 1" { panic("a write that was sent again got `{reply}`") }
+  }
+
+  if ask(edit tracker, "resynced") != "ok" { panic("resynced was refused") }
+  _ = take socket
+  finish_pages(edit operator)
+  expect_status(edit operator, is_complete: true, broken_trackers: 0)
+  if count_landed(edit operator) != page_count { panic("a write never landed") }
+}
+
+// Gives the server time to see a connection end. Every page must be done.
+fn expect_status(edit operator: Connection, is_complete: Bool, broken_trackers: Int) {
+  _ = tasks.sleep(200ms)
+  for _ in 0..100 {
+    status = ask(edit operator, "status")
+    if status.starts_with("status complete={is_complete} dirty=0 in_flight=0 done={page_count} ")
+        and status.ends_with(" broken_trackers={broken_trackers}") {
+      return
+    }
+
+    _ = tasks.sleep(100ms)
+  }
+
+  panic("expected {broken_trackers} broken trackers, but got `{ask(edit operator, "status")}`")
+}
+
+// A reset between lines leaves nothing unread, so only the socket's error tells it from a close.
+fn expect_reset_is_noticed(port: net.Port, edit operator: Connection) {
+  socket = net.connect("127.0.0.1", port)
+  var tracker = listener.wrap_outgoing(socket.id(), 60s)
+  if ask(edit tracker, "write 0 0") != "stale 1" { panic("an old write wasn't stale") }
+  Net.reset_on_close(socket)
+  _ = take socket
+  expect_status(edit operator, is_complete: false, broken_trackers: 1)
+}
+
 fn main() {
+  program = Env.get("PROGRAM") else panic("PROGRAM isn't set")
   port = settings.port("PORT") else panic("PORT isn't set")
-  with_server(port, operator => expect_lost_writes_are_noticed(port, edit operator))
+  command = exec.any_program(program, ["--listen", "127.0.0.1:{port}", "--pages", "{page_count}"])
+  :started(server) = exec.start(command, exec.Start { output: :pipe, error: :discard })
+    else panic("the program didn't run")
+  if Exec.stream(server, :output)?.next() is none { panic("the server didn't start") }
+
+  socket = net.connect("127.0.0.1", port)
+  var operator = listener.wrap_outgoing(socket.id(), 60s)
+  finish_pages(edit operator)
+  expect_lost_writes_are_noticed(port, edit operator)
+  expect_recovery(port, edit operator)
+  expect_reset_is_noticed(port, edit operator)
+  _ = exec.stop(server, :kill, 10s)
 }
