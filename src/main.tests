@@ -224,6 +224,69 @@ test "a tracker whose write was refused still counts, and one resynced clears th
   })
 }
 
+test "a tracker that leaves while its `next` waits is broken" {
+  with_server("--pages 1", () => {
+    finish_pages()
+    expect ask("tracker", "write 0 0\nnext tracker{each("", "\nwrite 0 1")}") == "stale 0"
+    close("tracker")
+    wait(1s)
+    expect status("complete broken_trackers") == "complete=false broken_trackers=1"
+  })
+}
+
+// Sends a write and far more queries than there's room to answer, and reads nothing.
+fn stuck_tracker() -> net.Conn {
+  socket = net.connect("127.0.0.1", scenarios.port) catch _ { panic("no connection") }
+  _ = Net.write(socket, "write 0 0\n{"status\n".repeat(5000)}")
+  wait(1s)
+  socket
+}
+
+test "a tracker whose replies can't be sent is broken" {
+  with_server("--pages 1", () => {
+    finish_pages()
+    socket = stuck_tracker()
+    expect status("broken_trackers") == "broken_trackers=0"
+    wait(2m)
+    expect status("complete broken_trackers") == "complete=false broken_trackers=1"
+    _ = take socket
+  })
+}
+
+test "a tracker that has sent resynced can still break" {
+  with_server("--pages 1", () => {
+    finish_pages()
+    expect ask("tracker", "write 0 0\nresynced\nhello") == "stale 0\nok\nerror bad command"
+    expect status("complete broken_trackers") == "complete=false broken_trackers=1"
+  })
+}
+
+test "a shutdown breaks no tracker, whatever it's doing" {
+  with_server("--pages 1", () => {
+    finish_pages()
+    expect ask("idle", "write 0 0") == "stale 0"
+    expect ask("waiting", "write 0 0\nnext waiting") == "stale 0"
+    expect write_bytes("partway", "write 0 0\nwrite", 1s).bytes() == "stale 0\n"
+    socket = stuck_tracker()
+    since = checkpoint()
+    send_sigterm()
+    expect since.exit_codes() == [0]
+    expect not since.was_logged("broken tracker")
+    _ = take socket
+  })
+}
+
+test "a tracker's own fault still counts during a shutdown" {
+  with_server("--pages 1", () => {
+    finish_pages()
+    expect ask("tracker", "write 0 0\nnext tracker\nhello") == "stale 0"
+    since = checkpoint()
+    send_sigterm()
+    expect receive("tracker") == "none\nerror bad command"
+    expect warnings(since) == [`"msg":"broken tracker","broken_trackers":1}`]
+  })
+}
+
 // With three pages, page 3 doesn't exist, and generation 0 is always stale.
 type Few = Int where 0 <= it <= 3
 type Line = write(page: Few, generation: Few) | query | bad | overlong

@@ -24,11 +24,13 @@ type Request =
 
 type Exchange = Call<Request, Text>
 
-fn serve() -> u8 {
+fn serve() -> u8 { serve_with(options) }
+
+fn serve_with(chosen: listener.Options) -> u8 {
   has_listened = listener.serve(
     "127.0.0.1",
     scenarios.port,
-    options,
+    chosen,
     _ => {},
     connection => handle_connection(edit connection),
     send_goodbye,
@@ -269,4 +271,20 @@ test "the replies to concurrent clients fit one sequential order" {
 
 test "the replies fit one sequential order when senders disconnect, repeat and take over" {
   expect_sequential_order(:unreliable)
+}
+
+// A stop unwinds nothing, so only a cleanup can count this tracker.
+test "a tracker that's stopped at its memory limit is broken"
+    with Hub = hub.new(Migration(8000, Limits(1, 8000, 8000), first_id: 0)) {
+  sim.allow_panics(1)
+  _ = Hub.take_batch("ann")
+  tight = listener.Options { ..options, limits: tasks.Limits { memory: 100 << 10 } }
+  scenarios.run(
+    () => serve_with(tight),
+    () => {
+      expect write_bytes("tracker", "write 0 1\n", 1s).bytes() == "ok\n"
+      expect write_bytes("tracker", "show 0\n", 1s).is_closed()
+      expect Hub.status().progress.broken_trackers == 1
+    },
+  )
 }

@@ -63,13 +63,29 @@ fn crowd_out(port: net.Port, id: Str) -> List<net.Conn> {
   crowd
 }
 
-fn expect_refused_sender_holds_nothing(port: net.Port) {
+fn expect_refused_tracker_is_broken(port: net.Port, edit operator: Connection, id: Str) {
+  socket = net.connect("127.0.0.1", port)
+  _ = Net.write(socket, "write 0 1\nshow {id}\n")
+  Net.shutdown(socket)
+  var tracker = listener.wrap_outgoing(socket.id(), 60s)
+  if tracker.read_line(256) != "ok" { panic("a write was refused") }
+
+  // Some of the crowd may have been cut off by now, which would leave room for the reply.
+  was_refused = tracker.read_line(4 << 20) == "error server full"
+  status = ask(edit operator, "status")
+  if not status.ends_with(" broken_trackers={if was_refused { 1 } else { 0 }}") {
+    panic("was_refused is {was_refused}, but the server says `{status}`")
+  }
+}
+
+fn expect_refusals_lose_nothing(port: net.Port) {
   server = start_server(port, 2 * largest_batch, largest_batch)
   if not is_listening(server) { panic("the server didn't start") }
   socket = net.connect("127.0.0.1", port)
   var operator = listener.wrap_outgoing(socket.id(), 60s)
   first = ask(edit operator, "next ann")
-  crowd = crowd_out(port, first.words().get(1) else panic("no batch"))
+  id = first.words().get(1) else panic("no batch")
+  crowd = crowd_out(port, id)
 
   reply = ask_once(port, "next bob")
   holders = ask(edit operator, "batches")
@@ -77,6 +93,7 @@ fn expect_refused_sender_holds_nothing(port: net.Port) {
     panic("bob was told `{reply.first_bytes(30)}`, but the server has `{holders}`")
   }
 
+  expect_refused_tracker_is_broken(port, edit operator, id)
   _ = take crowd
   _ = exec.stop(server, :kill, 10s)
 }
@@ -137,7 +154,7 @@ fn expect_any_accepted_guest_migrates(port: net.Port) {
 
 fn main() {
   port = settings.port("PORT") else panic("PORT isn't set")
-  expect_refused_sender_holds_nothing(port)
+  expect_refusals_lose_nothing(port)
   expect_any_accepted_guest_migrates(port)
   expect_oversized_guest_is_refused(port)
 }
