@@ -74,6 +74,8 @@ type Step =
   | ack(Few, Sender)
   | batch_size(Few)
   | byte_budget(SomeBudget)
+  | tracker_breaks
+  | resynced
 
 test "a migration agrees with the model" (steps: List<Step>) {
   var migration = Migration(4, Limits(10, 3, 29), first_id: 0)
@@ -99,10 +101,19 @@ test "a migration agrees with the model" (steps: List<Step>) {
         expect migration.accepts(:batch_size(pages)) == model.set_batch_size(pages)
       :byte_budget(bytes) =>
         expect migration.accepts(:byte_budget(bytes)) == model.set_byte_budget(bytes)
+      :tracker_breaks => {
+        migration.count_broken_tracker()
+        model.broken_trackers += 1
+      }
+      :resynced => {
+        migration.mark_resynced()
+        model.broken_trackers = 0
+      }
     }
 
     progress = migration.progress()
     expect (progress.dirty, progress.in_flight, progress.done) == model.counts()
+    expect progress.broken_trackers == model.broken_trackers
     expect progress.is_complete == model.is_complete()
     for number, page in migration.guest.pages {
       expect page.latest == model.latest[number]

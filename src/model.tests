@@ -11,6 +11,7 @@ pub data Model {
   // The pages and generations of every batch so far. An acknowledged batch is empty.
   batches: List<List<(Int, Int)>> = [],
   senders: List<Text> = [],  // who took each of those
+  broken_trackers: Int = 0,
 }
 
 pub fn Model.new(page_count: Size, page_size: Int, batch_size: Int, byte_budget: Int) -> Model {
@@ -105,4 +106,4 @@ pub fn Model.counts(self) -> (Int, Int, Int) {
   (dirty, in_flight, done)
 }
 
-pub fn Model.is_complete(self) -> Bool { @counts().2 == @latest.size }
+pub fn Model.is_complete(self) -> Bool { @broken_trackers == 0 and @counts().2 == @latest.size }

@@ -18,6 +18,8 @@ type Request =
   | ack(id: Int, sender: Text)
   | set_batch_size(Int)
   | set_byte_budget(Int)
+  | break_tracker
+  | resynced
   | status
   | batches
   | show(Int)
@@ -45,6 +47,8 @@ fn request_line(request: Request) -> Text {
     :ack(id, sender) => "ack {id} {sender}"
     :set_batch_size(pages) => "set batch_size {pages}"
     :set_byte_budget(bytes) => "set byte_budget {bytes}"
+    :break_tracker => "write {page_count} 1\nhello"
+    :resynced => "resynced"
     :status => "status"
     :batches => "batches"
     :show(id) => "show {id}"
@@ -80,6 +84,17 @@ fn listed_holders(reply: Str) -> List<(Int, Text)> {
 
 fn run_tracker() -> List<Exchange> {
   List.filled_by(6, round => ask("tracker", :write(Sim.below(page_count), round + Sim.below(2))))
+}
+
+// Each break is on a new connection, and may or may not be followed by a resync.
+fn run_unreliable_tracker() -> List<Exchange> {
+  var exchanges = List<Exchange>()
+  for round in 0..3 {
+    exchanges.push(ask("unreliable-tracker-{round}", :break_tracker))
+    if Sim.below(2) == 0 { exchanges.push(ask("resyncer", :resynced)) }
+  }
+
+  exchanges
 }
 
 fn run_sender(name: Str, rounds: Int) -> List<Exchange> {
@@ -155,10 +170,11 @@ fn run_operator() -> List<Exchange> {
 type Senders = reliable | unreliable
 
 fn run_clients(senders: Senders) -> List<List<Exchange>> {
-  tasks.map_index(if senders is :reliable { 4 } else { 5 }, client => match client {
+  tasks.map_index(if senders is :reliable { 4 } else { 6 }, client => match client {
     0 => run_tracker()
     1 => run_operator()
     4 => run_rescuer(rounds: 4)
+    5 => run_unreliable_tracker()
     _ if senders is :reliable => run_sender("sender-{client}", rounds: 3)
     else => run_unreliable_sender("sender-{client}")
   })
@@ -212,13 +228,21 @@ fn fits(edit model: Model, exchange: Exchange) -> Bool {
       } else {
         "error the byte budget must hold at least one page"
       }
+    :break_tracker => {
+      model.broken_trackers += 1
+      reply == "error no such page\nerror bad command"
+    }
+    :resynced => {
+      model.broken_trackers = 0
+      reply == "ok"
+    }
     :status => {
       (dirty, in_flight, done) = model.counts()
       reply.starts_with(
         "status complete={model.is_complete()} dirty={dirty} in_flight={in_flight} done={done} "
       )
         and reply.ends_with(
-          " batch_size={model.batch_size} byte_budget={model.byte_budget} broken_trackers=0"
+          " batch_size={model.batch_size} byte_budget={model.byte_budget} broken_trackers={model.broken_trackers}"
         )
     }
     :batches => reply.starts_with("batches")
@@ -236,7 +260,11 @@ fn expect_safe_finish(senders: Senders) {
   scenarios.run(serve, () => {
     always(has_no_page_in_two_batches, () => {
       _ = simulate(only: [], () => run_clients(senders))
-      if senders is :unreliable { _ = run_rescuer(rounds: 1) }
+      if senders is :unreliable {
+        _ = run_rescuer(rounds: 1)
+        _ = ask("resyncer", :resynced)
+      }
+
       _ = run_sender("last", rounds: page_count)
     })
 
