@@ -66,7 +66,7 @@ The server can't know of writes that were never sent, or of a connection that br
 
 ## What's proved
 
-These hold of the state that the connections share, for any sequence of writes, batches, acknowledgments and changes of limits:
+These hold of the state that the connections share, for any sequence of writes, batches, acknowledgments, changes of limits, broken trackers and resyncs:
 
 - No page is in two batches in flight, or twice in one.
 - A batch stays in flight, unchanged, until it's acknowledged with its id and its holder's name. Any other `ack` changes no page, count or rate. The id is then never used again while the server runs, so a repeated `ack` changes nothing.
@@ -77,27 +77,31 @@ These hold of the state that the connections share, for any sequence of writes, 
 - A batch is within the batch size and byte budget that held before it was made, is as full as they and the dirty pages allow, and has only pages of the guest. One can be taken whenever a page is dirty and fewer than 10,000 are in flight.
 - Any change that makes a batch available wakes the line of waiting senders, and the line is given a turn exactly when one is available.
 - The counts of dirty, in-flight and done pages are exact, and migration is complete exactly when every page's latest generation is acknowledged, nothing is in flight and `broken_trackers` is 0.
+- Counting a broken tracker adds one to `broken_trackers`, and only `resynced` lowers it, to 0. Neither changes a page, a batch or a limit.
 - A write to a page of the guest is recorded exactly when its generation is newer, and a page whose latest generation isn't acknowledged is always queued or in flight.
 
 These hold of each command, once it's parsed:
 
 - It's run at most once, and its reply is passed to the connection before the next is run.
 - Nothing but a command or a broken tracker changes that state, and a command only with the values that it gives.
-- The reply to `write`, `ack` or `set` is `ok` exactly when the change was made.
+- The reply to `write`, `ack` or `set` is `ok` exactly when the change was made. `resynced` always clears the count, and replies `ok`.
 - `next` takes at most one batch. Once it has, it isn't refused, and its reply is written from that batch. A connection that ends first leaves the batch in flight.
 - `show` looks up only the batch that was asked for, and its reply is written from the one that it finds.
 - The reply to `status` begins `status complete=true` exactly when the migration was complete as the command ran.
 - Each batch that's taken and each acknowledgment is passed to the log as it was made, and no other is.
+
+A connection is marked as a tracker before its first `write` is run. It's let off being counted as broken only if the client closed with no part of a line left over and the replies were all sent, or if the server is stopping. That any other end is then counted rests on a Stet cleanup, which the proofs don't follow, so that's only tested.
 
 No index or sum in the server's own code can panic, apart from 64-bit counters that step by one, which are checked at run time.
 
 ## What's only tested
 
 - Reading and parsing commands, the rest of the replies' text, including a batch's list of pages, and sending them.
+- That each way of breaking counts a tracker once, with one warning, and that a clean close, a shutdown and a client that never wrote don't count.
 - That a woken sender is in fact served, promptly and in its turn, and that one who has left takes nothing. The proof stops where the line is handed to Stet's `server/waiters`.
 - The lines that the log writes, and that a log which nobody reads doesn't hold the server up.
 - That a guest which the server starts with fits in memory, even with all of its pages in flight.
 - The rates, the count of waiting senders, the order of `batches`, timeouts, shutdown, and refusing an id from before a restart.
-- That concurrent clients' replies fit one sequential order, also when the limits change, and senders disconnect, repeat an `ack`, give a wrong id or finish each other's batches.
+- That concurrent clients' replies fit one sequential order, also when the limits change, trackers break and resync, and senders disconnect, repeat an `ack`, give a wrong id or finish each other's batches.
 
 The server takes `ack` and `resynced` on trust. Nothing checks that the pages did land, that a sender whose batch was taken over has stopped copying, or that lost writes were sent again.

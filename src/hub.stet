@@ -4,7 +4,7 @@ import ./limits { InvalidLimits, LimitChange, Limits, max_batch_size }
 import ./meter { Meter }
 import ./migration {
   AckOutcome, Batch, Migration, Progress, acknowledges, hands_out, keeps_flights, moves_forward,
-  sets_limit,
+  sets_broken_trackers, sets_limit,
 }
 import ./page_table { BatchId, Generation, Page, WriteOutcome, records_write }
 
@@ -42,6 +42,9 @@ pub type State {
   claim every method { moves_forward(old @migration, @migration) }
   claim every method except [set_limit] { @migration.limits == old @migration.limits }
   claim every method except [acknowledge] { keeps_flights(old @migration, @migration) }
+  claim every method except [count_broken_tracker, mark_resynced] {
+    @migration.broken_trackers == old @migration.broken_trackers
+  }
   claim every method except [
     write,
     take_batch,
@@ -113,11 +116,18 @@ pub fn State.set_limit(edit self, change: LimitChange) fails InvalidLimits {
 
 // Returns the new count.
 pub fn State.count_broken_tracker(edit self) -> Int {
+  claim sets_broken_trackers(old @migration, @migration, result)
+  claim result == old @migration.broken_trackers + 1
+
   @migration.count_broken_tracker()
   @migration.broken_trackers
 }
 
-pub fn State.mark_resynced(edit self) { @migration.mark_resynced() }
+pub fn State.mark_resynced(edit self) {
+  claim sets_broken_trackers(old @migration, @migration, 0)
+
+  @migration.mark_resynced()
+}
 
 pub data Status {
   progress: Progress,

@@ -27,6 +27,8 @@ data Options is cli.Cli {
 
 // Nothing but a client's command, or a tracker's breaking, reaches the hub.
 claim never uses Hub except [talk.run_command, trackers.report_break]
+claim never uses Hub.count_broken_tracker except [trackers.report_break]
+claim never uses Hub.mark_resynced except [talk.run_command]
 
 // The exit code is 2 for a bad option, and 1 for any other failure.
 fn main() {

@@ -40,6 +40,9 @@ pub type Migration {
   claim every method { moves_forward(old self, self) }
   claim every method except [set_limit] { @limits == old @limits }
   claim every method except [acknowledge] { keeps_flights(old self, self) }
+  claim every method except [count_broken_tracker, mark_resynced] {
+    @broken_trackers == old @broken_trackers
+  }
 
 // No generation goes back, and no id is used again, so a repeated acknowledgment can't count for a
 // later batch.
@@ -279,11 +282,24 @@ fn land_pages(edit guest: PageTable, batch: Batch) -> List<PageCopy> {
   requeued
 }
 
+// The count is now `count`, and no page, batch or limit has changed.
+pub spec fn sets_broken_trackers(before: Migration, after: Migration, count: Int) -> Bool {
+  identical(after, Migration { ..before, broken_trackers: count })
+}
+
 // Records that a tracker may have sent writes that never arrived.
-pub fn Migration.count_broken_tracker(edit self) { @broken_trackers += 1 }
+pub fn Migration.count_broken_tracker(edit self) {
+  claim sets_broken_trackers(old self, self, old @broken_trackers + 1)
+
+  @broken_trackers += 1
+}
 
 // Records that every unanswered write has been sent again.
-pub fn Migration.mark_resynced(edit self) { @broken_trackers = 0 }
+pub fn Migration.mark_resynced(edit self) {
+  claim sets_broken_trackers(old self, self, 0)
+
+  @broken_trackers = 0
+}
 
 // Each page counts once. One that has been rewritten in flight is still in flight.
 pub data Progress { dirty: Int, in_flight: Int, done: Int, broken_trackers: Int, is_complete: Bool }

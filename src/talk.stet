@@ -22,11 +22,32 @@ pub const options: listener.Options = listener.Options {
 }
 
 pub fn handle_connection(edit connection: listener.Connection) {
+  claim never uses run_command except [answer_lines]
+
+  // A connection gets one Tracker, just before its first write is run.
+  claim before Hub.write(_, _) { Tracker.new called }
+  claim before Tracker.new() {
+    not Tracker.new called and last protocol.parse_command returned some(:write(_, _))
+  }
+
+  // Dropping that counts a break, unless the client closed cleanly or the server is stopping.
+  claim before excuse(_) { has_closed_cleanly() or is_being_shut_down() }
+
   var tracker: Tracker? = none
   answer_lines(edit connection, edit tracker) catch reason {
     if is_shutdown(reason) { excuse(tracker.take()) }
     fail reason
   }
+}
+
+spec fn has_closed_cleanly() -> Bool {
+  listener.Connection.read_line failed :closed
+    and last listener.Connection.buffered_size returned 0
+    and listener.Connection.flush returned _
+}
+
+spec fn is_being_shut_down() -> Bool {
+  answer_lines failed :draining or listener.is_stopping returned true
 }
 
 // A shutdown cancels a connection that's stuck on a reply, which then fails as if it were reset.
@@ -48,6 +69,10 @@ fn answer_lines(edit connection: listener.Connection, edit tracker: Tracker?) {
   }
 
   loop {
+    invariant after run_command(_, _) returned reply {
+      any listener.Connection.send(_, sent) returned _ { sent == "{reply}\n" }
+    }
+
     connection.mark_idle()
     line = connection.read_line(max_line_size) catch reason {
       // The client has closed after a whole line. That's a clean end, once it has every reply.
@@ -80,6 +105,7 @@ fn run_command(edit connection: listener.Connection, command: Command) -> Text {
   claim before Hub.take_batch(sender) { command is :next(name, _) and name == sender }
   claim before Hub.acknowledge(id, sender) { command == :ack(id, sender) }
   claim before Hub.set_limit(change) { command == :set(change) }
+  claim before Hub.mark_resynced() { command is :resynced }
 
   // Each change is tried, and the client is told `ok` exactly when it was made.
   claim if command is :write(_, _) {
@@ -96,6 +122,10 @@ fn run_command(edit connection: listener.Connection, command: Command) -> Text {
 
   claim if command is :set(_) {
     Hub.set_limit.calls.size == 1 and succeeds and (result == "ok") == (Hub.set_limit returned _)
+  }
+
+  claim if command is :resynced {
+    Hub.mark_resynced.calls.size == 1 and succeeds and result == "ok"
   }
 
   // A command takes at most one batch. It's then never refused, and that batch is its reply.

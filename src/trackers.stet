@@ -13,4 +13,8 @@ pub fn excuse(take tracker: Tracker?) {
   if take tracker is some(held) { held.cancel_cleanup() }
 }
 
-fn report_break() { journal.tracker_broke(Hub.count_broken_tracker()) }
+fn report_break() {
+  claim Hub.count_broken_tracker.calls.size == 1 and journal.tracker_broke.calls.size == 1
+
+  journal.tracker_broke(Hub.count_broken_tracker())
+}
