@@ -1,12 +1,7 @@
 # Notes
 
 ## Open questions about the spec
-- **What happens to a batch whose sender dies?** The spec queues a page again only after its earlier copy is acknowledged, and a sender that has lost its connection may still be copying. So the batch stays in flight, with no timeout, until someone acknowledges it. Whoever takes it over has to know that the first sender has stopped, which the server can't check.
-- **Does a page that the guest never writes need sending?** We assume so: every page starts dirty, at generation 0. Otherwise a server that had just started would call the migration complete.
-- **Can two writes to a page share a generation?** We assume not. A write whose generation isn't above the page's latest changes nothing, and the tracker is told `stale`. A tracker that numbers its writes by round, or from 0, would lose some, and the migration could still be called complete. The alternative is to send the page again for an equal generation.
-- **Should a migration survive a restart?** We assume not. Every page then goes out again at generation 0, so the destination has to start afresh too.
-- **Is a log line for each page worth its cost?** We assume so. But every client waits while a batch is logged: about 0.1 seconds for 65,536 pages to a file, and far longer to a slow terminal. And a pipe's reader that falls behind loses lines. The alternative is one line for each batch, without its pages.
-- **Is the byte budget for each batch, or for each second?** We assume each batch, counting the pages' bytes alone.
+None.
 
 ## Rules that must always hold
 1. A page is in at most one batch in flight at a time.
@@ -21,11 +16,17 @@
 10. With no broken tracker, the migration is complete exactly when every page's latest generation is acknowledged and nothing is in flight.
 
 ## Other rules
+- Every page starts dirty, at generation 0, so one that the guest never writes is still sent.
+- A write whose generation isn't above the page's latest changes nothing, and gets `stale`. So a tracker numbers a page's writes from 1, and never gives two the same generation.
+- The byte budget is for each batch, and counts the pages' bytes alone.
+- A dead sender's batch is never requeued on a timer, since that sender may still be copying. It stays in flight until it's acknowledged.
+- Nothing survives a restart, not even the count of broken trackers. Every page goes out again at generation 0, so the destination has to start afresh too.
+- The log keeps a line for each page. Every client waits while a batch is logged: about 0.1 seconds for 65,536 pages to a file, and far longer to a slow terminal.
 - Pages go out in the order they became dirty, and a rewrite doesn't move a page in the queue. A batch leaves as soon as one page is dirty, without waiting to fill.
 - A new limit applies from the next batch. Batches in flight stay as they are, also in `show`.
 - At most 10,000 batches are in flight. Beyond that, senders wait for an acknowledgment.
 - A sender that disconnects or closes its sending side while it waits leaves the line with no reply, takes nothing, and has no later commands run. If it had sent over 64 KB of those, its leaving may go unnoticed, and it's given a batch. At a shutdown, waiting senders get `none`.
-- A tracker that leaves while it waits in `next` is broken, since that line was never answered. So is one that sends several hundred thousand writes before it reads, which is blocked and then cut off.
+- A tracker must read its replies. One that leaves while it waits in `next` is broken, since that line was never answered. So is one that sends several hundred thousand writes before it reads, which is blocked and then cut off.
 - A reply counts as answered once the system has taken it. So a tracker that closes without reading may still end cleanly, but only if all of its lines were run.
 - `resynced` clears only the breaks that the server has seen so far, and a tracker that sends it is still a tracker.
 - Batch ids count up from a random number, so an id from before a restart is refused.
