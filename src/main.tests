@@ -253,6 +253,20 @@ test "a tracker whose replies can't be sent is broken" {
   })
 }
 
+// The first replies nearly fill the 64 KB that may go unread, and the rest are sent together.
+test "a bad line is counted at once, even if its reply has to wait" {
+  with_server("--pages 1", () => {
+    finish_pages()
+    socket = net.connect("127.0.0.1", scenarios.port)
+    _ = Net.write(socket, "write 0 0\n{"status\n".repeat(300)}")
+    wait(1s)
+    _ = Net.write(socket, "{"status\n".repeat(100)}hello\n")
+    wait(1s)
+    expect status("complete broken_trackers") == "complete=false broken_trackers=1"
+    _ = take socket
+  })
+}
+
 test "a tracker that has sent resynced can still break" {
   with_server("--pages 1", () => {
     finish_pages()
@@ -277,12 +291,13 @@ test "a shutdown breaks no tracker, whatever it's doing" {
 }
 
 test "a tracker's own fault still counts during a shutdown" {
+  (line, refusal) = each(("hello", "error bad command"), ("x".repeat(300), "error line too long"))
   with_server("--pages 1", () => {
     finish_pages()
-    expect ask("tracker", "write 0 0\nnext tracker\nhello") == "stale 0"
+    expect ask("tracker", "write 0 0\nnext tracker\n{line}") == "stale 0"
     since = checkpoint()
     send_sigterm()
-    expect receive("tracker") == "none\nerror bad command"
+    expect receive("tracker") == "none\n{refusal}"
     expect warnings(since) == [`"msg":"broken tracker","broken_trackers":1}`]
   })
 }
