@@ -69,7 +69,7 @@ The server can't know of writes that were never sent, or of a connection that br
 These hold of the state that the connections share, for any sequence of writes, batches, acknowledgments, changes of limits, broken trackers and resyncs:
 
 - No page is in two batches in flight, or twice in one.
-- A batch stays in flight, unchanged, until it's acknowledged with its id and its holder's name. Any other `ack` changes no page, count or rate. The id is then never used again while the server runs, so a repeated `ack` changes nothing.
+- A batch stays in flight, unchanged, until it's acknowledged with its id and its holder's name. Its id is then never used again while the server runs. Any other `ack`, including a repeated one, changes no page, count or rate.
 - An acknowledgment queues again exactly those of the batch's pages that were rewritten in flight, and reports just those as requeued, with their newest generations.
 - A batch carries the newest generation that each page had when the batch was made, and pages go out in the order they were queued.
 - A page's acknowledged generation never goes backward.

@@ -272,6 +272,8 @@ fn land_pages(edit guest: PageTable, batch: Batch) -> List<PageCopy> {
   for at, sent in batch.copies {
     // A batch has no page twice, so the rest are still in flight.
     invariant have_landed(old guest.pages, guest.pages, batch.copies[..at])
+
+    // Only the pages that have landed so far can have been requeued.
     invariant requeued == rewritten(old guest.pages, batch.copies[..at])
 
     if guest.land(sent) is some(generation) {
