@@ -9,11 +9,14 @@ None.
 3. The generation that's acknowledged for a page never goes backward.
 4. Every batch stays within the batch size and the byte budget, and holds only pages of the guest.
 5. Migration is reported complete only when every page's latest generation is acknowledged and nothing is in flight.
-6. No write is forgotten: a page whose latest generation isn't acknowledged is queued or in flight.
+6. No write is forgotten: a page whose latest generation isn't acknowledged is queued or in flight. A write that comes after the switch is refused, and counted as late.
 7. A sender whose `next` is refused holds no batch because of it.
 8. A batch leaves flight only by an `ack` that gives both its id and its holder's name.
 9. Once the server has seen a tracker break, it doesn't report the migration complete until it's told `resynced`.
-10. With no broken tracker, the migration is complete exactly when every page's latest generation is acknowledged and nothing is in flight.
+10. With no broken tracker and no late write, the migration is complete exactly when every page's latest generation is acknowledged and nothing is in flight. After a late write, it's never complete again.
+11. The server switches only for a `switch` that's still unsettled, at a moment when the migration is complete. One that's told `aborted` never switches it.
+12. Once switched, it stays switched, and no page is ever in flight again.
+13. Until someone sends `switch`, every other command is answered as if the server had no such command. The phase is `copying`, and nobody is told `finished` or `error switched`.
 
 ## Other rules
 - Every page starts dirty, at generation 0, so one that the guest never writes is still sent.
@@ -26,7 +29,12 @@ None.
 - A new limit applies from the next batch. Batches in flight stay as they are, also in `show`.
 - At most 10,000 batches are in flight. Beyond that, senders wait for an acknowledgment.
 - A sender that disconnects or closes its sending side while it waits leaves the line with no reply, takes nothing, and has no later commands run. If it had sent over 64 KB of those, its leaving may go unnoticed, and it's given a batch. At a shutdown, waiting senders get `none`.
-- A tracker must read its replies. One that leaves while it waits in `next` is broken, since that line was never answered. So is one that sends several hundred thousand writes before it reads, which is blocked and then cut off.
+- `await` and `switch` treat their connections as `next` does. So a `switch` that has to wait is aborted if its client closes its sending side.
+- A `switch` starts, with its downtime and its `WAIT_MS`, once the earlier replies on its connection have been sent.
+- If several outcomes hold as a `switch` starts, it gets the first of `switched`, `aborted broken_tracker`, `aborted timeout` and `aborted shutdown`. Otherwise nothing switches it once its time has passed or a shutdown has begun, even if the server was too busy to say so yet.
+- A switch is logged at the level `info`, and an abort as a warning. The reason for a client that leaves is `client_left`. A `switch` that's refused, or that repeats the `switched` line, isn't logged.
+- A late write isn't remembered, so the same one counts again each time that it's sent.
+- A tracker must read its replies. One that leaves while it waits in `next`, `await` or `switch` is broken, since that line was never answered. So is one that sends several hundred thousand writes before it reads, which is blocked and then cut off.
 - A reply counts as answered once the system has taken it. So a tracker that closes without reading may still end cleanly, but only if all of its lines were run.
 - `resynced` clears only the breaks that the server has seen so far, and a tracker that sends it is still a tracker.
 - Batch ids count up from a random number, so an id from before a restart is refused.
