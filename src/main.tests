@@ -171,6 +171,20 @@ test "migration is complete only while every latest generation is acknowledged" 
   })
 }
 
+test "a page that's rewritten in flight has two copies left, however often it's rewritten" {
+  with_server("--pages 3 --batch-size 2", () => {
+    expect status("left") == "left=3"
+    (id, _) = take_batch("ann")
+    expect status("left") == "left=3"
+    expect ask("tracker", "write 0 1\nwrite 0 2\nwrite 2 1") == "ok\nok\nok"
+    expect status("dirty in_flight left") == "dirty=1 in_flight=2 left=4"
+    expect ask("ann", "ack {id} ann") == "ok"
+    expect status("left") == "left=2"
+    finish_pages()
+    expect status("left") == "left=0"
+  })
+}
+
 test "after a bad line cuts a tracker off, migration isn't complete until it has resynced" {
   counts = "complete dirty in_flight done broken_trackers"
   with_server("--pages 3", () => {
@@ -198,7 +212,7 @@ test "a tracker that closes cleanly isn't counted, and nor is any client that ha
     finish_pages()
     expect ask("tracker", "write 0 1") == "ok"
     close("tracker")
-    expect ask("stranger", "status").ends_with(" byte_budget=1048576 broken_trackers=0")
+    expect ask("stranger", "status").ends_with(" byte_budget=1048576 broken_trackers=0 left=1")
     expect ask("stranger", "hello") == "error bad command"
     (id, pages) = parse_batch(ask_and_reset("next ann"))
     expect pages == "0:1"

@@ -304,7 +304,14 @@ pub fn Migration.mark_resynced(edit self) {
 }
 
 // Each page counts once. One that has been rewritten in flight is still in flight.
-pub data Progress { dirty: Int, in_flight: Int, done: Int, broken_trackers: Int, is_complete: Bool }
+pub data Progress {
+  dirty: Int,
+  in_flight: Int,
+  done: Int,
+  left: Int,  // the copies still to be acknowledged, if nothing more is written
+  broken_trackers: Int,
+  is_complete: Bool,
+}
 
 pub spec fn Progress.describes(self, migration: Migration) -> Bool {
   pages = migration.guest.pages
@@ -316,6 +323,7 @@ pub spec fn Progress.describes(self, migration: Migration) -> Bool {
     and @dirty == pages.count(page => page.phase is :dirty)
     and @in_flight == pages.count(page => page.phase is :in_flight(_, _))
     and @done == pages.count(page => page.acknowledged == page.latest)
+    and @left == @dirty + @in_flight + pages.count(page => page.is_rewritten_in_flight())
 }
 
 pub fn Migration.progress(self) -> Progress {
@@ -326,6 +334,7 @@ pub fn Migration.progress(self) -> Progress {
     dirty,
     in_flight: @guest.in_flight,
     done: @guest.pages.size - dirty - @guest.in_flight,
+    left: dirty + @guest.in_flight + @guest.rewritten_in_flight,
     broken_trackers: @broken_trackers,
     is_complete: dirty == 0 and @batches.is_empty() and @broken_trackers == 0,
   }

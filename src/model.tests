@@ -106,4 +106,15 @@ pub fn Model.counts(self) -> (Int, Int, Int) {
   (dirty, in_flight, done)
 }
 
+// Lets the migration run to its end with no more writes, and counts the copies that it takes.
+pub fn Model.left(self) -> Int {
+  var rest = copy self, copies = 0
+  loop {
+    _ = rest.next("anyone")
+    id = rest.ids_in_flight().first() else return copies
+    copies += rest.batches[id].size
+    _ = rest.ack(id, rest.senders[id])
+  }
+}
+
 pub fn Model.is_complete(self) -> Bool { @broken_trackers == 0 and @counts().2 == @latest.size }

@@ -38,12 +38,17 @@ pub spec fn Page.newer_than(self, generation: Generation) -> Generation? {
   if @latest > generation { @latest } else { none }
 }
 
+pub spec fn Page.is_rewritten_in_flight(self) -> Bool {
+  @phase is :in_flight(_, generation) and generation < @latest
+}
+
 pub data PageCopy { page: Int, generation: Generation }
 
 pub type PageTable {
   pub readonly pages: List<Page>,
   pub readonly queue: Deque<Int>,  // the dirty pages, longest waiting first
   pub readonly in_flight: Int = 0,
+  pub readonly rewritten_in_flight: Int = 0,
 }
   claim every page in @pages { page.is_sound() }
 
@@ -60,6 +65,7 @@ pub type PageTable {
 
   claim @queue.size == @pages.count(page => page.phase is :dirty)
   claim @in_flight == @pages.count(page => page.phase is :in_flight(_, _))
+  claim @rewritten_in_flight == @pages.count(page => page.is_rewritten_in_flight())
   claim every method { never_goes_back(old @pages, @pages) }
 
 // The queue, as a list that claims can slice and join.
@@ -136,7 +142,11 @@ pub fn PageTable.write(edit self, number: Int, generation: Generation) -> WriteO
     :dirty => :already_dirty
 
     // The page is queued again when this copy is acknowledged.
-    :in_flight(_, sent) => if sent == previous { :dirtied } else { :already_dirty }
+    :in_flight(_, sent) if sent == previous => {
+      @rewritten_in_flight += 1
+      :dirtied
+    }
+    :in_flight(_, _) => :already_dirty
     :done => {
       page.phase = :dirty
       @queue.push_back(number)
@@ -195,6 +205,7 @@ pub fn PageTable.land(edit self, sent: PageCopy) -> Generation? {
   }
 
   page.phase = :dirty
+  @rewritten_in_flight -= 1
   @queue.push_back(sent.page)
   page.latest
 }

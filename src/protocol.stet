@@ -91,6 +91,7 @@ pub fn status_reply(status: Status) -> Text {
     "batch_size={status.limits.batch_size}",
     "byte_budget={status.limits.byte_budget}",
     "broken_trackers={progress.broken_trackers}",
+    "left={progress.left}",
   ].join(" ")
 }
 

@@ -40,7 +40,7 @@ fn expect_lost_writes_are_noticed(port: net.Port, edit operator: Connection) {
   finish_pages(edit operator)
   landed = count_landed(edit operator)
   status = ask(edit operator, "status")
-  is_noticed = status.contains(" complete=false ") and status.ends_with(" broken_trackers=1")
+  is_noticed = status.contains(" complete=false ") and status.contains(" broken_trackers=1 ")
   if landed < page_count and not is_noticed {
     panic("{landed} writes landed, and the server says `{status}`")
   }
@@ -68,7 +68,7 @@ fn expect_status(edit operator: Connection, is_complete: Bool, broken_trackers: 
   for _ in 0..100 {
     status = ask(edit operator, "status")
     if status.starts_with("status complete={is_complete} dirty=0 in_flight=0 done={page_count} ")
-        and status.ends_with(" broken_trackers={broken_trackers}") {
+        and status.contains(" broken_trackers={broken_trackers} ") {
       return
     }
 

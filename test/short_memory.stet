@@ -73,7 +73,7 @@ fn expect_refused_tracker_is_broken(port: net.Port, edit operator: Connection, i
   // Some of the crowd may have been cut off by now, which would leave room for the reply.
   was_refused = tracker.read_line(4 << 20) == "error server full"
   status = ask(edit operator, "status")
-  if not status.ends_with(" broken_trackers={if was_refused { 1 } else { 0 }}") {
+  if not status.contains(" broken_trackers={if was_refused { 1 } else { 0 }} ") {
     panic("was_refused is {was_refused}, but the server says `{status}`")
   }
 }
