@@ -1,5 +1,6 @@
 // The state that all connections share. Each call of the port runs without interruption.
 import server/waiters { Waiters }
+import ./awaiters { Awaiters }
 import ./limits { InvalidLimits, LimitChange, Limits, max_batch_size }
 import ./meter { Meter }
 import ./migration {
@@ -28,12 +29,15 @@ pub shared port Hub = State {
   batch,
   batch_count,
   holders,
+  readiness,
   answer_waiter,
+  answer_awaiter,
 }
 
 pub type State {
   migration: Migration,
   senders: Waiters = Waiters.new(),
+  awaiters: Awaiters = Awaiters(),
   writes: Meter = Meter(),
   dirtied: Meter = Meter(),
   sent: Meter = Meter(),
@@ -102,6 +106,7 @@ pub fn State.acknowledge(edit self, id: BatchId, sender: Str) -> AckOutcome {
   if outcome is :landed(acknowledgment) {
     @sent.add(Clock.monotonic(), acknowledgment.batch.copies.size)
     @wake_sender()
+    @wake_awaiters()
   }
 
   outcome
@@ -127,6 +132,7 @@ pub fn State.mark_resynced(edit self) {
   claim sets_broken_trackers(old @migration, @migration, 0)
 
   @migration.mark_resynced()
+  @wake_awaiters()
 }
 
 pub data Status {
@@ -178,6 +184,12 @@ pub fn State.holders(self) -> List<(BatchId, Text)> {
   @migration.batches.map((id, batch) => (id, batch.sender)).sorted()
 }
 
+// Returns how many copies are left, if that's at most `most` and no tracker is broken.
+pub fn State.readiness(self, most: Int) -> Int? {
+  progress = @migration.progress()
+  if progress.left <= most and progress.broken_trackers == 0 { progress.left } else { none }
+}
+
 pub fn State.answer_waiter(edit self, query: waiters.Query) -> waiters.Reply {
   claim Waiters.answer returned result
 
@@ -186,6 +198,14 @@ pub fn State.answer_waiter(edit self, query: waiters.Query) -> waiters.Reply {
 
     turns(@migration)
   })
+}
+
+pub fn State.answer_awaiter(edit self, query: waiters.Query, most: Int) -> waiters.Reply {
+  @awaiters.answer(query, most, is_met: @readiness(most) is not none)
+}
+
+fn State.wake_awaiters(edit self) {
+  if @migration.broken_trackers == 0 { @awaiters.wake(@migration.progress().left) }
 }
 
 fn State.wake_sender(edit self) { @senders.wake(sender_line, turns(@migration)) }

@@ -248,6 +248,17 @@ test "a tracker that leaves while its `next` waits is broken" {
   })
 }
 
+test "a tracker that leaves while it waits to switch is broken, and its later lines aren't run" {
+  command = "await 0"
+  with_server("--pages 1", () => {
+    expect ask("tracker", "write 0 0\n{command}\nwrite 0 1") == "stale 0"
+    close("tracker")
+    wait(1s)
+    expect status("broken_trackers") == "broken_trackers=1"
+    expect ask("operator", "page 0") == "page state=dirty latest=0 acknowledged=none"
+  })
+}
+
 // Sends a write and far more queries than there's room to answer, and reads nothing.
 fn stuck_tracker() -> net.Conn {
   socket = net.connect("127.0.0.1", scenarios.port) catch _ { panic("no connection") }
@@ -539,6 +550,9 @@ test "a bad line closes the connection, and what follows it isn't run" {
     "next {"a".repeat(65)}",
     "ack 1",
     "ack 1 a=b",
+    "await",
+    "await -1",
+    "await 1 2 3",
   )
   with_server("--pages 4", () => {
     reply = write_bytes("a", "{line}\nwrite 1 1\n", 1s)
@@ -602,5 +616,49 @@ test "a shutdown doesn't wait for an idle client or a waiting sender" {
     expect since.exit_codes() == [0]
     expect checkpoint().at - since.at < 1000
     expect receive("bob") == "none"
+  })
+}
+
+test "each `await` is answered as soon as few enough copies are left, whoever waits ahead of it" {
+  with_server("--pages 3 --batch-size 2", () => {
+    (first, pages) = take_batch("ann")
+    expect pages == "0:0 1:0"
+    expect ask("tracker", "write 0 1\nwrite 0 2\nwrite 2 1") == "ok\nok\nok"
+    expect ask("operator", "await 3 0") == "none"
+    expect ask("operator", "await 4 0") == "ready 4"
+    for most in [0, 2, 3] { expect ask("for {most}", "await {most}") == "" }
+    expect status("waiting_senders") == "waiting_senders=0"
+
+    expect ask("ann", "ack {first} ann") == "ok"
+    expect [0, 2, 3].map(most => receive("for {most}")) == ["", "ready 2", "ready 2"]
+    (second, requeued) = take_batch("ann")
+    expect requeued == "2:1 0:2"
+    expect ask("ann", "ack {second} ann") == "ok"
+    expect receive("for 0") == "ready 0"
+    expect status("complete") == "complete=true"
+  })
+}
+
+test "all who await one goal are answered, though others have left it or timed out" {
+  with_server("--pages 1", () => {
+    (id, _) = take_batch("ann")
+    for name in ["leaver", "bob", "cat"] { expect ask(name, "await 0") == "" }
+    expect ask("hasty", "await 0 1500") == ""
+    close("leaver")
+    wait(600ms)
+    expect receive("hasty") == "none"
+    expect ask("ann", "ack {id} ann") == "ok"
+    expect ["bob", "cat"].map(name => receive(name)) == ["ready 0", "ready 0"]
+  })
+}
+
+test "an `await` isn't ready while a tracker is broken" {
+  with_server("--pages 1", () => {
+    expect ask_and_reset("write 0 0") == "stale 0"
+    expect ask("waiter", "await 5") == ""
+    finish_pages()
+    expect receive("waiter") == ""
+    expect ask("operator", "resynced") == "ok"
+    expect receive("waiter") == "ready 0"
   })
 }

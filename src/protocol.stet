@@ -15,6 +15,7 @@ pub type Command =
   | ack(id: BatchId, sender: Text)
   | set(LimitChange)
   | resynced
+  | await(most: Int, timeout: Duration)
   | status
   | page(Int)
   | batches
@@ -24,12 +25,13 @@ pub fn parse_command(line: [u8]) -> Command? {
   match (try line.utf8()).words().list() {
     ["write", page, generation] => :write(try parse_number(page), try parse_number(generation))
     ["next", sender] if is_name(sender) => :next(sender, forever)
-    ["next", sender, wait_ms] if is_name(sender) =>
-      :next(sender, Duration.from_ms(try parse_number(wait_ms)))
+    ["next", sender, wait_ms] if is_name(sender) => :next(sender, try parse_wait(wait_ms))
     ["ack", id, sender] if is_name(sender) => :ack(try parse_number(id), sender)
     ["set", "batch_size", pages] => :set(:batch_size(try parse_number(pages)))
     ["set", "byte_budget", bytes] => :set(:byte_budget(try parse_number(bytes)))
     ["resynced"] => :resynced
+    ["await", most] => :await(try parse_number(most), forever)
+    ["await", most, wait_ms] => :await(try parse_number(most), try parse_wait(wait_ms))
     ["status"] => :status
     ["page", page] => :page(try parse_number(page))
     ["batches"] => :batches
@@ -45,6 +47,8 @@ fn is_name(word: Str) -> Bool {
 type Number = Int where it >= 0
 
 fn parse_number(word: Str) -> Number? { Number.of(try word.parse_digits(10)) }
+
+fn parse_wait(word: Str) -> Duration? { Duration.from_ms(try parse_number(word)) }
 
 pub fn write_reply(outcome: WriteOutcome) -> Text {
   match outcome {

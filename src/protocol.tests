@@ -4,6 +4,8 @@ test "a command carries the numbers that were given" (first: Number, second: Num
   expect parse_command("ack {first} ann") == :ack(first, "ann")
   expect parse_command("set batch_size {first}") == :set(:batch_size(first))
   expect parse_command("set byte_budget {first}") == :set(:byte_budget(first))
+  expect parse_command("await {first}") == :await(first, forever)
+  expect parse_command("await {first} {second}") == :await(first, Duration.from_ms(second))
   expect parse_command("page {first}") == :page(first)
   expect parse_command("show {first}") == :show(first)
 }
@@ -19,6 +21,7 @@ test "a command with a word too many is refused" {
     "set batch_size 1",
     "set byte_budget 1",
     "resynced",
+    "await 1 1",
     "status",
     "page 1",
     "batches",

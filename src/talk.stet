@@ -3,6 +3,7 @@ import net
 import tasks
 import server/listener
 import server/waiters
+import ./awaiters
 import ./hub { Hub, ItemCount }
 import ./journal
 import ./limits { max_batch_size }
@@ -176,6 +177,10 @@ fn run_command(edit connection: listener.Connection, command: Command) -> Text {
       Hub.mark_resynced()
       "ok"
     }
+    :await(most, timeout) => {
+      left = wait_until_ready(edit connection, most, timeout) else return "none"
+      "ready {left}"
+    }
     :status => protocol.status_reply(Hub.status())
     :page(number) => protocol.page_reply(Hub.page(number) else return "error no such page")
     :batches => {
@@ -198,6 +203,18 @@ fn wait_for_batch(edit connection: listener.Connection, sender: Str, timeout: Du
     waiters.WaitOptions {},
     query => Hub.answer_waiter(query),
     _ => Hub.take_batch(sender),
+  )
+}
+
+// Returns none if the time runs out or the server is stopping.
+fn wait_until_ready(edit connection: listener.Connection, most: Int, timeout: Duration) -> Int? {
+  waiters.wait_in_queue(
+    edit connection,
+    [awaiters.line(most)],
+    timeout,
+    waiters.WaitOptions {},
+    query => Hub.answer_awaiter(query, most),
+    _ => Hub.readiness(most),
   )
 }
 

@@ -316,3 +316,17 @@ test "a tracker that's stopped at its memory limit is broken"
     },
   )
 }
+
+// The test calls the hub itself, so that the waiter can't run between the two steps.
+test "an `await` that misses a dip is answered at the next one"
+    with Hub = hub.new(Migration(1, Limits(1, 1, 1), first_id: 0)) {
+  scenarios.run(serve, () => {
+    _ = Hub.take_batch("ann")
+    expect write_bytes("waiter", "await 0\n", 1s).bytes() == ""
+    expect Hub.acknowledge(0, "ann") is :landed(_) and Hub.write(0, 1) is :dirtied
+    expect write_bytes("waiter", "", 1ms).bytes() == ""
+    _ = Hub.take_batch("ann")
+    expect Hub.acknowledge(1, "ann") is :landed(_)
+    expect write_bytes("waiter", "", 1ms).bytes() == "ready 0\n"
+  })
+}

@@ -1,0 +1,28 @@
+// The clients that wait for few enough copies to be left. Each goal has a line of its own, so one
+// that's far off holds up nobody else.
+import sorted { SortedSet }
+import server/waiters { Waiters }
+
+// As a number of turns, this serves a whole line at once.
+pub const everyone = 1 << 32
+
+pub type Awaiters {
+  lines: Waiters = Waiters.new(),
+  goals: SortedSet<Int> = SortedSet.new(),  // those that somebody waits for
+}
+
+pub fn Awaiters.new() -> Awaiters { Awaiters {} }
+
+// Returns the key of the line that waits for at most `most` copies to be left.
+pub fn line(most: Int) -> Text { "{most}" }
+
+pub fn Awaiters.answer(edit self, query: waiters.Query, most: Int, is_met: Bool) -> waiters.Reply {
+  reply = @lines.answer(query, _ => if is_met { everyone } else { 0 })
+  if @lines.first(line(most)) is none { _ = @goals.remove(most) } else { _ = @goals.add(most) }
+  reply
+}
+
+// Wakes those whose goal is met when `left` copies are left.
+pub fn Awaiters.wake(edit self, left: Int) {
+  for most in @goals.iter().at_least(left) { @lines.wake(line(most), everyone) }
+}
