@@ -1,7 +1,7 @@
 // One guest's migration: its pages, and the batches that carry them.
 import ./limits { LimitChange, Limits, max_batch_size, was_applied }
 import ./page_table {
-  BatchId, Generation, Page, PageCopy, PageCount, PageTable, WriteOutcome, is_in_flight,
+  BatchId, CopyCount, Generation, Page, PageCopy, PageCount, PageTable, WriteOutcome, is_in_flight,
   never_goes_back, records_write,
 }
 
@@ -309,6 +309,7 @@ pub data Progress {
   in_flight: Int,
   done: Int,
   left: Int,  // the copies still to be acknowledged, if nothing more is written
+  copies_landed: CopyCount,
   broken_trackers: Int,
   is_complete: Bool,
 }
@@ -319,6 +320,7 @@ pub spec fn Progress.describes(self, migration: Migration) -> Bool {
       == (migration.broken_trackers == 0
         and migration.batches.is_empty()
         and every page in pages { page.acknowledged == page.latest })
+    and @copies_landed == migration.guest.copies_landed
     and @broken_trackers == migration.broken_trackers
     and @dirty == pages.count(page => page.phase is :dirty)
     and @in_flight == pages.count(page => page.phase is :in_flight(_, _))
@@ -335,6 +337,7 @@ pub fn Migration.progress(self) -> Progress {
     in_flight: @guest.in_flight,
     done: @guest.pages.size - dirty - @guest.in_flight,
     left: dirty + @guest.in_flight + @guest.rewritten_in_flight,
+    copies_landed: @guest.copies_landed,
     broken_trackers: @broken_trackers,
     is_complete: dirty == 0 and @batches.is_empty() and @broken_trackers == 0,
   }

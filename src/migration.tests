@@ -114,6 +114,7 @@ test "a migration agrees with the model" (steps: List<Step>) {
     progress = migration.progress()
     expect (progress.dirty, progress.in_flight, progress.done) == model.counts()
     expect progress.left == model.left()
+    expect progress.copies_landed == model.copies_landed
     expect progress.broken_trackers == model.broken_trackers
     expect progress.is_complete == model.is_complete()
     for number, page in migration.guest.pages {

@@ -12,6 +12,7 @@ pub data Model {
   batches: List<List<(Int, Int)>> = [],
   senders: List<Text> = [],  // who took each of those
   broken_trackers: Int = 0,
+  copies_landed: Int = 0,
 }
 
 pub fn Model.new(page_count: Size, page_size: Int, batch_size: Int, byte_budget: Int) -> Model {
@@ -72,6 +73,7 @@ pub fn Model.ack(edit self, number: Int, sender: Str) -> Bool {
   batch = replace(edit @batches[number], [])
   for (page, generation) in batch {
     @destination[page] = generation
+    @copies_landed += 1
     @queue_if_due(page)
   }
 

@@ -5,6 +5,7 @@ pub const max_pages = 1 << 26
 pub type PageCount = Int where 1 <= it <= max_pages
 pub type Generation = Int where it >= 0
 pub type BatchId = Int
+pub type CopyCount = Int where it >= 0
 
 pub type Phase = dirty | in_flight(batch: BatchId, generation: Generation) | done
 
@@ -49,6 +50,7 @@ pub type PageTable {
   pub readonly queue: Deque<Int>,  // the dirty pages, longest waiting first
   pub readonly in_flight: Int = 0,
   pub readonly rewritten_in_flight: Int = 0,
+  pub readonly copies_landed: CopyCount = 0,
 }
   claim every page in @pages { page.is_sound() }
 
@@ -199,6 +201,7 @@ pub fn PageTable.land(edit self, sent: PageCopy) -> Generation? {
   edit page = @pages[sent.page]
   page.acknowledged = sent.generation
   @in_flight -= 1
+  @copies_landed += 1
   if page.latest == sent.generation {
     page.phase = :done
     return none
