@@ -1,4 +1,5 @@
 // The state that all connections share. Each call of the port runs without interruption.
+import server/listener
 import server/waiters { Waiters }
 import ./awaiters { Awaiters }
 import ./limits { InvalidLimits, LimitChange, Limits, max_batch_size }
@@ -8,9 +9,13 @@ import ./migration {
   sets_broken_trackers, sets_limit,
 }
 import ./page_table { BatchId, Generation, Page, WriteOutcome, records_write }
+import ./switchover { AbortReason, AttemptId, Beginning, Now, Outcome, Switchover }
 
 // All senders wait in one line, under this key.
 pub const sender_line = "senders"
+
+// The client of each attempt to switch waits alone, under this key.
+pub fn switch_line(id: AttemptId) -> Text { "{id}" }
 
 // How many pages or batches a reply lists.
 pub type ItemCount = Int where 0 <= it <= max_batch_size
@@ -23,6 +28,8 @@ pub shared port Hub = State {
   set_limit,
   count_broken_tracker,
   mark_resynced,
+  begin_switch,
+  end_switch,
   status,
   page,
   batch_size,
@@ -32,11 +39,14 @@ pub shared port Hub = State {
   readiness,
   answer_waiter,
   answer_awaiter,
+  answer_switcher,
 }
 
 pub type State {
   migration: Migration,
+  switchover: Switchover = Switchover(),
   senders: Waiters = Waiters.new(),
+  switchers: Waiters = Waiters.new(),
   awaiters: Awaiters = Awaiters(),
   writes: Meter = Meter(),
   dirtied: Meter = Meter(),
@@ -79,9 +89,14 @@ pub fn State.write(edit self, page: Int, generation: Generation) -> WriteOutcome
   claim @migration.batches == old @migration.batches
 
   outcome = @migration.write(page, generation)
-  now = Clock.monotonic()
-  if outcome is :dirtied | :already_dirty { @writes.add(now, 1) }
-  if outcome is :dirtied { @dirtied.add(now, 1) }
+  now = read_now()
+  if outcome is :dirtied | :already_dirty {
+    @writes.add(now.time, 1)
+    @switchover.abort(:write, now)
+    @wake_switchers()
+  }
+
+  if outcome is :dirtied { @dirtied.add(now.time, 1) }
   @wake_sender()
   outcome
 }
@@ -104,7 +119,10 @@ pub fn State.acknowledge(edit self, id: BatchId, sender: Str) -> AckOutcome {
 
   outcome = @migration.acknowledge(id, sender)
   if outcome is :landed(acknowledgment) {
-    @sent.add(Clock.monotonic(), acknowledgment.batch.copies.size)
+    now = read_now()
+    @sent.add(now.time, acknowledgment.batch.copies.size)
+    @switchover.note_progress(@migration.progress(), now)
+    @wake_switchers()
     @wake_sender()
     @wake_awaiters()
   }
@@ -125,6 +143,8 @@ pub fn State.count_broken_tracker(edit self) -> Int {
   claim result == old @migration.broken_trackers + 1
 
   @migration.count_broken_tracker()
+  @switchover.abort(:broken_tracker, read_now())
+  @wake_switchers()
   @migration.broken_trackers
 }
 
@@ -135,8 +155,21 @@ pub fn State.mark_resynced(edit self) {
   @wake_awaiters()
 }
 
+pub fn State.begin_switch(edit self, timeout: Duration) -> Beginning {
+  @switchover.begin(timeout, @migration.progress(), read_now())
+}
+
+pub fn State.end_switch(edit self, id: AttemptId, reason: AbortReason) -> Outcome? {
+  @switchover.end(id, reason, read_now())
+}
+
+fn read_now() -> Now {
+  Now { time: Clock.monotonic(), is_stopping: listener.is_stopping() }
+}
+
 pub data Status {
   progress: Progress,
+  phase: switchover.Phase,
   limits: Limits,
   waiting_senders: Int,
   writes_per_second: F64,
@@ -150,6 +183,7 @@ pub fn State.status(self) -> Status {
   now = Clock.monotonic()
   Status {
     progress: @migration.progress(),
+    phase: @switchover.phase,
     limits: @migration.limits,
     waiting_senders: @senders.count(),
     writes_per_second: @writes.per_second(now),
@@ -202,6 +236,14 @@ pub fn State.answer_waiter(edit self, query: waiters.Query) -> waiters.Reply {
 
 pub fn State.answer_awaiter(edit self, query: waiters.Query, most: Int) -> waiters.Reply {
   @awaiters.answer(query, most, is_met: @readiness(most) is not none)
+}
+
+pub fn State.answer_switcher(edit self, query: waiters.Query, id: AttemptId) -> waiters.Reply {
+  @switchers.answer(query, _ => if @switchover.outcomes.has(id) { 1 } else { 0 })
+}
+
+fn State.wake_switchers(edit self) {
+  for id, _ in @switchover.outcomes { @switchers.wake(switch_line(id), 1) }
 }
 
 fn State.wake_awaiters(edit self) {

@@ -1,7 +1,9 @@
-// Logs each page of a batch as it's handed out, acknowledged or requeued, and each broken tracker.
+// Logs each page of a batch as it's handed out, acknowledged or requeued, each broken tracker, and
+// the outcome of each attempt to switch.
 import logging
 import ./migration { Acknowledgment, Batch }
 import ./page_table { PageCopy }
+import ./switchover { Outcome }
 
 pub fn batch_taken(batch: Batch) { log_pages("page batched", batch, batch.copies) }
 
@@ -13,6 +15,17 @@ pub fn batch_acknowledged(acknowledgment: Acknowledgment) {
 
 pub fn tracker_broke(broken_trackers: Int) {
   logging.log(:warn, "broken tracker", numbers: [("broken_trackers", broken_trackers)])
+}
+
+pub fn switch_settled(outcome: Outcome) {
+  match outcome {
+    :switched(figures) => logging.log(:info, "switched", numbers: [
+      ("downtime_ms", figures.downtime_ms),
+      ("final_copies", figures.final_copies),
+      ("total_copies", figures.total_copies),
+    ])
+    :aborted(reason) => logging.warn("switch aborted", [("reason", "{reason.name}")])
+  }
 }
 
 fn log_pages(message: LogLine, batch: Batch, copies: [PageCopy]) {

@@ -32,6 +32,21 @@ fn ask_and_reset(line: Str) -> Text {
   reply.utf8_lossy().trim_suffix("\n")
 }
 
+fn logged_switches(since: Checkpoint) -> List<Text> {
+  since.log_lines()
+    .filter(line => line.contains(`"msg":"switch`))
+    .filter_map(line => Text(try line.cut_text(`"level":`).1))
+}
+
+fn logged_abort(reason: Str) -> Text { `"warn","msg":"switch aborted","reason":"` + reason + `"}` }
+
+// Splits a `switched` line into its downtime and its other figures.
+fn parse_switched(reply: Str) -> (Int, Text) {
+  figures = reply.strip_prefix("switched downtime_ms=") else panic("not a switch: {reply}")
+  (downtime_ms, copies) = figures.cut(' ')
+  (downtime_ms.to_int() else panic("no downtime"), copies else panic("no copies"))
+}
+
 fn warnings(since: Checkpoint) -> List<Text> {
   since.log_lines().filter_map(line => Text(try line.cut_text(`"level":"warn",`).1))
 }
@@ -212,7 +227,8 @@ test "a tracker that closes cleanly isn't counted, and nor is any client that ha
     finish_pages()
     expect ask("tracker", "write 0 1") == "ok"
     close("tracker")
-    expect ask("stranger", "status").ends_with(" byte_budget=1048576 broken_trackers=0 left=1")
+    expect ask("stranger", "status")
+      .ends_with(" byte_budget=1048576 broken_trackers=0 phase=copying left=1")
     expect ask("stranger", "hello") == "error bad command"
     (id, pages) = parse_batch(ask_and_reset("next ann"))
     expect pages == "0:1"
@@ -249,12 +265,12 @@ test "a tracker that leaves while its `next` waits is broken" {
 }
 
 test "a tracker that leaves while it waits to switch is broken, and its later lines aren't run" {
-  command = "await 0"
+  command = each("await 0", "switch")
   with_server("--pages 1", () => {
     expect ask("tracker", "write 0 0\n{command}\nwrite 0 1") == "stale 0"
     close("tracker")
     wait(1s)
-    expect status("broken_trackers") == "broken_trackers=1"
+    expect status("broken_trackers phase") == "broken_trackers=1 phase=copying"
     expect ask("operator", "page 0") == "page state=dirty latest=0 acknowledged=none"
   })
 }
@@ -550,9 +566,6 @@ test "a bad line closes the connection, and what follows it isn't run" {
     "next {"a".repeat(65)}",
     "ack 1",
     "ack 1 a=b",
-    "await",
-    "await -1",
-    "await 1 2 3",
   )
   with_server("--pages 4", () => {
     reply = write_bytes("a", "{line}\nwrite 1 1\n", 1s)
@@ -635,7 +648,7 @@ test "each `await` is answered as soon as few enough copies are left, whoever wa
     expect requeued == "2:1 0:2"
     expect ask("ann", "ack {second} ann") == "ok"
     expect receive("for 0") == "ready 0"
-    expect status("complete") == "complete=true"
+    expect status("complete phase") == "complete=true phase=copying"
   })
 }
 
@@ -660,5 +673,144 @@ test "an `await` isn't ready while a tracker is broken" {
     expect receive("waiter") == ""
     expect ask("operator", "resynced") == "ok"
     expect receive("waiter") == "ready 0"
+  })
+}
+
+test "a bad `await` or `switch` closes its connection, and switches nothing" {
+  line = each("await", "await -1", "await 1 2 3", "switch x", "switch 1 2")
+  with_server("--pages 1", () => {
+    finish_pages()
+    reply = write_bytes("a", "{line}\nswitch\n", 1s)
+    expect reply.bytes() == "error bad command\n" and reply.is_closed()
+    expect status("phase") == "phase=copying"
+  })
+}
+
+test "a switch waits for the last copies, and reports its downtime" {
+  with_server("--pages 3", () => {
+    finish_pages()
+    expect ask("tracker", "write 1 1") == "ok"
+    (first, pages) = take_batch("ann")
+    expect pages == "1:1"
+    expect ask("tracker", "write 1 2") == "ok"
+    since = checkpoint()
+    expect ask("switcher", "switch") == ""
+    expect status("waiting_senders phase left") == "waiting_senders=0 phase=switching left=2"
+    expect ask("rival", "switch") == "error already switching"
+    expect ask("tracker", "write 1 2\nwrite 9 1") == "stale 2\nerror no such page"
+    wait(200ms)
+    expect ask("ann", "ack {first} ann") == "ok"
+    (second, requeued) = take_batch("ann")
+    expect requeued == "1:2"
+    expect receive("switcher") == ""
+
+    elapsed_ms = checkpoint().at - since.at
+    expect ask("ann", "ack {second} ann") == "ok"
+    reply = receive("switcher")
+    (downtime_ms, copies) = parse_switched(reply)
+    expect copies == "final_copies=2 total_copies=5"
+    expect downtime_ms >= 200 and (downtime_ms - elapsed_ms).abs() <= 10
+    expect status("complete phase left") == "complete=true phase=switched left=0"
+    expect ask("rival", "switch 0") == reply
+    figures = `"downtime_ms":` + "{downtime_ms}" + `,"final_copies":2,"total_copies":5}`
+    expect logged_switches(since) == [`"info","msg":"switched",` + figures]
+  })
+}
+
+test "a write aborts a switch, even if the last acknowledgment is right behind it" {
+  with_server("--pages 1", () => {
+    (id, _) = take_batch("ann")
+    since = checkpoint()
+    expect ask("switcher", "switch") == ""
+    expect ask("client", "write 0 1\nack {id} ann") == "ok\nok"
+    expect receive("switcher") == "aborted write"
+    expect logged_switches(since) == [logged_abort("write")]
+    expect status("phase left") == "phase=copying left=1"
+    finish_pages()
+    expect status("complete phase") == "complete=true phase=copying"
+    expect ask("switcher", "switch 0") == "switched downtime_ms=0 final_copies=0 total_copies=2"
+  })
+}
+
+test "a write to a page that's dirty already aborts a switch, and the next can begin at once" {
+  with_server("--pages 1", () => {
+    expect ask("first", "switch") == ""
+    expect ask("second", "write 0 1\nswitch") == "ok"
+    expect receive("first") == "aborted write"
+    expect status("phase") == "phase=switching"
+    finish_pages()
+    expect parse_switched(receive("second")).1 == "final_copies=1 total_copies=1"
+  })
+}
+
+test "a broken tracker aborts a switch, but doesn't undo one" {
+  with_server("--pages 1", () => {
+    (id, _) = take_batch("ann")
+    since = checkpoint()
+    expect ask("switcher", "switch") == ""
+    expect ask_and_reset("write 0 0") == "stale 0"
+    expect receive("switcher") == "aborted broken_tracker"
+    expect ask("ann", "ack {id} ann") == "ok"
+    expect ask("switcher", "switch") == "aborted broken_tracker"
+    expect logged_switches(since) == List.filled(2, logged_abort("broken_tracker"))
+    expect ask("waiter", "await 5") == ""
+
+    expect ask("operator", "resynced") == "ok"
+    expect receive("waiter") == "ready 0"
+    switched = "switched downtime_ms=0 final_copies=0 total_copies=1"
+    expect ask("switcher", "switch") == switched
+    expect ask_and_reset("write 0 0") == "stale 0"
+    expect status("complete broken_trackers phase")
+      == "complete=false broken_trackers=1 phase=switched"
+    expect ask("switcher", "switch") == switched
+  })
+}
+
+test "a timeout, a client's leaving and a shutdown each abort a switch, and change nothing else" {
+  with_server("--pages 1", () => {
+    (id, _) = take_batch("ann")
+    since = checkpoint()
+    expect ask("switcher", "switch 0") == "aborted timeout"
+    expect write_bytes("switcher", "switch 300\n", 299ms).bytes() == ""
+    wait(10ms)
+    expect receive("switcher") == "aborted timeout"
+    expect ask("leaver", "switch") == ""
+    close("leaver")
+    wait(10ms)
+    expect status("phase") == "phase=copying"
+    expect ask("operator", "batches") == "batches {id}:ann"
+    expect ask("ann", "ack {id} ann") == "ok"
+    expect status("complete phase") == "complete=true phase=copying"
+    expect ask("tracker", "write 0 1") == "ok"
+
+    expect ask("switcher", "switch") == "" and ask("waiter", "await 0") == ""
+    send_sigterm()
+    expect receive("switcher") == "aborted shutdown" and receive("waiter") == "none"
+    expect since.exit_codes() == [0]
+    expect logged_switches(since)
+      == ["timeout", "timeout", "client_left", "shutdown"].map(reason => logged_abort(reason))
+  })
+}
+
+test "an acknowledgment that's run during a shutdown doesn't switch" {
+  with_server("--pages 1", () => {
+    (id, _) = take_batch("ann")
+    var clients: List<(Text, Text)> = [("ann", "next ann\nack {id} ann"), ("switcher", "switch")]
+    if each(true, false) { clients.reverse() }
+    for (name, lines) in clients { expect ask(name, lines) == "" }
+    send_sigterm()
+    expect receive("ann") == "none\nok" and receive("switcher") == "aborted shutdown"
+  })
+}
+
+test "a switch doesn't begin while its client leaves earlier replies unread" {
+  with_server("--pages 1", () => {
+    socket = net.connect("127.0.0.1", scenarios.port)
+    _ = Net.write(socket, "status\n".repeat(250))
+    wait(1s)
+    _ = Net.write(socket, "{"status\n".repeat(100)}switch 100\n")
+    wait(1s)
+    expect status("phase") == "phase=copying"
+    _ = take socket
   })
 }

@@ -3,6 +3,7 @@ import ./hub { Status }
 import ./limits { LimitChange }
 import ./migration { AckOutcome, Batch }
 import ./page_table { BatchId, Generation, Page, WriteOutcome }
+import ./switchover { Outcome, Phase }
 
 const max_name_size = 64
 
@@ -16,6 +17,7 @@ pub type Command =
   | set(LimitChange)
   | resynced
   | await(most: Int, timeout: Duration)
+  | switch(timeout: Duration)
   | status
   | page(Int)
   | batches
@@ -32,6 +34,8 @@ pub fn parse_command(line: [u8]) -> Command? {
     ["resynced"] => :resynced
     ["await", most] => :await(try parse_number(most), forever)
     ["await", most, wait_ms] => :await(try parse_number(most), try parse_wait(wait_ms))
+    ["switch"] => :switch(forever)
+    ["switch", wait_ms] => :switch(try parse_wait(wait_ms))
     ["status"] => :status
     ["page", page] => :page(try parse_number(page))
     ["batches"] => :batches
@@ -78,6 +82,18 @@ pub fn batches_reply(holders: [(BatchId, Text)]) -> Text {
   reply
 }
 
+pub fn switch_reply(outcome: Outcome) -> Text {
+  match outcome {
+    :switched(figures) => [
+      "switched",
+      "downtime_ms={figures.downtime_ms}",
+      "final_copies={figures.final_copies}",
+      "total_copies={figures.total_copies}",
+    ].join(" ")
+    :aborted(reason) => "aborted {reason.name}"
+  }
+}
+
 pub fn status_reply(status: Status) -> Text {
   claim result.starts_with("status complete=true ") == status.progress.is_complete
 
@@ -95,8 +111,15 @@ pub fn status_reply(status: Status) -> Text {
     "batch_size={status.limits.batch_size}",
     "byte_budget={status.limits.byte_budget}",
     "broken_trackers={progress.broken_trackers}",
+    "phase={phase_name(status.phase)}",
     "left={progress.left}",
   ].join(" ")
+}
+
+table phase_name(phase: Phase) -> Str {
+  :copying        => "copying"
+  :switching(_)   => "switching"
+  :switched(_, _) => "switched"
 }
 
 pub fn page_reply(page: Page) -> Text {

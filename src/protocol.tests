@@ -6,11 +6,13 @@ test "a command carries the numbers that were given" (first: Number, second: Num
   expect parse_command("set byte_budget {first}") == :set(:byte_budget(first))
   expect parse_command("await {first}") == :await(first, forever)
   expect parse_command("await {first} {second}") == :await(first, Duration.from_ms(second))
+  expect parse_command("switch {first}") == :switch(Duration.from_ms(first))
   expect parse_command("page {first}") == :page(first)
   expect parse_command("show {first}") == :show(first)
 }
 
 expect parse_command("next ann") == :next("ann", forever)
+expect parse_command("switch") == :switch(forever)
 expect parse_command("ack -1 ann") is none
 
 test "a command with a word too many is refused" {
@@ -22,6 +24,7 @@ test "a command with a word too many is refused" {
     "set byte_budget 1",
     "resynced",
     "await 1 1",
+    "switch 1",
     "status",
     "page 1",
     "batches",

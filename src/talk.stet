@@ -10,6 +10,7 @@ import ./limits { max_batch_size }
 import ./migration { Batch }
 import ./page_table { PageCount }
 import ./protocol { Command }
+import ./switching
 import ./trackers { Tracker, excuse }
 
 const max_line_size = 256
@@ -180,6 +181,10 @@ fn run_command(edit connection: listener.Connection, command: Command) -> Text {
     :await(most, timeout) => {
       left = wait_until_ready(edit connection, most, timeout) else return "none"
       "ready {left}"
+    }
+    :switch(timeout) => {
+      outcome = switching.switch(edit connection, timeout) else return "error already switching"
+      protocol.switch_reply(outcome)
     }
     :status => protocol.status_reply(Hub.status())
     :page(number) => protocol.page_reply(Hub.page(number) else return "error no such page")

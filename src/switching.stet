@@ -1,0 +1,42 @@
+// Runs a `switch` for one client, and sees that its attempt ends and is logged however it goes.
+import server/listener
+import server/waiters
+import ./hub { Hub }
+import ./journal
+import ./switchover { AbortReason, AttemptId, Outcome }
+
+// A connection holds one of these while it waits. Dropping it aborts the attempt, so that can't
+// outlive its client, even if a memory limit stops the connection's task.
+unique type Pending { id: AttemptId } cleanup end_attempt(id, :client_left)
+
+// Returns none if another attempt is under way.
+pub fn switch(edit connection: listener.Connection, timeout: Duration) -> Outcome? {
+  // An attempt couldn't time out while its client was slow to read earlier replies.
+  connection.flush()
+
+  pending = match Hub.begin_switch(timeout) {
+    :begun(id) => Pending { id }
+    :already_switching => return none
+    :already_switched(figures) => return :switched(figures)
+  }
+
+  _ = waiters.wait_in_queue(
+    edit connection,
+    [hub.switch_line(pending.id)],
+    timeout,
+    waiters.WaitOptions {},
+    query => Hub.answer_switcher(query, pending.id),
+    _ => some(()),
+  )
+
+  // Only the hub can say how it went, since an acknowledgment may come just as the wait ends.
+  outcome = end_attempt(pending.id, :timeout) else panic("only its client ends an attempt")
+  pending.cancel_cleanup()
+  outcome
+}
+
+fn end_attempt(id: AttemptId, reason: AbortReason) -> Outcome? {
+  outcome = try Hub.end_switch(id, reason)
+  journal.switch_settled(outcome)
+  outcome
+}
