@@ -85,9 +85,13 @@ pub fn new(take migration: Migration) -> State {
 }
 
 pub fn State.write(edit self, page: Int, generation: Generation) -> WriteOutcome {
-  claim records_write(old @migration.guest, @migration.guest, page, generation, result)
+  claim if not (old @switchover).has_switched() {
+    records_write(old @migration.guest, @migration.guest, page, generation, result)
+  }
+
   claim @migration.batches == old @migration.batches
 
+  if @switchover.has_switched() { return @migration.write_late(page, generation) }
   outcome = @migration.write(page, generation)
   now = read_now()
   if outcome is :dirtied | :already_dirty {

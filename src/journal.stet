@@ -1,8 +1,8 @@
-// Logs each page of a batch as it's handed out, acknowledged or requeued, each broken tracker, and
-// the outcome of each attempt to switch.
+// Logs each page of a batch as it's handed out, acknowledged or requeued, each broken tracker, the
+// outcome of each attempt to switch, and each late write.
 import logging
 import ./migration { Acknowledgment, Batch }
-import ./page_table { PageCopy }
+import ./page_table { Generation, PageCopy }
 import ./switchover { Outcome }
 
 pub fn batch_taken(batch: Batch) { log_pages("page batched", batch, batch.copies) }
@@ -26,6 +26,10 @@ pub fn switch_settled(outcome: Outcome) {
     ])
     :aborted(reason) => logging.warn("switch aborted", [("reason", "{reason.name}")])
   }
+}
+
+pub fn write_came_late(page: Int, generation: Generation) {
+  logging.log(:warn, "late write", numbers: [("page", page), ("generation", generation)])
 }
 
 fn log_pages(message: LogLine, batch: Batch, copies: [PageCopy]) {

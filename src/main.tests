@@ -188,7 +188,8 @@ test "migration is complete only while every latest generation is acknowledged" 
 
 test "a page that's rewritten in flight has two copies left, however often it's rewritten" {
   with_server("--pages 3 --batch-size 2", () => {
-    expect status("left") == "left=3"
+    expect ask("operator", "status")
+      .ends_with(" broken_trackers=0 phase=copying left=3 late_writes=0")
     (id, _) = take_batch("ann")
     expect status("left") == "left=3"
     expect ask("tracker", "write 0 1\nwrite 0 2\nwrite 2 1") == "ok\nok\nok"
@@ -228,7 +229,7 @@ test "a tracker that closes cleanly isn't counted, and nor is any client that ha
     expect ask("tracker", "write 0 1") == "ok"
     close("tracker")
     expect ask("stranger", "status")
-      .ends_with(" byte_budget=1048576 broken_trackers=0 phase=copying left=1")
+      .ends_with(" byte_budget=1048576 broken_trackers=0 phase=copying left=1 late_writes=0")
     expect ask("stranger", "hello") == "error bad command"
     (id, pages) = parse_batch(ask_and_reset("next ann"))
     expect pages == "0:1"
@@ -299,7 +300,7 @@ test "a bad line is counted at once, even if its reply has to wait" {
   with_server("--pages 1", () => {
     finish_pages()
     socket = net.connect("127.0.0.1", scenarios.port)
-    _ = Net.write(socket, "write 0 0\n{"status\n".repeat(300)}")
+    _ = Net.write(socket, "write 0 0\n{"status\n".repeat(250)}")
     wait(1s)
     _ = Net.write(socket, "{"status\n".repeat(100)}hello\n")
     wait(1s)
@@ -710,7 +711,8 @@ test "a switch waits for the last copies, and reports its downtime" {
     (downtime_ms, copies) = parse_switched(reply)
     expect copies == "final_copies=2 total_copies=5"
     expect downtime_ms >= 200 and (downtime_ms - elapsed_ms).abs() <= 10
-    expect status("complete phase left") == "complete=true phase=switched left=0"
+    expect status("complete phase left late_writes")
+      == "complete=true phase=switched left=0 late_writes=0"
     expect ask("rival", "switch 0") == reply
     figures = `"downtime_ms":` + "{downtime_ms}" + `,"final_copies":2,"total_copies":5}`
     expect logged_switches(since) == [`"info","msg":"switched",` + figures]
@@ -812,5 +814,47 @@ test "a switch doesn't begin while its client leaves earlier replies unread" {
     wait(1s)
     expect status("phase") == "phase=copying"
     _ = take socket
+  })
+}
+
+test "a write just after the switch is refused, and the migration is never complete again" {
+  with_server("--pages 1", () => {
+    (id, _) = take_batch("ann")
+    since = checkpoint()
+    expect ask("switcher", "switch") == ""
+    expect ask("client", "ack {id} ann\nwrite 0 1") == "ok\nerror switched"
+    expect parse_switched(receive("switcher")).1 == "final_copies=1 total_copies=1"
+    expect ask("client", "write 0 0\nwrite 1 1") == "stale 0\nerror no such page"
+    expect ask("client", "write 0 1") == "error switched"
+    expect ask("operator", "page 0") == "page state=done latest=0 acknowledged=0"
+    expect status("writes_per_second dirtied_per_second")
+      == "writes_per_second=0.0 dirtied_per_second=0.0"
+
+    expect ask("operator", "resynced") == "ok"
+    expect status("complete phase left late_writes")
+      == "complete=false phase=switched left=0 late_writes=2"
+    expect warnings(since) == List.filled(2, Text(`"msg":"late write","page":0,"generation":1}`))
+  })
+}
+
+test "a switch whose time runs out as the last page lands is either made or aborted" {
+  delay = each(18ms, 19ms, 20ms, 21ms, 22ms)
+  with_server("--pages 1", () => {
+    (id, _) = take_batch("ann")
+    (reply, acknowledged) = tasks.all(
+      () => ask("switcher", "switch 20"),
+      () => {
+        _ = tasks.sleep(delay)
+        ask("ann", "ack {id} ann")
+      },
+    )
+    expect acknowledged == "ok"
+    if delay != 20ms { expect reply.starts_with("switched ") == (delay < 20ms) }
+    if reply == "aborted timeout" {
+      expect status("phase") == "phase=copying" and ask("tracker", "write 0 1") == "ok"
+    } else {
+      expect parse_switched(reply).1 == "final_copies=1 total_copies=1"
+      expect ask("tracker", "write 0 1") == "error switched"
+    }
   })
 }

@@ -21,6 +21,7 @@ pub type Migration {
   pub readonly guest: PageTable,
   pub readonly batches: Map<BatchId, Batch> = Map(),  // those in flight
   pub readonly broken_trackers: Int = 0,              // since the last resync
+  pub readonly late_writes: Int = 0,
   next_id: BatchId,
 }
   claim @broken_trackers >= 0
@@ -127,6 +128,14 @@ pub fn Migration.write(edit self, number: Int, generation: Generation) -> WriteO
   claim @batches == old @batches
 
   @guest.write(number, generation)
+}
+
+// Counts a write that came after the switch, unless it would have been refused anyway.
+pub fn Migration.write_late(edit self, number: Int, generation: Generation) -> WriteOutcome {
+  page = @guest.pages.get(number) else return :no_such_page
+  if generation <= page.latest { return :stale(page.latest) }
+  @late_writes += 1
+  :late
 }
 
 pub spec fn Migration.can_send(self) -> Bool {
@@ -311,6 +320,7 @@ pub data Progress {
   left: Int,  // the copies still to be acknowledged, if nothing more is written
   copies_landed: CopyCount,
   broken_trackers: Int,
+  late_writes: Int,
   is_complete: Bool,
 }
 
@@ -318,10 +328,12 @@ pub spec fn Progress.describes(self, migration: Migration) -> Bool {
   pages = migration.guest.pages
   @is_complete
       == (migration.broken_trackers == 0
+        and migration.late_writes == 0
         and migration.batches.is_empty()
         and every page in pages { page.acknowledged == page.latest })
     and @copies_landed == migration.guest.copies_landed
     and @broken_trackers == migration.broken_trackers
+    and @late_writes == migration.late_writes
     and @dirty == pages.count(page => page.phase is :dirty)
     and @in_flight == pages.count(page => page.phase is :in_flight(_, _))
     and @done == pages.count(page => page.acknowledged == page.latest)
@@ -339,6 +351,7 @@ pub fn Migration.progress(self) -> Progress {
     left: dirty + @guest.in_flight + @guest.rewritten_in_flight,
     copies_landed: @guest.copies_landed,
     broken_trackers: @broken_trackers,
-    is_complete: dirty == 0 and @batches.is_empty() and @broken_trackers == 0,
+    late_writes: @late_writes,
+    is_complete: dirty == 0 and @batches.is_empty() and @broken_trackers == 0 and @late_writes == 0,
   }
 }

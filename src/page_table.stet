@@ -104,8 +104,9 @@ pub fn PageTable.new(page_count: PageCount) -> PageTable {
   }
 }
 
-// A write has `dirtied` its page if that now needs one more copy than it did.
-pub type WriteOutcome = dirtied | already_dirty | stale(latest: Generation) | no_such_page
+// A write has `dirtied` its page if that now needs one more copy than it did. A `late` one would
+// have been recorded, but came after the switch.
+pub type WriteOutcome = dirtied | already_dirty | stale(latest: Generation) | no_such_page | late
 
 // A newer generation of one of the guest's pages is recorded, and any other write changes nothing.
 pub spec fn records_write(

@@ -59,6 +59,7 @@ pub fn write_reply(outcome: WriteOutcome) -> Text {
     :dirtied | :already_dirty => "ok"
     :stale(latest) => "stale {latest}"
     :no_such_page => "error no such page"
+    :late => "error switched"
   }
 }
 
@@ -113,6 +114,7 @@ pub fn status_reply(status: Status) -> Text {
     "broken_trackers={progress.broken_trackers}",
     "phase={phase_name(status.phase)}",
     "left={progress.left}",
+    "late_writes={progress.late_writes}",
   ].join(" ")
 }
 

@@ -11,6 +11,7 @@ fn landed(copies: CopyCount, broken_trackers: Int = 0) -> Progress {
     left: 10 - copies,
     copies_landed: copies,
     broken_trackers,
+    late_writes: 0,
     is_complete: copies == 10 and broken_trackers == 0,
   }
 }

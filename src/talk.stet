@@ -158,7 +158,11 @@ fn run_command(edit connection: listener.Connection, command: Command) -> Text {
   claim after Hub.take_batch(_) returned some(batch) { journal.batch_taken(batch) called }
 
   match command {
-    :write(page, generation) => protocol.write_reply(Hub.write(page, generation))
+    :write(page, generation) => {
+      outcome = Hub.write(page, generation)
+      if outcome is :late { journal.write_came_late(page, generation) }
+      protocol.write_reply(outcome)
+    }
     :next(sender, timeout) => {
       reserve_reply(edit connection, Hub.next_batch_size())
       batch = wait_for_batch(edit connection, sender, timeout) else return "none"

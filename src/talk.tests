@@ -242,7 +242,7 @@ fn fits(edit model: Model, exchange: Exchange) -> Bool {
         "status complete={model.is_complete()} dirty={dirty} in_flight={in_flight} done={done} "
       )
         and reply.ends_with(
-          " batch_size={model.batch_size} byte_budget={model.byte_budget} broken_trackers={model.broken_trackers} phase=copying left={model.left()}"
+          " batch_size={model.batch_size} byte_budget={model.byte_budget} broken_trackers={model.broken_trackers} phase=copying left={model.left()} late_writes=0"
         )
     }
     :batches => reply.starts_with("batches")
