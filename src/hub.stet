@@ -1,7 +1,7 @@
 // The state that all connections share. Each call of the port runs without interruption.
 import server/listener
 import server/waiters { Waiters }
-import ./awaiters { Awaiters }
+import ./awaiters { Awaiters, everyone }
 import ./limits { InvalidLimits, LimitChange, Limits, max_batch_size }
 import ./meter { Meter }
 import ./migration {
@@ -36,6 +36,7 @@ pub shared port Hub = State {
   batch,
   batch_count,
   holders,
+  has_switched,
   readiness,
   answer_waiter,
   answer_awaiter,
@@ -160,7 +161,10 @@ pub fn State.mark_resynced(edit self) {
 }
 
 pub fn State.begin_switch(edit self, timeout: Duration) -> Beginning {
-  @switchover.begin(timeout, @migration.progress(), read_now())
+  beginning = @switchover.begin(timeout, @migration.progress(), read_now())
+  @wake_sender()
+  @wake_awaiters()
+  beginning
 }
 
 pub fn State.end_switch(edit self, id: AttemptId, reason: AbortReason) -> Outcome? {
@@ -222,6 +226,8 @@ pub fn State.holders(self) -> List<(BatchId, Text)> {
   @migration.batches.map((id, batch) => (id, batch.sender)).sorted()
 }
 
+pub fn State.has_switched(self) -> Bool { @switchover.has_switched() }
+
 // Returns how many copies are left, if that's at most `most` and no tracker is broken.
 pub fn State.readiness(self, most: Int) -> Int? {
   progress = @migration.progress()
@@ -232,14 +238,14 @@ pub fn State.answer_waiter(edit self, query: waiters.Query) -> waiters.Reply {
   claim Waiters.answer returned result
 
   @senders.answer(query, _ => {
-    claim (result > 0) == @migration.can_send()
+    claim (result > 0) == (@migration.can_send() or @switchover.has_switched())
 
-    turns(@migration)
+    turns(@migration, @switchover)
   })
 }
 
 pub fn State.answer_awaiter(edit self, query: waiters.Query, most: Int) -> waiters.Reply {
-  @awaiters.answer(query, most, is_met: @readiness(most) is not none)
+  @awaiters.answer(query, most, is_met: @has_switched() or @readiness(most) is not none)
 }
 
 pub fn State.answer_switcher(edit self, query: waiters.Query, id: AttemptId) -> waiters.Reply {
@@ -254,11 +260,14 @@ fn State.wake_awaiters(edit self) {
   if @migration.broken_trackers == 0 { @awaiters.wake(@migration.progress().left) }
 }
 
-fn State.wake_sender(edit self) { @senders.wake(sender_line, turns(@migration)) }
+fn State.wake_sender(edit self) { @senders.wake(sender_line, turns(@migration, @switchover)) }
 
-// Senders go one at a time, so that the one who has waited longest gets the next batch.
-fn turns(migration: Migration) -> Size {
-  claim result == if migration.can_send() { 1 } else { 0 }
+// Senders go one at a time, so that the one who has waited longest gets the next batch. After the
+// switch, they're all told that they've finished.
+fn turns(migration: Migration, switchover: Switchover) -> Size {
+  claim result
+    == if switchover.has_switched() { everyone } else if migration.can_send() { 1 } else { 0 }
 
+  if switchover.has_switched() { return everyone }
   if migration.has_batch_ready() { 1 } else { 0 }
 }

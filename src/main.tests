@@ -703,10 +703,12 @@ test "a switch waits for the last copies, and reports its downtime" {
     expect ask("ann", "ack {first} ann") == "ok"
     (second, requeued) = take_batch("ann")
     expect requeued == "1:2"
+    expect ask("bob", "next bob") == "" and ask("waiter", "await 0") == ""
     expect receive("switcher") == ""
 
     elapsed_ms = checkpoint().at - since.at
     expect ask("ann", "ack {second} ann") == "ok"
+    expect receive("bob") == "finished" and receive("waiter") == "finished"
     reply = receive("switcher")
     (downtime_ms, copies) = parse_switched(reply)
     expect copies == "final_copies=2 total_copies=5"
@@ -714,6 +716,7 @@ test "a switch waits for the last copies, and reports its downtime" {
     expect status("complete phase left late_writes")
       == "complete=true phase=switched left=0 late_writes=0"
     expect ask("rival", "switch 0") == reply
+    expect ask("ann", "next ann 0") == "finished"
     figures = `"downtime_ms":` + "{downtime_ms}" + `,"final_copies":2,"total_copies":5}`
     expect logged_switches(since) == [`"info","msg":"switched",` + figures]
   })
@@ -827,6 +830,7 @@ test "a write just after the switch is refused, and the migration is never compl
     expect ask("client", "write 0 0\nwrite 1 1") == "stale 0\nerror no such page"
     expect ask("client", "write 0 1") == "error switched"
     expect ask("operator", "page 0") == "page state=done latest=0 acknowledged=0"
+    expect ask("ann", "next ann") == "finished"
     expect status("writes_per_second dirtied_per_second")
       == "writes_per_second=0.0 dirtied_per_second=0.0"
 
@@ -855,6 +859,22 @@ test "a switch whose time runs out as the last page lands is either made or abor
     } else {
       expect parse_switched(reply).1 == "final_copies=1 total_copies=1"
       expect ask("tracker", "write 0 1") == "error switched"
+    }
+  })
+}
+
+test "a switch that's made at once tells every sender, and later waits finish whatever breaks" {
+  senders = ["ann", "bob", "cat"]
+  with_server("--pages 1", () => {
+    finish_pages()
+    for sender in senders { expect ask(sender, "next {sender}") == "" }
+    expect ask("switcher", "switch") == "switched downtime_ms=0 final_copies=0 total_copies=1"
+    for sender in senders { expect receive(sender) == "finished" }
+    expect status("waiting_senders") == "waiting_senders=0"
+
+    expect ask_and_reset("write 0 1") == "error switched"
+    for line in ["next ann", "next ann 0", "await 0", "await 5 0"] {
+      expect ask("ann", line) == "finished"
     }
   })
 }

@@ -165,7 +165,8 @@ fn run_command(edit connection: listener.Connection, command: Command) -> Text {
     }
     :next(sender, timeout) => {
       reserve_reply(edit connection, Hub.next_batch_size())
-      batch = wait_for_batch(edit connection, sender, timeout) else return "none"
+      turn = wait_for_batch(edit connection, sender, timeout) else return "none"
+      :served(batch) = turn else return "finished"
       journal.batch_taken(batch)
       protocol.batch_reply(batch)
     }
@@ -183,7 +184,8 @@ fn run_command(edit connection: listener.Connection, command: Command) -> Text {
       "ok"
     }
     :await(most, timeout) => {
-      left = wait_until_ready(edit connection, most, timeout) else return "none"
+      turn = wait_until_ready(edit connection, most, timeout) else return "none"
+      :served(left) = turn else return "finished"
       "ready {left}"
     }
     :switch(timeout) => {
@@ -203,27 +205,38 @@ fn run_command(edit connection: listener.Connection, command: Command) -> Text {
   }
 }
 
+// Once the guest has switched, there's nothing more to wait for.
+type Turn<T> = served(T) | finished
+
 // Returns none if the time runs out or the server is stopping.
-fn wait_for_batch(edit connection: listener.Connection, sender: Str, timeout: Duration) -> Batch? {
+fn wait_for_batch(
+  edit connection: listener.Connection,
+  sender: Str,
+  timeout: Duration,
+) -> Turn<Batch>? {
   waiters.wait_in_queue(
     edit connection,
     [hub.sender_line],
     timeout,
     waiters.WaitOptions {},
     query => Hub.answer_waiter(query),
-    _ => Hub.take_batch(sender),
+    _ => if Hub.has_switched() { :finished } else { :served(try Hub.take_batch(sender)) },
   )
 }
 
 // Returns none if the time runs out or the server is stopping.
-fn wait_until_ready(edit connection: listener.Connection, most: Int, timeout: Duration) -> Int? {
+fn wait_until_ready(
+  edit connection: listener.Connection,
+  most: Int,
+  timeout: Duration,
+) -> Turn<Int>? {
   waiters.wait_in_queue(
     edit connection,
     [awaiters.line(most)],
     timeout,
     waiters.WaitOptions {},
     query => Hub.answer_awaiter(query, most),
-    _ => Hub.readiness(most),
+    _ => if Hub.has_switched() { :finished } else { :served(try Hub.readiness(most)) },
   )
 }
 
