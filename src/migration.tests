@@ -103,7 +103,7 @@ test "a migration agrees with the model" (steps: List<Step>) {
         expect migration.accepts(:byte_budget(bytes)) == model.set_byte_budget(bytes)
       :tracker_breaks => {
         migration.count_broken_tracker()
-        model.broken_trackers += 1
+        model.break_tracker()
       }
       :resynced => {
         migration.mark_resynced()

@@ -13,6 +13,13 @@ pub data Model {
   senders: List<Text> = [],  // who took each of those
   broken_trackers: Int = 0,
   copies_landed: Int = 0,
+  phase: Text = "copying",
+  late_writes: Int = 0,
+  final_copies: Int = 0,
+
+  // The reply to each `switch` that has begun, which is empty until it's settled. No time passes
+  // here.
+  switch_replies: List<Text> = [],
 }
 
 pub fn Model.new(page_count: Size, page_size: Int, batch_size: Int, byte_budget: Int) -> Model {
@@ -45,9 +52,21 @@ fn Model.queue_if_due(edit self, page: Int) {
 
 pub fn Model.write(edit self, page: Int, generation: Int) -> Bool {
   if not (0 <= page < @latest.size) or generation <= @latest[page] { return false }
+  if @phase == "switched" {
+    @late_writes += 1
+    return false
+  }
+
   @latest[page] = generation
   @queue_if_due(page)
+  @abort("write")
   true
+}
+
+pub fn Model.answer_write(edit self, page: Int, generation: Int) -> Text {
+  if @write(page, generation) { return "ok" }
+  latest = @latest.get(page) else return "error no such page"
+  if generation <= latest { "stale {latest}" } else { "error switched" }
 }
 
 // Returns no pages if there's no batch to give. Batches are numbered from 0.
@@ -74,10 +93,39 @@ pub fn Model.ack(edit self, number: Int, sender: Str) -> Bool {
   for (page, generation) in batch {
     @destination[page] = generation
     @copies_landed += 1
+    @final_copies += 1
     @queue_if_due(page)
   }
 
+  @switch_if_complete()
   true
+}
+
+pub fn Model.break_tracker(edit self) {
+  @broken_trackers += 1
+  @abort("broken_tracker")
+}
+
+pub fn Model.switch(edit self) {
+  @phase = "switching"
+  @final_copies = 0
+  @switch_replies.push("")
+  @switch_if_complete()
+  if @broken_trackers > 0 { @abort("broken_tracker") }
+}
+
+fn Model.switch_if_complete(edit self) {
+  if not @is_complete() { return }
+  copies = "final_copies={@final_copies} total_copies={@copies_landed}"
+  @settle("switched", "switched downtime_ms=0 {copies}")
+}
+
+pub fn Model.abort(edit self, reason: Str) { @settle("copying", "aborted {reason}") }
+
+fn Model.settle(edit self, phase: Str, reply: Str) {
+  if @phase != "switching" { return }
+  @phase = phase
+  @switch_replies[@switch_replies.size - 1] = reply
 }
 
 pub fn Model.set_batch_size(edit self, pages: Int) -> Bool {
@@ -119,4 +167,16 @@ pub fn Model.left(self) -> Int {
   }
 }
 
-pub fn Model.is_complete(self) -> Bool { @broken_trackers == 0 and @counts().2 == @latest.size }
+pub fn Model.ready(self, most: Int) -> Int? {
+  if @left() <= most and @broken_trackers == 0 { @left() } else { none }
+}
+
+pub fn Model.is_complete(self) -> Bool {
+  @broken_trackers == 0 and @late_writes == 0 and @counts().2 == @latest.size
+}
+
+pub fn Model.status_ending(self) -> Text {
+  limits = "batch_size={@batch_size} byte_budget={@byte_budget}"
+  switchover = "phase={@phase} left={@left()} late_writes={@late_writes}"
+  " {limits} broken_trackers={@broken_trackers} {switchover}"
+}

@@ -201,8 +201,7 @@ fn batch_line(id: Int, copies: [(Int, Int)]) -> Text {
 fn fits(edit model: Model, exchange: Exchange) -> Bool {
   reply = exchange.result else ""
   match exchange.request {
-    :write(page, generation) => reply
-      == if model.write(page, generation) { "ok" } else { "stale {model.latest[page]}" }
+    :write(page, generation) => reply == model.answer_write(page, generation)
     :next(sender) => {
       id = model.batches.size
       copies = model.next(sender)
@@ -229,7 +228,7 @@ fn fits(edit model: Model, exchange: Exchange) -> Bool {
         "error the byte budget must hold at least one page"
       }
     :break_tracker => {
-      model.broken_trackers += 1
+      model.break_tracker()
       reply == "error no such page\nerror bad command"
     }
     :resynced => {
@@ -240,10 +239,7 @@ fn fits(edit model: Model, exchange: Exchange) -> Bool {
       (dirty, in_flight, done) = model.counts()
       reply.starts_with(
         "status complete={model.is_complete()} dirty={dirty} in_flight={in_flight} done={done} "
-      )
-        and reply.ends_with(
-          " batch_size={model.batch_size} byte_budget={model.byte_budget} broken_trackers={model.broken_trackers} phase=copying left={model.left()} late_writes=0"
-        )
+      ) and reply.ends_with(model.status_ending())
     }
     :batches => reply.starts_with("batches")
       and listed_holders(reply) == model.ids_in_flight().map(id => (id, model.senders[id]))
