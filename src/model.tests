@@ -20,6 +20,7 @@ pub data Model {
   // The reply to each `switch` that has begun, which is empty until it's settled. No time passes
   // here.
   switch_replies: List<Text> = [],
+  switchers: Map<Text, Int?> = Map(),  // for each client that has sent one, which of those it gets
 }
 
 pub fn Model.new(page_count: Size, page_size: Int, batch_size: Int, byte_budget: Int) -> Model {

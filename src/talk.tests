@@ -20,6 +20,9 @@ type Request =
   | set_byte_budget(Int)
   | break_tracker
   | resynced
+  | await(most: Int)
+  | switch(client: Text, wait_ms: Int)
+  | switch_ends(client: Text)  // the second half of that, for the check of the order
   | status
   | batches
   | show(Int)
@@ -49,6 +52,9 @@ fn request_line(request: Request) -> Text {
     :set_byte_budget(bytes) => "set byte_budget {bytes}"
     :break_tracker => "write {page_count} 1\nhello"
     :resynced => "resynced"
+    :await(most) => "await {most} 300"
+    :switch(_, wait_ms) => "switch {wait_ms}"
+    :switch_ends(_) => panic("this isn't sent")
     :status => "status"
     :batches => "batches"
     :show(id) => "show {id}"
@@ -167,6 +173,44 @@ fn run_operator() -> List<Exchange> {
   exchanges
 }
 
+// Each try is on a new connection, which may leave while it waits.
+fn run_switcher(name: Str) -> List<Exchange> {
+  var exchanges = List<Exchange>()
+  for round in 0..3 {
+    client = "{name}-{round}"
+    exchanges.push(ask(client, :await(Sim.below(page_count))))
+    request: Request = :switch(client, sim.one_of([0, 100, 300]))
+    switch = if Sim.below(4) == 0 { hang_up(client, request) } else { ask(client, request) }
+    exchanges.append(switch.split([request, :switch_ends(client)]))
+    exchanges.push(ask(client, :status))
+  }
+
+  exchanges
+}
+
+// The guest doesn't always pause when it should, and its tracker may break.
+fn run_restless_tracker() -> List<Exchange> {
+  var exchanges = List<Exchange>()
+  for round in 1..=3 {
+    _ = tasks.sleep(sim.one_of([0s, 200ms, 400ms]))
+    exchanges.push(ask("tracker", :write(Sim.below(page_count), round)))
+    if Sim.below(4) == 0 {
+      exchanges.push(ask("unreliable-tracker-{round}", :break_tracker))
+      exchanges.push(ask("tracker", :resynced))
+    }
+  }
+
+  exchanges
+}
+
+fn run_switchover() -> List<List<Exchange>> {
+  tasks.map_index(5, client => match client {
+    0 => run_restless_tracker()
+    1 | 2 => run_switcher("switcher-{client}")
+    else => run_sender("sender-{client}", rounds: 4)
+  })
+}
+
 type Senders = reliable | unreliable
 
 fn run_clients(senders: Senders) -> List<List<Exchange>> {
@@ -196,12 +240,20 @@ fn batch_line(id: Int, copies: [(Int, Int)]) -> Text {
   "batch {id} {copies.map(((page, generation)) => "{page}:{generation}").join(" ")}"
 }
 
+fn without_downtime(reply: Str) -> Text {
+  reply.words()
+    .filter(word => not word.starts_with("downtime_ms="))
+    .map(word => Text(word))
+    .join(" ")
+}
+
 // Applies a request to the model, and returns whether the server's reply agrees. A request whose
 // client hung up has no reply, but still has to be applied.
 fn fits(edit model: Model, exchange: Exchange) -> Bool {
   reply = exchange.result else ""
   match exchange.request {
     :write(page, generation) => reply == model.answer_write(page, generation)
+    :next(_) | :await(_) if model.phase == "switched" => reply == "finished"
     :next(sender) => {
       id = model.batches.size
       copies = model.next(sender)
@@ -234,6 +286,23 @@ fn fits(edit model: Model, exchange: Exchange) -> Bool {
     :resynced => {
       model.broken_trackers = 0
       reply == "ok"
+    }
+    :await(most) => reply == (model.ready(most).map(left => "ready {left}") else "none")
+    :switch(client, _) => {
+      model.switchers[client] = if model.phase == "switching" {
+        none
+      } else {
+        if model.phase == "copying" { model.switch() }
+        model.switch_replies.size - 1
+      }
+
+      true
+    }
+    :switch_ends(client) => {
+      if not model.switchers.has(client) { return false }
+      attempt = model.switchers[client] else return reply == "error already switching"
+      if model.switch_replies[attempt].is_empty() { model.abort("timeout") }
+      without_downtime(reply) == without_downtime(model.switch_replies[attempt])
     }
     :status => {
       (dirty, in_flight, done) = model.counts()
@@ -297,6 +366,22 @@ test "the replies fit one sequential order when senders disconnect, repeat and t
   expect_sequential_order(:unreliable)
 }
 
+fn has_nothing_left_once_switched() -> Bool {
+  not Hub.has_switched() or (Hub.batch_count() == 0 and Hub.status().progress.left == 0)
+}
+
+test "switches fit one sequential order with writes, acknowledgments and each other" {
+  scenarios.run(serve, () => {
+    exchanges = always(has_nothing_left_once_switched, () => {
+      concurrency_check.merge(simulate(only: [], run_switchover))
+    })
+
+    expect Hub.status().phase is not :switching(_)
+    model = Model(page_count, page_size: 10, batch_size: 2, byte_budget: 100)
+    expect concurrency_check.find_violation(model, exchanges, fits) is none
+  })
+}
+
 // A stop unwinds nothing, so only a cleanup can count this tracker.
 test "a tracker that's stopped at its memory limit is broken"
     with Hub = hub.new(Migration(8000, Limits(1, 8000, 8000), first_id: 0)) {
@@ -325,4 +410,19 @@ test "an `await` that misses a dip is answered at the next one"
     expect Hub.acknowledge(1, "ann") is :landed(_)
     expect write_bytes("waiter", "", 1ms).bytes() == "ready 0\n"
   })
+}
+
+// The commands that pile up behind the `switch` take more memory than the connection may have.
+test "a switch whose connection is stopped at its memory limit is aborted" {
+  sim.allow_panics(1)
+  tight = listener.Options { ..options, limits: tasks.Limits { memory: 40 << 10 } }
+  scenarios.run(
+    () => serve_with(tight),
+    () => {
+      expect write_bytes("switcher", "switch\n", 1s).bytes() == ""
+      expect Hub.status().phase is :switching(_)
+      expect write_bytes("switcher", "status\n".repeat(8000), 1s).is_closed()
+      expect sim.panic_count() == 1 and Hub.status().phase is :copying
+    },
+  )
 }
