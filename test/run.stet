@@ -9,6 +9,7 @@ import server/listener { Connection }
 
 const page_count = 1 << 20
 const sender_count = 50
+const awaiter_count = 100
 const tracker_rounds = 200
 const writes_per_round = 1000
 
@@ -17,9 +18,10 @@ type Copies {
   guest: List<Int> = List.filled(page_count, 0),
   destination: List<Int> = List.filled(page_count, -1),
   is_guest_paused: Bool = false,
+  landed: Int = 0,
 }
 
-shared port Memory = Copies { write, land, pause_guest, is_paused, is_migrated }
+shared port Memory = Copies { write, land, pause_guest, is_paused, is_migrated, copies_landed }
 
 fn Copies.write(edit self, page: Int) -> Int {
   @guest[page] += 1
@@ -29,11 +31,13 @@ fn Copies.write(edit self, page: Int) -> Int {
 fn Copies.land(edit self, page: Int, generation: Int) {
   if generation <= @destination[page] { panic("page {page} didn't move forward") }
   @destination[page] = generation
+  @landed += 1
 }
 
 fn Copies.pause_guest(edit self) { @is_guest_paused = true }
 fn Copies.is_paused(self) -> Bool { @is_guest_paused }
 fn Copies.is_migrated(self) -> Bool { @guest == @destination }
+fn Copies.copies_landed(self) -> Int { @landed }
 
 fn ask(edit connection: Connection, line: Str) -> Text {
   connection.send("{line}\n")
@@ -100,16 +104,29 @@ fn run_tracker(edit connection: Connection) {
   }
 
   Memory.pause_guest()
+  reply = ask(edit connection, "switch")
+  if not reply.starts_with("switched ") { panic("switch: {reply}") }
+  if not Memory.is_migrated() { panic("the guest was switched too soon") }
+  if not reply.ends_with(" total_copies={Memory.copies_landed()}") { panic("miscounted: {reply}") }
+}
+
+fn run_awaiter(edit connection: Connection, most: Int) {
+  reply = ask(edit connection, "await {most}")
+  if reply == "finished" { return }
+  left = reply.strip_prefix("ready ")?.to_int() else panic("await: {reply}")
+  if left > most { panic("`await {most}` got `{reply}`") }
 }
 
 fn run_sender(edit connection: Connection, name: Str) {
   loop {
     reply = ask(edit connection, "next {name} 100")
-    if reply != "none" {
+    if reply == "finished" {
+      if not Memory.is_migrated() { panic("a sender was told to finish too soon") }
+      return
+    } else if reply != "none" {
       _ = finish_batch(edit connection, name, reply)
     } else if Memory.is_paused() and ask(edit connection, "status").contains("complete=true") {
       if not Memory.is_migrated() { panic("migration was reported complete too soon") }
-      return
     }
   }
 }
@@ -124,13 +141,18 @@ fn main() {
 
   with Memory = Copies {} {
     with_connection(port, try_largest_replies)
-    _ = tasks.map_index(1 + sender_count, client => with_connection(port, connection => {
-      if client == 0 {
-        run_tracker(edit connection)
-      } else {
-        run_sender(edit connection, "s{client}")
-      }
-    }))
+    _ = tasks.map_index(
+      1 + sender_count + awaiter_count,
+      client => with_connection(port, connection => {
+        if client == 0 {
+          run_tracker(edit connection)
+        } else if client <= sender_count {
+          run_sender(edit connection, "s{client}")
+        } else {
+          run_awaiter(edit connection, most: Random.below(page_count))
+        }
+      }),
+    )
   }
 
   // On Windows, :term is a kill.
