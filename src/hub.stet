@@ -94,14 +94,13 @@ pub fn State.write(edit self, page: Int, generation: Generation) -> WriteOutcome
 
   if @switchover.has_switched() { return @migration.write_late(page, generation) }
   outcome = @migration.write(page, generation)
-  now = read_now()
+  now = Clock.monotonic()
   if outcome is :dirtied | :already_dirty {
-    @writes.add(now.time, 1)
-    @switchover.abort(:write, now)
-    @wake_switchers()
+    @writes.add(now, 1)
+    @abort_switch(:write)
   }
 
-  if outcome is :dirtied { @dirtied.add(now.time, 1) }
+  if outcome is :dirtied { @dirtied.add(now, 1) }
   @wake_sender()
   outcome
 }
@@ -147,9 +146,8 @@ pub fn State.count_broken_tracker(edit self) -> Int {
   claim sets_broken_trackers(old @migration, @migration, result)
   claim result == old @migration.broken_trackers + 1
 
+  @abort_switch(:broken_tracker)
   @migration.count_broken_tracker()
-  @switchover.abort(:broken_tracker, read_now())
-  @wake_switchers()
   @migration.broken_trackers
 }
 
@@ -169,6 +167,13 @@ pub fn State.begin_switch(edit self, timeout: Duration) -> Beginning {
 
 pub fn State.end_switch(edit self, id: AttemptId, reason: AbortReason) -> Outcome? {
   @switchover.end(id, reason, read_now())
+}
+
+fn State.abort_switch(edit self, reason: AbortReason) {
+  // Nearly every write stops here, which saves it a second look at the clock.
+  if @switchover.phase is not :switching(_) { return }
+  @switchover.abort(reason, read_now())
+  @wake_switchers()
 }
 
 fn read_now() -> Now {
