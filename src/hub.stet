@@ -6,10 +6,13 @@ import ./limits { InvalidLimits, LimitChange, Limits, max_batch_size }
 import ./meter { Meter }
 import ./migration {
   AckOutcome, Batch, Migration, Progress, acknowledges, hands_out, keeps_flights, moves_forward,
-  sets_broken_trackers, sets_limit,
+  refuses_write, sets_broken_trackers, sets_limit,
 }
 import ./page_table { BatchId, Generation, Page, WriteOutcome, records_write }
-import ./switchover { AbortReason, AttemptId, Beginning, Now, Outcome, Switchover }
+import ./switchover {
+  AbortReason, AttemptId, Beginning, Now, Outcome, Switchover, aborts, begins, ends, notes_progress,
+  stays_settled,
+}
 
 // All senders wait in one line, under this key.
 pub const sender_line = "senders"
@@ -53,6 +56,18 @@ pub type State {
   dirtied: Meter = Meter(),
   sent: Meter = Meter(),
 }
+  // Once switched, nothing is in flight or waiting to go.
+  claim if @switchover.has_switched() {
+    @migration.is_copied()
+  } else {
+    @migration.late_writes == 0
+  }
+
+  // No attempt is left waiting once the migration is complete, or a tracker has broken.
+  claim if @switchover.phase is :switching(_) {
+    not @migration.is_copied() and @migration.broken_trackers == 0
+  }
+
   // The port calls nothing but these methods, so these hold whatever the connections do.
   claim every method { moves_forward(old @migration, @migration) }
   claim every method except [set_limit] { @migration.limits == old @migration.limits }
@@ -68,6 +83,26 @@ pub type State {
     count_broken_tracker,
     mark_resynced,
   ] { identical(@migration, old @migration) }
+  claim every method except [write] { @migration.late_writes == old @migration.late_writes }
+
+  // It switches only for an attempt that isn't settled, and only while the migration is complete.
+  claim every method { stays_settled(old @switchover, @switchover) }
+  claim every method {
+    if @switchover.has_switched() and not (old @switchover).has_switched() {
+      @migration.is_complete()
+    }
+  }
+  claim every method except [begin_switch] {
+    if old @switchover.phase is :copying { @switchover.phase is :copying }
+  }
+  claim every method except [
+    write,
+    acknowledge,
+    count_broken_tracker,
+    begin_switch,
+    end_switch,
+    abort_switch,
+  ] { identical(@switchover, old @switchover) }
 
   // Whatever makes a batch ready wakes the line. If more is ready once a sender has taken its
   // batch, server/waiters gives the next one its turn.
@@ -76,21 +111,30 @@ pub type State {
   }
 
 spec fn wakes_sender() -> Bool {
-  last Waiters.wake(_, line, count) returned _ and line == sender_line and count == 1
+  any Waiters.wake(_, line, count) returned _ { line == sender_line and count == 1 }
 }
 
 pub fn new(take migration: Migration) -> State {
-  claim identical(result.migration, old migration)
+  proved require migration.late_writes == 0
+  claim identical(result.migration, old migration) and result.switchover.phase is :copying
 
   State { migration }
 }
 
 pub fn State.write(edit self, page: Int, generation: Generation) -> WriteOutcome {
-  claim if not (old @switchover).has_switched() {
+  claim if (old @switchover).has_switched() {
+    refuses_write(old @migration, @migration, page, generation, result)
+      and identical(self, State { ..old self, migration: @migration })
+  } else {
     records_write(old @migration.guest, @migration.guest, page, generation, result)
   }
 
   claim @migration.batches == old @migration.batches
+  claim if result is :dirtied | :already_dirty {
+    aborts_switch(old @switchover, @switchover, :write)
+  } else {
+    identical(@switchover, old @switchover)
+  }
 
   if @switchover.has_switched() { return @migration.write_late(page, generation) }
   outcome = @migration.write(page, generation)
@@ -120,6 +164,10 @@ pub fn State.take_batch(edit self, sender: Str) -> Batch? {
 pub fn State.acknowledge(edit self, id: BatchId, sender: Str) -> AckOutcome {
   claim acknowledges(old @migration, @migration, id, sender, result)
   claim result is :landed(_) or identical(self, old self)
+  claim if result is :landed(_) {
+    last read_now returned now
+      and notes_progress(old @switchover, @switchover, @migration.progress(), now)
+  }
 
   outcome = @migration.acknowledge(id, sender)
   if outcome is :landed(acknowledgment) {
@@ -145,6 +193,7 @@ pub fn State.set_limit(edit self, change: LimitChange) fails InvalidLimits {
 pub fn State.count_broken_tracker(edit self) -> Int {
   claim sets_broken_trackers(old @migration, @migration, result)
   claim result == old @migration.broken_trackers + 1
+  claim aborts_switch(old @switchover, @switchover, :broken_tracker)
 
   @abort_switch(:broken_tracker)
   @migration.count_broken_tracker()
@@ -159,6 +208,9 @@ pub fn State.mark_resynced(edit self) {
 }
 
 pub fn State.begin_switch(edit self, timeout: Duration) -> Beginning {
+  claim last read_now returned now
+    and begins(old @switchover, @switchover, timeout, @migration.progress(), now, result)
+
   beginning = @switchover.begin(timeout, @migration.progress(), read_now())
   @wake_sender()
   @wake_awaiters()
@@ -166,7 +218,17 @@ pub fn State.begin_switch(edit self, timeout: Duration) -> Beginning {
 }
 
 pub fn State.end_switch(edit self, id: AttemptId, reason: AbortReason) -> Outcome? {
+  claim ends(old @switchover, @switchover, id, result)
+
   @switchover.end(id, reason, read_now())
+}
+
+spec fn aborts_switch(before: Switchover, after: Switchover, reason: AbortReason) -> Bool {
+  if before.phase is :switching(_) {
+    last read_now returned now and aborts(before, after, reason, now)
+  } else {
+    identical(after, before)
+  }
 }
 
 fn State.abort_switch(edit self, reason: AbortReason) {
@@ -192,6 +254,7 @@ pub data Status {
 
 pub fn State.status(self) -> Status {
   claim result.progress.describes(@migration) and result.limits == @migration.limits
+  claim result.phase == @switchover.phase
 
   now = Clock.monotonic()
   Status {
@@ -235,8 +298,12 @@ pub fn State.has_switched(self) -> Bool { @switchover.has_switched() }
 
 // Returns how many copies are left, if that's at most `most` and no tracker is broken.
 pub fn State.readiness(self, most: Int) -> Int? {
+  claim (result is not none)
+    == (@migration.progress().left <= most and @migration.broken_trackers == 0)
+  claim if result is some(left) { left == @migration.progress().left }
+
   progress = @migration.progress()
-  if progress.left <= most and progress.broken_trackers == 0 { progress.left } else { none }
+  if progress.is_ready(most) { progress.left } else { none }
 }
 
 pub fn State.answer_waiter(edit self, query: waiters.Query) -> waiters.Reply {
@@ -250,7 +317,8 @@ pub fn State.answer_waiter(edit self, query: waiters.Query) -> waiters.Reply {
 }
 
 pub fn State.answer_awaiter(edit self, query: waiters.Query, most: Int) -> waiters.Reply {
-  @awaiters.answer(query, most, is_met: @has_switched() or @readiness(most) is not none)
+  is_met = @switchover.has_switched() or @migration.progress().is_ready(most)
+  @awaiters.answer(query, most, is_met)
 }
 
 pub fn State.answer_switcher(edit self, query: waiters.Query, id: AttemptId) -> waiters.Reply {

@@ -1,7 +1,7 @@
 // One guest's migration: its pages, and the batches that carry them.
 import ./limits { LimitChange, Limits, max_batch_size, was_applied }
 import ./page_table {
-  BatchId, CopyCount, Generation, Page, PageCopy, PageCount, PageTable, WriteOutcome, is_in_flight,
+  BatchId, Generation, Page, PageCopy, PageCount, PageTable, WriteOutcome, is_in_flight,
   never_goes_back, records_write,
 }
 
@@ -24,7 +24,7 @@ pub type Migration {
   pub readonly late_writes: Int = 0,
   next_id: BatchId,
 }
-  claim @broken_trackers >= 0
+  claim @broken_trackers >= 0 and @late_writes >= 0
   claim @batches.size <= max_batches_in_flight
   claim every id, batch in @batches {
     batch.id == id and id < @next_id and 0 < batch.copies.size <= max_batch_size
@@ -44,6 +44,7 @@ pub type Migration {
   claim every method except [count_broken_tracker, mark_resynced] {
     @broken_trackers == old @broken_trackers
   }
+  claim every method except [write_late] { @late_writes == old @late_writes }
 
 // No generation goes back, and no id is used again, so a repeated acknowledgment can't count for a
 // later batch.
@@ -58,6 +59,7 @@ spec fn Migration.is_spent(self, id: BatchId) -> Bool { id < @next_id and not @b
 // No flight has ended or changed, and no page's acknowledged generation has moved.
 pub spec fn keeps_flights(before: Migration, after: Migration) -> Bool {
   (every id, batch in before.batches { after.batches.get(id) == batch })
+    and after.guest.copies_landed == before.guest.copies_landed
     and every number, was in before.guest.pages {
       after.guest.pages.get(number) is some(page)
         and page.acknowledged == was.acknowledged
@@ -103,6 +105,7 @@ pub proof fn no_write_is_forgotten(migration: Migration) {
 pub fn Migration.new(page_count: PageCount, limits: Limits, first_id: BatchId) -> Migration {
   claim result.limits == limits and result.batches.is_empty()
   claim result.guest.pages.size == page_count
+  claim result.late_writes == 0 and result.guest.copies_landed == 0
   claim every page in result.guest.pages { page == Page {} }
 
   Migration { limits, guest: PageTable(page_count), next_id: first_id }
@@ -130,8 +133,29 @@ pub fn Migration.write(edit self, number: Int, generation: Generation) -> WriteO
   @guest.write(number, generation)
 }
 
+// A write that would have been recorded is counted, and nothing else changes.
+pub spec fn refuses_write(
+  before: Migration,
+  after: Migration,
+  number: Int,
+  generation: Generation,
+  outcome: WriteOutcome,
+) -> Bool {
+  was = before.guest.pages.get(number)
+    else return outcome is :no_such_page and identical(after, before)
+  if generation <= was.latest {
+    return outcome == :stale(was.latest) and identical(after, before)
+  }
+
+  outcome is :late
+    and after.late_writes == before.late_writes + 1
+    and identical(after, Migration { ..before, late_writes: after.late_writes })
+}
+
 // Counts a write that came after the switch, unless it would have been refused anyway.
 pub fn Migration.write_late(edit self, number: Int, generation: Generation) -> WriteOutcome {
+  claim refuses_write(old self, self, number, generation, result)
+
   page = @guest.pages.get(number) else return :no_such_page
   if generation <= page.latest { return :stale(page.latest) }
   @late_writes += 1
@@ -198,6 +222,7 @@ fn send_pages(edit guest: PageTable, id: BatchId, limit: Size) -> List<PageCopy>
   claim result.size == min(limit, old guest.queue.size)
   claim (old guest).queued() == page_numbers(result) + guest.queued()
   claim were_sent(old guest.pages, guest.pages, result, id)
+  claim guest.copies_landed == old guest.copies_landed
 
   var copies = List<PageCopy>()
   while copies.size < limit {
@@ -233,6 +258,7 @@ pub spec fn acknowledges(
     and after.is_spent(id)
     and keeps_other_batches(before, after, id)
     and have_landed(before.guest.pages, after.guest.pages, reported.batch.copies)
+    and after.guest.copies_landed == before.guest.copies_landed + batch.copies.size
     and reported.requeued == rewritten(before.guest.pages, reported.batch.copies)
     and after.guest.queued() == before.guest.queued() + page_numbers(reported.requeued)
 }
@@ -275,6 +301,7 @@ fn land_pages(edit guest: PageTable, batch: Batch) -> List<PageCopy> {
   proved require are_in_flight(guest.pages, batch.copies, batch.id)
   claim have_landed(old guest.pages, guest.pages, batch.copies)
   claim result == rewritten(old guest.pages, batch.copies)
+  claim guest.copies_landed == old guest.copies_landed + batch.copies.size
   claim guest.queued() == (old guest).queued() + page_numbers(result)
 
   var requeued = List<PageCopy>()
@@ -318,19 +345,27 @@ pub data Progress {
   in_flight: Int,
   done: Int,
   left: Int,  // the copies still to be acknowledged, if nothing more is written
-  copies_landed: CopyCount,
+  copies_landed: Size,
   broken_trackers: Int,
   late_writes: Int,
   is_complete: Bool,
 }
 
+// Whether it's time to pause the guest, for an operator who will wait for `most` more copies.
+pub fn Progress.is_ready(self, most: Int) -> Bool { @left <= most and @broken_trackers == 0 }
+
+// The destination has the latest generation of every page, and no other copy is on its way.
+pub spec fn Migration.is_copied(self) -> Bool {
+  @batches.is_empty() and every page in @guest.pages { page.acknowledged == page.latest }
+}
+
+pub spec fn Migration.is_complete(self) -> Bool {
+  @is_copied() and @broken_trackers == 0 and @late_writes == 0
+}
+
 pub spec fn Progress.describes(self, migration: Migration) -> Bool {
   pages = migration.guest.pages
-  @is_complete
-      == (migration.broken_trackers == 0
-        and migration.late_writes == 0
-        and migration.batches.is_empty()
-        and every page in pages { page.acknowledged == page.latest })
+  @is_complete == migration.is_complete()
     and @copies_landed == migration.guest.copies_landed
     and @broken_trackers == migration.broken_trackers
     and @late_writes == migration.late_writes

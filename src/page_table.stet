@@ -5,7 +5,6 @@ pub const max_pages = 1 << 26
 pub type PageCount = Int where 1 <= it <= max_pages
 pub type Generation = Int where it >= 0
 pub type BatchId = Int
-pub type CopyCount = Int where it >= 0
 
 pub type Phase = dirty | in_flight(batch: BatchId, generation: Generation) | done
 
@@ -50,7 +49,7 @@ pub type PageTable {
   pub readonly queue: Deque<Int>,  // the dirty pages, longest waiting first
   pub readonly in_flight: Int = 0,
   pub readonly rewritten_in_flight: Int = 0,
-  pub readonly copies_landed: CopyCount = 0,
+  pub readonly copies_landed: Size = 0,
 }
   claim every page in @pages { page.is_sound() }
 
@@ -69,6 +68,7 @@ pub type PageTable {
   claim @in_flight == @pages.count(page => page.phase is :in_flight(_, _))
   claim @rewritten_in_flight == @pages.count(page => page.is_rewritten_in_flight())
   claim every method { never_goes_back(old @pages, @pages) }
+  claim every method except [land] { @copies_landed == old @copies_landed }
 
 // The queue, as a list that claims can slice and join.
 pub spec fn PageTable.queued(self) -> [Int] { @queue.into_list() }
@@ -96,7 +96,7 @@ pub spec fn is_in_flight(pages: [Page], sent: PageCopy, batch: BatchId) -> Bool 
 pub fn PageTable.new(page_count: PageCount) -> PageTable {
   claim result.pages.size == page_count
   claim every page in result.pages { page == Page {} }
-  claim result.queued() == range_list(0, page_count)
+  claim result.queued() == range_list(0, page_count) and result.copies_landed == 0
 
   PageTable {
     pages: List.filled(page_count, Page {}),
@@ -196,6 +196,7 @@ pub fn PageTable.land(edit self, sent: PageCopy) -> Generation? {
     (old @pages)[sent.page].after_landing(sent.generation),
   )
   claim result == (old @pages)[sent.page].newer_than(sent.generation)
+  claim @copies_landed == old @copies_landed + 1
   claim @queued()
     == if result is none { (old self).queued() } else { (old self).queued() + [sent.page] }
 

@@ -84,6 +84,8 @@ pub fn batches_reply(holders: [(BatchId, Text)]) -> Text {
 }
 
 pub fn switch_reply(outcome: Outcome) -> Text {
+  claim result.starts_with("switched ") == (outcome is :switched(_))
+
   match outcome {
     :switched(figures) => [
       "switched",

@@ -11,6 +11,19 @@ unique type Pending { id: AttemptId } cleanup end_attempt(id, :client_left)
 
 // Returns none if another attempt is under way.
 pub fn switch(edit connection: listener.Connection, timeout: Duration) -> Outcome? {
+  // The client is told how its own attempt went, or else of the switch that has been made.
+  claim Hub.begin_switch.calls.size <= 1
+  claim if succeeds {
+    not Hub.end_switch called
+      or (last Hub.begin_switch returned :begun(id)
+        and every Hub.end_switch(ended, _) returned _ { ended == id })
+  }
+
+  claim if succeeds and result is some(outcome) {
+    Hub.end_switch returned some(outcome)
+      or (outcome is :switched(figures) and Hub.begin_switch returned :already_switched(figures))
+  }
+
   // An attempt couldn't time out while its client was slow to read earlier replies.
   connection.flush()
 
@@ -36,6 +49,9 @@ pub fn switch(edit connection: listener.Connection, timeout: Duration) -> Outcom
 }
 
 fn end_attempt(id: AttemptId, reason: AbortReason) -> Outcome? {
+  claim before journal.switch_settled(outcome) { Hub.end_switch returned some(outcome) }
+  claim journal.switch_settled.calls.size == if result is none { 0 } else { 1 }
+
   outcome = try Hub.end_switch(id, reason)
   journal.switch_settled(outcome)
   outcome

@@ -3,7 +3,7 @@ fn at(elapsed: Duration, is_stopping: Bool = false) -> Now {
 }
 
 // The progress of a guest of ten pages, none of them rewritten.
-fn landed(copies: CopyCount, broken_trackers: Int = 0) -> Progress {
+fn landed(copies: Size, broken_trackers: Int = 0) -> Progress {
   Progress {
     dirty: 10 - copies,
     in_flight: 0,

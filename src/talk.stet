@@ -108,6 +108,7 @@ fn run_command(edit connection: listener.Connection, command: Command) -> Text {
   claim before Hub.acknowledge(id, sender) { command == :ack(id, sender) }
   claim before Hub.set_limit(change) { command == :set(change) }
   claim before Hub.mark_resynced() { command is :resynced }
+  claim before Hub.begin_switch(timeout) { command == :switch(timeout) }
 
   // Each change is tried, and the client is told `ok` exactly when it was made.
   claim if command is :write(_, _) {
@@ -148,6 +149,20 @@ fn run_command(edit connection: listener.Connection, command: Command) -> Text {
       and result.starts_with("status complete=true ") == status.progress.is_complete
   }
 
+  // Nobody is told to stop before the switch, or that it's time to pause unless the hub says so.
+  claim if command is :next(_, _) | :await(_, _) and succeeds and result == "finished" {
+    Hub.has_switched returned true
+  }
+
+  claim every switching.switch(_, _) returned settled {
+    if settled is some(outcome) { succeeds and result == protocol.switch_reply(outcome) }
+  }
+
+  claim before Hub.readiness(most) { command is :await(asked, _) and asked == most }
+  claim every Hub.readiness(_) returned found {
+    if found is some(left) { succeeds and result == "ready {left}" }
+  }
+
   // The log is given what the hub reported, and nothing else.
   claim before journal.batch_acknowledged(reported) { Hub.acknowledge returned :landed(reported) }
   claim before journal.batch_taken(batch) { Hub.take_batch returned some(batch) }
@@ -156,6 +171,10 @@ fn run_command(edit connection: listener.Connection, command: Command) -> Text {
   }
 
   claim after Hub.take_batch(_) returned some(batch) { journal.batch_taken(batch) called }
+  claim before journal.write_came_late(_, _) { Hub.write returned :late }
+  claim after Hub.write(page, generation) returned :late {
+    journal.write_came_late(page, generation) called
+  }
 
   match command {
     :write(page, generation) => {
