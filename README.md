@@ -1,6 +1,6 @@
 # Dirty page dispatch server
 
-A TCP server for testing live migration. A tracker reports the pages that a guest writes, and senders wait for batches of dirty pages, copy them and acknowledge them. A page that's rewritten in flight is queued again only after its earlier copy is acknowledged.
+A TCP server for testing live migration. A tracker reports the pages that a guest writes, and senders wait for batches of dirty pages, copy them and acknowledge them. A page that's rewritten in flight is queued again only after its earlier copy is acknowledged. At the end, an operator pauses the guest and switches it over to the destination.
 
 ## Running it
 
@@ -13,7 +13,7 @@ Allow 120 bytes of memory for each page, and 16 MB more. The server doesn't star
 
 Every page starts dirty, at generation 0. Nothing is saved, so a restart begins a new migration. Any client may send any command, so listen only where the test's own machines can connect.
 
-The log is JSON on standard error, with a line for each page that's batched, acknowledged or requeued, and a warning for each broken tracker. Other clients wait while a batch is logged, so with large batches, set `LOG_LEVEL=warn` to leave the pages out.
+The log is JSON on standard error, with a line for each page that's batched, acknowledged or requeued, a line for the switch, and a warning for each broken tracker, aborted switch and late write. Other clients wait while a batch is logged, so with large batches, set `LOG_LEVEL=warn` to leave the pages out. That leaves out the switch too, whose figures you can still get from `switch`.
 
 ## The protocol
 
@@ -21,12 +21,14 @@ Each command is one line, and gets one line in reply. Commands may be pipelined,
 
 | Command | Reply |
 |-|-|
-| `write PAGE GENERATION` | `ok`, or `stale LATEST` if the generation isn't above the page's latest |
-| `next SENDER [WAIT_MS]` | `batch ID PAGE:GENERATION …`, or `none` once `WAIT_MS` has passed. Senders wait in line, by default with no limit |
+| `write PAGE GENERATION` | `ok`, or `stale LATEST` if the generation isn't above the page's latest. After the switch, `error switched` takes the place of `ok` |
+| `next SENDER [WAIT_MS]` | `batch ID PAGE:GENERATION …`, or `none` once `WAIT_MS` has passed. Senders wait in line, by default with no limit. After the switch it's `finished` |
 | `ack ID SENDER` | `ok`, or `error batch held by NAME` if `SENDER` isn't exactly the name that took the batch. Send it, on any connection, once all of the batch's pages have landed |
 | `set batch_size PAGES`, `set byte_budget BYTES` | `ok` |
 | `resynced` | `ok`. It says that every unanswered write has been sent again, and sets `broken_trackers` to 0 |
-| `status` | The counts, rates and limits, as below |
+| `await MOST [WAIT_MS]` | `ready LEFT`, once at most `MOST` copies are left and no tracker is broken, or `none` once `WAIT_MS` has passed or at a shutdown. It may miss a dip that's over at once. After the switch it's `finished` |
+| `switch [WAIT_MS]` | `switched downtime_ms=D final_copies=F total_copies=T`, `aborted REASON` or `error already switching`, as below |
+| `status` | The counts, rates, limits and phase, as below |
 | `page PAGE` | The page's state, and its latest and acknowledged generations |
 | `batches` | `batches ID:SENDER …`, for those in flight, oldest first |
 | `show ID` | That batch again, as `next` gave it |
@@ -46,9 +48,11 @@ Here is a session, such as one with `nc 127.0.0.1 9000`. Your batch ids will dif
     > ack 5171 bob
     ok
     > status
-    status complete=true dirty=0 in_flight=0 done=3 writes_per_second=0.2 dirtied_per_second=0.2 sent_per_second=0.8 waiting_senders=0 batch_size=256 byte_budget=1048576 broken_trackers=0
+    status complete=true dirty=0 in_flight=0 done=3 writes_per_second=0.2 dirtied_per_second=0.2 sent_per_second=0.8 waiting_senders=0 batch_size=256 byte_budget=1048576 broken_trackers=0 phase=copying left=0 late_writes=0
 
-Rates are averages over the last five seconds. `dirtied` counts the writes that make a page need one more copy, and `sent` counts acknowledged pages, so the migration is catching up while `sent` is higher. `complete` covers the writes reported so far, so pause the guest and wait for the tracker's replies before you rely on it.
+`left` counts the copies still to be acknowledged if nothing more is written: one for each page that's dirty or in flight, and one more for each that's been rewritten in flight. **A migration is catching up if `left` is falling.** The rates don't show that: in one that never converged, `sent_per_second` was mostly above `dirtied_per_second`.
+
+Rates are averages over the last five seconds. `dirtied` counts the writes that make a page need one more copy, and `sent` counts acknowledged pages. `complete` covers the writes reported so far, and any new one takes it back, so start the guest at the destination only once `switch` says so.
 
 **If a tracker's connection breaks,** writes may have been lost. A connection is a tracker once the server has run a `write` from it, whatever the reply. It ends cleanly if the client closes after whole lines, all of which were run and answered. Any other end but the server's own shutdown breaks it: a reset, a reply that can't be sent, a timeout, half a line, a bad or overlong line, or lack of memory. Each adds one to `broken_trackers`, and while that's above 0, `status` says `complete=false`. Everything else goes on as usual. To recover:
 
@@ -64,9 +68,57 @@ The server can't know of writes that were never sent, or of a connection that br
 
 **If a sender dies,** its batch stays in flight. Make sure that it has stopped copying, find the batch with `batches`, and have another sender `show` it and copy it. Then `ack` it under the dead sender's name, which `batches` shows.
 
+## Switching over
+
+1. Send `await MOST`, where `MOST` is as many copies as you can afford to wait for with the guest paused.
+2. When that's `ready`, pause the guest, and wait until the tracker has read the replies to all of its writes.
+3. Send `switch`, with the longest downtime that you'll accept. The phase goes from `copying` to `switching`, and the senders carry on.
+4. If the reply is `switched`, start the guest at the destination. Every `next` and `await` gets `finished` from then on, so the senders can stop.
+
+`await` and `switch` wait with no limit by default, and hold up their connection's later commands. Keep that connection open in both directions until the reply comes. Here is a whole switchover of 3 pages:
+
+    operator> await 1
+    ann>      next ann
+    ann       batch 5170 0:0 1:0 2:0
+    tracker>  write 1 7
+    tracker   ok
+    ann>      ack 5170 ann
+    ann       ok
+    operator  ready 1
+              (the operator pauses the guest)
+    operator> switch 500
+    ann>      next ann
+    ann       batch 5171 1:7
+    ann>      ack 5171 ann
+    ann       ok
+    operator  switched downtime_ms=12 final_copies=1 total_copies=4
+    ann>      next ann
+    ann       finished
+
+`downtime_ms` runs from the `switch` to the step that completes the migration. `final_copies` counts the copies acknowledged in that time, and `total_copies` all since the server started.
+
+**After an abort,** the phase is `copying` again and nothing else has changed. That `switch` will never switch the guest, so resume it at the source, and start again from step 1.
+
+| Reply | What happened first |
+|-|-|
+| `aborted write` | A write was recorded, so the guest wasn't paused, or its tracker hadn't caught up |
+| `aborted broken_tracker` | A tracker broke, or was broken already. Recover as above before you try again |
+| `aborted timeout` | `WAIT_MS` passed. Try a lower `MOST` or a longer wait |
+| `aborted shutdown` | The server is stopping. A restart begins a new migration |
+
+**After a lost reply,** keep the guest paused, since it may have switched. A client's leaving aborts its `switch` only if that's still unsettled when the server notices. Connect again and send `switch`:
+
+- If the guest had switched, you get the same `switched` line.
+- If it was aborted, this is a new attempt, and its reply counts.
+- `error already switching` means that an attempt is still unsettled, perhaps your own. Stay paused, and ask again.
+
+If the server has gone, so has the outcome, unless it's in the log. Nobody started the guest at the destination, so resume it at the source.
+
+**After the switch,** a write that would have been recorded gets `error switched`, and changes no page or rate. It means that the destination is out of date. It adds one to `late_writes`, and `status` says `complete=false` for good, even after `resynced`. A tracker that breaks is counted as before. The phase stays `switched` either way, and so does the reply to `switch`, so it's `status` that shows these.
+
 ## What's proved
 
-These hold of the state that the connections share, for any sequence of writes, batches, acknowledgments, changes of limits, broken trackers and resyncs:
+These hold of the state that the connections share, for any sequence of writes, batches, acknowledgments, changes of limits, broken trackers, resyncs and switches:
 
 - No page is in two batches in flight, or twice in one.
 - A batch stays in flight, unchanged, until it's acknowledged with its id and its holder's name. Its id is then never used again while the server runs. Any other `ack`, including a repeated one, changes no page, count or rate.
@@ -75,20 +127,27 @@ These hold of the state that the connections share, for any sequence of writes, 
 - A page's acknowledged generation never goes backward.
 - The limits start as the options give them, and only `set` changes them. It puts the given value in force and leaves the other limits alone. A value that can't work is refused, and changes nothing.
 - A batch is within the batch size and byte budget that held before it was made, is as full as they and the dirty pages allow, and has only pages of the guest. One can be taken whenever a page is dirty and fewer than 10,000 are in flight.
-- Any change that makes a batch available wakes the line of waiting senders, and the line is given a turn exactly when one is available.
-- The counts of dirty, in-flight and done pages are exact, and migration is complete exactly when every page's latest generation is acknowledged, nothing is in flight and `broken_trackers` is 0.
+- Any change that makes a batch available wakes the line of waiting senders, and the line is given a turn exactly when one is available or the guest has switched.
+- The counts of dirty, in-flight and done pages are exact, and so is `left`. Migration is complete exactly when every page's latest generation is acknowledged, nothing is in flight, and `broken_trackers` and `late_writes` are 0.
 - Counting a broken tracker adds one to `broken_trackers`, and only `resynced` lowers it, to 0. Neither changes a page, a batch or a limit.
-- A write to a page of the guest is recorded exactly when its generation is newer, and a page whose latest generation isn't acknowledged is always queued or in flight.
+- Until the switch, a write to a page of the guest is recorded exactly when its generation is newer. A page whose latest generation isn't acknowledged is always queued or in flight.
+- The phase leaves `copying` only when a `switch` begins. It becomes `switched` only for one that's unsettled, and only in a step that leaves the migration complete. One that has been aborted never switches it.
+- A `switch` never stays unsettled once the migration is complete, a write is recorded or a tracker is counted as broken. One that has to wait is switched by the acknowledgment that completes the migration, unless its time has passed or the server is stopping. A stale or refused write aborts nothing, and nor does the end of another `switch`.
+- The figures of a switch are the time and the copies acknowledged since it began, and all of the copies acknowledged.
+- Once switched, it stays switched with the same figures, every page's latest generation stays acknowledged, and nothing is in flight.
+- After the switch, a write that would have been recorded adds one to `late_writes`, and changes nothing else. Nothing else changes that count.
 
 These hold of each command, once it's parsed:
 
 - It's run at most once, and its reply is passed to the connection before the next is run.
-- Nothing but a command or a broken tracker changes that state, and a command only with the values that it gives.
+- Nothing but a command, its client's leaving or a broken tracker changes that state, and a command only with the values that it gives.
 - The reply to `write`, `ack` or `set` is `ok` exactly when the change was made. `resynced` always clears the count, and replies `ok`.
 - `next` takes at most one batch. Once it has, it isn't refused, and its reply is written from that batch. A connection that ends first leaves the batch in flight.
 - `show` looks up only the batch that was asked for, and its reply is written from the one that it finds.
 - The reply to `status` begins `status complete=true` exactly when the migration was complete as the command ran.
-- Each batch that's taken and each acknowledgment is passed to the log as it was made, and no other is.
+- `next` and `await` reply `finished` only after the switch. When `await` finds few enough copies left and no broken tracker, it replies `ready` with that number.
+- `switch` begins at most one attempt. If it's told an outcome, that's its own attempt's, or the switch that had already been made, and the reply begins `switched` exactly if that's a switch.
+- Each batch that's taken, each acknowledgment and each late write is passed to the log as it was made, and no other is.
 
 A connection is marked as a tracker before its first `write` is run. It's let off being counted as broken only if the client closed with no part of a line left over and the replies were all sent, or if the server is stopping. That any other end is then counted rests on a Stet cleanup, which the proofs don't follow, so that's only tested.
 
@@ -99,9 +158,11 @@ No index or sum in the server's own code can panic, apart from 64-bit counters t
 - Reading and parsing commands, the rest of the replies' text, including a batch's list of pages, and sending them.
 - That each way of breaking counts a tracker once, with one warning, and that a clean close, a shutdown and a client that never wrote don't count.
 - That a woken sender is in fact served, promptly and in its turn, and that one who has left takes nothing. The proof stops where the line is handed to Stet's `server/waiters`.
+- That an `await` or a `switch` is woken when it should be, that a client's leaving aborts its `switch`, and that a timeout or a shutdown ends a wait. After the switch, that every `next` and `await` gets `finished`.
+- That each outcome of a `switch` is logged once, and that the other commands are answered as they always were until one is sent.
 - The lines that the log writes, and that a log which nobody reads doesn't hold the server up.
 - That a guest which the server starts with fits in memory, even with all of its pages in flight.
 - The rates, the count of waiting senders, the order of `batches`, timeouts, shutdown, and refusing an id from before a restart.
-- That concurrent clients' replies fit one sequential order, also when the limits change, trackers break and resync, and senders disconnect, repeat an `ack`, give a wrong id or finish each other's batches.
+- That concurrent clients' replies fit one sequential order, also when the limits change, trackers break and resync, and senders disconnect, repeat an `ack`, give a wrong id or finish each other's batches. The same goes for several clients that await and switch while the guest writes.
 
-The server takes `ack` and `resynced` on trust. Nothing checks that the pages did land, that a sender whose batch was taken over has stopped copying, or that lost writes were sent again.
+The server takes `ack`, `resynced` and `switch` on trust. Nothing checks that the guest is paused, that the pages did land, that a sender whose batch was taken over has stopped copying, or that lost writes were sent again.
