@@ -212,8 +212,9 @@ pub fn State.begin_switch(edit self, timeout: Duration) -> Beginning {
     and begins(old @switchover, @switchover, timeout, @migration.progress(), now, result)
 
   beginning = @switchover.begin(timeout, @migration.progress(), read_now())
+
+  // If this has switched, the migration was complete already, which woke every awaiting client.
   @wake_sender()
-  @wake_awaiters()
   beginning
 }
 

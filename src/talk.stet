@@ -171,7 +171,10 @@ fn run_command(edit connection: listener.Connection, command: Command) -> Text {
   }
 
   claim after Hub.take_batch(_) returned some(batch) { journal.batch_taken(batch) called }
-  claim before journal.write_came_late(_, _) { Hub.write returned :late }
+  claim before journal.write_came_late(page, generation) {
+    command == :write(page, generation) and Hub.write returned :late
+  }
+
   claim after Hub.write(page, generation) returned :late {
     journal.write_came_late(page, generation) called
   }
