@@ -1,7 +1,7 @@
 # Notes
 
 ## Open questions about the spec
-None.
+- What should `take` give for a page that's already in flight? The ticket gives a batch whenever the page's latest generation isn't acknowledged, but here that would put the page in two batches, and an older copy could land after a newer one. SPEC.md and rules 1 and 2 forbid that, so the reply is `none`, whoever holds the page and whether or not it has been rewritten. Is that the reply you want, or should it name the batch that holds the page?
 
 ## Rules that must always hold
 1. A page is in at most one batch in flight at a time.
@@ -10,13 +10,15 @@ None.
 4. Every batch stays within the batch size and the byte budget, and holds only pages of the guest.
 5. Migration is reported complete only when every page's latest generation is acknowledged and nothing is in flight.
 6. No write is forgotten: a page whose latest generation isn't acknowledged is queued or in flight. A write that comes after the switch is refused, and counted as late.
-7. A sender whose `next` is refused holds no batch because of it.
+7. A sender whose `next` or `take` is refused holds no batch because of it.
 8. A batch leaves flight only by an `ack` that gives both its id and its holder's name.
 9. Once the server has seen a tracker break, it doesn't report the migration complete until it's told `resynced`.
 10. With no broken tracker and no late write, the migration is complete exactly when every page's latest generation is acknowledged and nothing is in flight. After a late write, it's never complete again.
 11. The server switches only for a `switch` that's still unsettled, at a moment when the migration is complete. One that's told `aborted` never switches it.
 12. Once switched, it stays switched, and no page is ever in flight again.
 13. Until someone sends `switch`, every other command is answered as if the server had no such command. The phase is `copying`, and nobody is told `finished` or `error switched`.
+14. A batch from `take` holds only the page that was asked for, and no other page changes its state or its order in the queue.
+15. A `take` that gives no batch changes nothing.
 
 ## Other rules
 - Every page starts dirty, at generation 0, so one that the guest never writes is still sent.
@@ -25,9 +27,10 @@ None.
 - A dead sender's batch is never requeued on a timer, since that sender may still be copying. It stays in flight until it's acknowledged.
 - Nothing survives a restart, not even the count of broken trackers. Every page goes out again at generation 0, so the destination has to start afresh too.
 - The log keeps a line for each page. Every client waits while a batch is logged: about 0.1 seconds for 65,536 pages to a file, and far longer to a slow terminal.
-- Pages go out in the order they became dirty, and a rewrite doesn't move a page in the queue. A batch leaves as soon as one page is dirty, without waiting to fill.
+- `next` hands pages out in the order they became dirty, and a rewrite doesn't move a page in the queue. A batch leaves as soon as one page is dirty, without waiting to fill.
+- `take` goes ahead of the senders that are waiting, even for the last dirty page or the last room for a batch. They keep their places in line.
 - A new limit applies from the next batch. Batches in flight stay as they are, also in `show`.
-- At most 10,000 batches are in flight. Beyond that, senders wait for an acknowledgment.
+- At most 10,000 batches are in flight. Beyond that, `next` waits for an acknowledgment, and `take` gets `none` unless its page is done.
 - A sender that disconnects or closes its sending side while it waits leaves the line with no reply, takes nothing, and has no later commands run. If it had sent over 64 KB of those, its leaving may go unnoticed, and it's given a batch. At a shutdown, waiting senders get `none`.
 - `await` and `switch` treat their connections as `next` does. So a `switch` that has to wait is aborted if its client closes its sending side.
 - A `switch` starts, with its downtime and its `WAIT_MS`, once the earlier replies on its connection have been sent.
@@ -38,7 +41,7 @@ None.
 - A reply counts as answered once the system has taken it. So a tracker that closes without reading may still end cleanly, but only if all of its lines were run.
 - `resynced` clears only the breaks that the server has seen so far, and a tracker that sends it is still a tracker.
 - Batch ids count up from a random number, so an id from before a restart is refused.
-- A sender's name has up to 64 letters, digits, `-`, `_` and `.`, and case matters. In `next` or `ack`, any other makes a bad command. Nothing stops two senders from using the same one.
+- A sender's name has up to 64 letters, digits, `-`, `_` and `.`, and case matters. In `next`, `take` or `ack`, any other makes a bad command. Nothing stops two senders from using the same one.
 - An `ack` of an id that isn't in flight gets `error no such batch`, whatever the name.
 - A line that isn't a command, or is over 256 bytes, gets an error and closes the connection. Numbers go up to 2^63 - 1.
 - If there's no room for a connection, or for a long reply after a wait, the client gets `error server full` and the connection is closed. Other errors leave it open.
