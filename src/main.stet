@@ -12,7 +12,7 @@ import server/listener
 import ./hub { Hub }
 import ./limits { Limits, PageSize }
 import ./migration { Migration, max_memory }
-import ./page_table { PageCount }
+import ./page_queue { PageCount }
 import ./talk
 import ./trackers
 

@@ -1,8 +1,9 @@
 // One guest's migration: its pages, and the batches that carry them.
 import ./limits { LimitChange, Limits, max_batch_size, was_applied }
+import ./page_queue { PageCount }
 import ./page_table {
-  BatchId, Generation, Page, PageCopy, PageCount, PageTable, WriteOutcome, is_in_flight,
-  never_goes_back, records_write,
+  BatchId, Generation, Page, PageCopy, PageTable, WriteOutcome, is_in_flight, never_goes_back,
+  records_write,
 }
 
 // This bounds the memory that senders can tie up by never acknowledging.

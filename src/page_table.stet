@@ -1,8 +1,6 @@
 // The guest's pages, and the steps that take one from dirty to in flight to done.
+import ./page_queue { PageCount, PageQueue }
 
-pub const max_pages = 1 << 26
-
-pub type PageCount = Int where 1 <= it <= max_pages
 pub type Generation = Int where it >= 0
 pub type BatchId = Int
 
@@ -46,19 +44,17 @@ pub data PageCopy { page: Int, generation: Generation }
 
 pub type PageTable {
   pub readonly pages: List<Page>,
-  pub readonly queue: Deque<Int>,  // the dirty pages, longest waiting first
+  pub readonly queue: PageQueue,  // the dirty pages, longest waiting first
   pub readonly in_flight: Int = 0,
   pub readonly rewritten_in_flight: Int = 0,
   pub readonly copies_landed: Size = 0,
 }
   claim every page in @pages { page.is_sound() }
 
-  // The queue has each dirty page once, and nothing else.
-  claim every i in 0..@queue.size {
-    0 <= @queue[i] < @pages.size and @pages[@queue[i]].phase is :dirty
-  }
-  claim every i in 0..@queue.size {
-    every j in 0..i { @queue[i] != @queue[j] }
+  // The queue has each dirty page, and nothing else.
+  claim @queue.page_count() == @pages.size
+  claim every number in @queue.numbers() {
+    0 <= number < @pages.size and @pages[number].phase is :dirty
   }
   claim every number, page in @pages {
     if page.phase is :dirty { @queue.has(number) }
@@ -71,7 +67,7 @@ pub type PageTable {
   claim every method except [land] { @copies_landed == old @copies_landed }
 
 // The queue, as a list that claims can slice and join.
-pub spec fn PageTable.queued(self) -> [Int] { @queue.into_list() }
+pub spec fn PageTable.queued(self) -> [Int] { @queue.numbers() }
 
 // The guest keeps its size, and no page's latest or acknowledged generation has gone down.
 pub spec fn never_goes_back(before: [Page], after: [Page]) -> Bool {
@@ -98,10 +94,7 @@ pub fn PageTable.new(page_count: PageCount) -> PageTable {
   claim every page in result.pages { page == Page {} }
   claim result.queued() == range_list(0, page_count) and result.copies_landed == 0
 
-  PageTable {
-    pages: List.filled(page_count, Page {}),
-    queue: Deque.of(List.filled_by(page_count, number => number)),
-  }
+  PageTable { pages: List.filled(page_count, Page {}), queue: PageQueue(page_count) }
 }
 
 // A write has `dirtied` its page if that now needs one more copy than it did. A `late` one would
@@ -176,7 +169,6 @@ pub fn PageTable.send_next(edit self, batch: BatchId) -> PageCopy? {
   }
 
   number = try @queue.pop_front()
-  prove every i in 0..@queue.size { @queue[i] == (old @queue)[i + 1] and @queue[i] != number }
   edit page = @pages[number]
   page.phase = :in_flight(batch, page.latest)
   @in_flight += 1

@@ -8,7 +8,7 @@ import ./hub { Hub, ItemCount }
 import ./journal
 import ./limits { max_batch_size }
 import ./migration { Batch }
-import ./page_table { PageCount }
+import ./page_queue { PageCount }
 import ./protocol { Command }
 import ./switching
 import ./trackers { Tracker, excuse }
