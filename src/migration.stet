@@ -3,7 +3,7 @@ import ./limits { LimitChange, Limits, max_batch_size, was_applied }
 import ./page_queue { PageCount }
 import ./page_table {
   BatchId, Generation, Page, PageCopy, PageTable, WriteOutcome, is_in_flight, never_goes_back,
-  records_write,
+  records_write, sends_page,
 }
 
 // This bounds the memory that senders can tie up by never acknowledging.
@@ -233,6 +233,64 @@ fn send_pages(edit guest: PageTable, id: BatchId, limit: Size) -> List<PageCopy>
   }
 
   copies
+}
+
+// A page is `unavailable` while it's in flight, or too many batches are.
+pub type TakeOutcome = taken(Batch) | done(Generation) | unavailable | no_such_page
+
+// The page goes out alone, at its latest generation, if it needs a copy and can have one. Otherwise
+// nothing changes.
+pub spec fn hands_out_page(
+  before: Migration,
+  after: Migration,
+  sender: Str,
+  number: Int,
+  outcome: TakeOutcome,
+) -> Bool {
+  was = before.guest.pages.get(number)
+    else return outcome is :no_such_page and identical(after, before)
+  if was.acknowledged == was.latest {
+    return outcome == :done(was.latest) and identical(after, before)
+  }
+
+  if before.batches.size >= max_batches_in_flight or before.is_carrying(number) {
+    return outcome is :unavailable and identical(after, before)
+  }
+
+  outcome is :taken(batch)
+    and batch.id == before.next_id
+    and batch.sender == sender
+    and batch.copies == [PageCopy { page: number, generation: was.latest }]
+    and before.limits.allows(batch.copies.size)
+    and not before.batches.has(batch.id)
+    and after.batches.get(batch.id) == batch
+    and keeps_other_batches(before, after, batch.id)
+    and sends_page(before.guest, after.guest, number, batch.id)
+}
+
+spec fn Migration.is_carrying(self, number: Int) -> Bool {
+  any _, batch in @batches { has_page(batch.copies, number) }
+}
+
+// Puts one page in flight, ahead of the queue.
+pub fn Migration.take_page(edit self, sender: Str, number: Int) -> TakeOutcome {
+  claim hands_out_page(old self, self, sender, number, result)
+
+  page = @guest.pages.get(number) else return :no_such_page
+  match page.phase {
+    :done => :done(page.latest)
+
+    // With a second copy on its way, the older one could land last.
+    :in_flight(_, _) => :unavailable
+    :dirty if @batches.size >= max_batches_in_flight => :unavailable
+    :dirty => {
+      id = @next_id
+      @next_id += 1
+      batch = Batch { id, sender, copies: [@guest.send(number, id)] }
+      @batches[id] = batch
+      :taken(batch)
+    }
+  }
 }
 
 // `requeued` has the batch's pages that were rewritten in flight, with their new generations.

@@ -1,5 +1,6 @@
 import ./model { Model }
 import ./page_table { Page }
+import ./protocol
 
 fn new_migration(page_count: PageCount, batch_size: Int) -> Migration {
   Migration(page_count, Limits(4096, batch_size, 1 << 30), first_id: 1)
@@ -57,6 +58,20 @@ test "a repeated acknowledgment doesn't count for the page's next copy" {
   expect migration.guest.pages[0] == Page { latest: 1, acknowledged: 0, phase: :in_flight(2, 1) }
 }
 
+test "a page in flight can't be taken, even if it has been rewritten" {
+  var migration = new_migration(2, batch_size: 1)
+  if each(true, false) { _ = migration.next() } else { _ = migration.take_page("ann", 0) }
+  expect migration.take_page("ann", 0) is :unavailable
+  expect migration.write(0, 3) == :dirtied
+  expect migration.take_page("bob", 0) is :unavailable
+
+  expect migration.acknowledge(1, "ann") is :landed(_)
+  expect migration.take_page("bob", 0)
+    == :taken(Batch { id: 2, sender: "bob", copies: [PageCopy { page: 0, generation: 3 }] })
+  expect migration.next() == [(1, 0)]
+  expect migration.next() == []
+}
+
 // These ranges are small so that steps often meet on one page or batch. Pages -1 and 4 don't exist.
 type SomePage = Int where -1 <= it <= 4
 type Few = Int where 0 <= it <= 6
@@ -71,6 +86,7 @@ table Sender  | label: Str {
 type Step =
   | write(SomePage, Few)
   | next(Sender)
+  | take_page(Sender, SomePage)
   | ack(Few, Sender)
   | batch_size(Few)
   | byte_budget(SomeBudget)
@@ -86,6 +102,9 @@ test "a migration agrees with the model" (steps: List<Step>) {
           | :already_dirty)
         == model.write(page, generation)
       :next(sender) => expect migration.next(sender.label) == model.next(sender.label)
+      :take_page(sender, page) => expect protocol.take_reply(
+        migration.take_page(sender.label, page)
+      ) == model.take_page(sender.label, page)
       :ack(id, sender) => {
         already_queued = model.queue.size
         outcome = migration.acknowledge(id, sender.label)

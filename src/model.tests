@@ -88,6 +88,18 @@ pub fn Model.next(edit self, sender: Str) -> List<(Int, Int)> {
   batch
 }
 
+// Returns the reply to `take`.
+pub fn Model.take_page(edit self, sender: Str, page: Int) -> Text {
+  latest = @latest.get(page) else return "error no such page"
+  if @phase == "switched" { return "finished" }
+  if @destination[page] == latest { return "done {latest}" }
+  if @is_in_flight(page) { return "none" }
+  @queue.retain(queued => queued != page)
+  @batches.push([(page, latest)])
+  @senders.push(sender)
+  "batch {@batches.size - 1} {page}:{latest}"
+}
+
 pub fn Model.ack(edit self, number: Int, sender: Str) -> Bool {
   if @holder(number) != sender { return false }
   batch = replace(edit @batches[number], [])

@@ -175,6 +175,28 @@ pub fn PageTable.send_next(edit self, batch: BatchId) -> PageCopy? {
   PageCopy { page: number, generation: page.latest }
 }
 
+// Only this page has changed: it has left the queue, and is in flight at its latest generation.
+pub spec fn sends_page(before: PageTable, after: PageTable, number: Int, batch: BatchId) -> Bool {
+  was = before.pages.get(number) else return false
+  only_changes(before.pages, after.pages, number, Page {
+    ..was,
+    phase: :in_flight(batch, was.latest),
+  }) and after.queued() == before.queued().filter(other => other != number)
+}
+
+// Puts a dirty page in flight, wherever it is in the queue.
+pub fn PageTable.send(edit self, number: Int, batch: BatchId) -> PageCopy {
+  proved require 0 <= number < @pages.size and @pages[number].phase is :dirty
+  claim sends_page(old self, self, number, batch)
+  claim result == PageCopy { page: number, generation: (old @pages)[number].latest }
+
+  @queue.remove(number)
+  edit page = @pages[number]
+  page.phase = :in_flight(batch, page.latest)
+  @in_flight += 1
+  PageCopy { page: number, generation: page.latest }
+}
+
 // Records that a copy in flight has landed. If its page was rewritten meanwhile, this queues it
 // again and returns the new generation.
 pub fn PageTable.land(edit self, sent: PageCopy) -> Generation? {

@@ -1,7 +1,7 @@
 // The text of commands and replies. README.md describes them.
 import ./hub { Status }
 import ./limits { LimitChange }
-import ./migration { AckOutcome, Batch }
+import ./migration { AckOutcome, Batch, TakeOutcome }
 import ./page_table { BatchId, Generation, Page, WriteOutcome }
 import ./switchover { Outcome, Phase }
 
@@ -60,6 +60,15 @@ pub fn write_reply(outcome: WriteOutcome) -> Text {
     :stale(latest) => "stale {latest}"
     :no_such_page => "error no such page"
     :late => "error switched"
+  }
+}
+
+pub fn take_reply(outcome: TakeOutcome) -> Text {
+  match outcome {
+    :taken(batch) => batch_reply(batch)
+    :done(generation) => "done {generation}"
+    :unavailable => "none"
+    :no_such_page => "error no such page"
   }
 }
 
