@@ -28,7 +28,7 @@
 - Nothing survives a restart, not even the count of broken trackers. Every page goes out again at generation 0, so the destination has to start afresh too.
 - The log keeps a line for each page. Every client waits while a batch is logged: about 0.1 seconds for 65,536 pages to a file, and far longer to a slow terminal.
 - `next` hands pages out in the order they became dirty, and a rewrite doesn't move a page in the queue. A batch leaves as soon as one page is dirty, without waiting to fill.
-- `take` goes ahead of the senders that are waiting, even for the last dirty page or the last room for a batch. They keep their places in line.
+- A `take` and a waiting sender may both want a page that has just become dirty, or the last room for a batch. Either may get it, and a sender that doesn't keeps its place in line.
 - A new limit applies from the next batch. Batches in flight stay as they are, also in `show`.
 - At most 10,000 batches are in flight. Beyond that, `next` waits for an acknowledgment, and `take` gets `none` unless its page is done.
 - A sender that disconnects or closes its sending side while it waits leaves the line with no reply, takes nothing, and has no later commands run. If it had sent over 64 KB of those, its leaving may go unnoticed, and it's given a batch. At a shutdown, waiting senders get `none`.

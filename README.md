@@ -23,6 +23,7 @@ Each command is one line, and gets one line in reply. Commands may be pipelined,
 |-|-|
 | `write PAGE GENERATION` | `ok`, or `stale LATEST` if the generation isn't above the page's latest. After the switch, `error switched` takes the place of `ok` |
 | `next SENDER [WAIT_MS]` | `batch ID PAGE:GENERATION …`, or `none` once `WAIT_MS` has passed. Senders wait in line, by default with no limit. After the switch it's `finished` |
+| `take SENDER PAGE` | At once, without joining the line of senders: `batch ID PAGE:GENERATION` with just that page, at its latest generation. It's `done GENERATION` if that's already acknowledged, and otherwise `none` if the page is in flight or 10,000 batches are. After the switch, `finished` takes the place of those. A page outside the guest always gets `error no such page` |
 | `ack ID SENDER` | `ok`, or `error batch held by NAME` if `SENDER` isn't exactly the name that took the batch. Send it, on any connection, once all of the batch's pages have landed |
 | `set batch_size PAGES`, `set byte_budget BYTES` | `ok` |
 | `resynced` | `ok`. It says that every unanswered write has been sent again, and sets `broken_trackers` to 0 |
@@ -31,7 +32,7 @@ Each command is one line, and gets one line in reply. Commands may be pipelined,
 | `status` | The counts, rates, limits and phase, as below |
 | `page PAGE` | The page's state, and its latest and acknowledged generations |
 | `batches` | `batches ID:SENDER …`, for those in flight, oldest first |
-| `show ID` | That batch again, as `next` gave it |
+| `show ID` | That batch again, as `next` or `take` gave it |
 
 Here is a session, such as one with `nc 127.0.0.1 9000`. Your batch ids will differ.
 
@@ -63,6 +64,8 @@ Rates are averages over the last five seconds. `dirtied` counts the writes that 
 If the server only notices the old connection's end after that, the count goes up again and needs another `resynced`.
 
 The server can't know of writes that were never sent, or of a connection that broke before its first `write` was run. So a tracker should recover in this way after any lost connection, even if `broken_trackers` is 0.
+
+**To get one page to the destination now,** `take` it, and copy and `ack` that batch like any other. The other pages keep their order. A page is never in two batches, so if it's in flight already you get `none`, even if it has been rewritten since. `page PAGE` shows which batch has it. Once that's acknowledged, `take` it again.
 
 **Give each sender a name of its own.** The name is all that stops a wrong id from releasing another sender's pages.
 

@@ -5,8 +5,8 @@ import ./awaiters { Awaiters, everyone }
 import ./limits { InvalidLimits, LimitChange, Limits, max_batch_size }
 import ./meter { Meter }
 import ./migration {
-  AckOutcome, Batch, Migration, Progress, acknowledges, hands_out, keeps_flights, moves_forward,
-  refuses_write, sets_broken_trackers, sets_limit,
+  AckOutcome, Batch, Migration, Progress, TakeOutcome, acknowledges, hands_out, hands_out_page,
+  keeps_flights, moves_forward, refuses_write, sets_broken_trackers, sets_limit,
 }
 import ./page_table { BatchId, Generation, Page, WriteOutcome, records_write }
 import ./switchover {
@@ -27,6 +27,7 @@ pub shared port Hub = State {
   write,
   next_batch_size,
   take_batch,
+  take_page,
   acknowledge,
   set_limit,
   count_broken_tracker,
@@ -78,6 +79,7 @@ pub type State {
   claim every method except [
     write,
     take_batch,
+    take_page,
     acknowledge,
     set_limit,
     count_broken_tracker,
@@ -159,6 +161,20 @@ pub fn State.take_batch(edit self, sender: Str) -> Batch? {
   claim hands_out(old @migration, @migration, sender, result)
 
   @migration.take_batch(sender)
+}
+
+pub fn State.take_page(edit self, sender: Str, number: Int) -> TakeOutcome {
+  claim if (old @switchover).has_switched() and 0 <= number < @migration.guest.pages.size {
+    result is :finished
+  } else {
+    hands_out_page(old @migration, @migration, sender, number, result)
+  }
+
+  claim result is :taken(_) or identical(self, old self)
+  claim identical(self, State { ..old self, migration: @migration })
+
+  if @switchover.has_switched() and @page(number) is not none { return :finished }
+  @migration.take_page(sender, number)
 }
 
 pub fn State.acknowledge(edit self, id: BatchId, sender: Str) -> AckOutcome {

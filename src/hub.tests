@@ -7,6 +7,7 @@ type Few = Int where 0 <= it <= 2
 type Step =
   | write(page: Few, newer_by: Few)
   | next
+  | take_page(Few)
   | ack
   | copy_one_page
   | tracker_breaks
@@ -34,6 +35,8 @@ test "the switchover agrees with the model" (steps: List<Step>) {
           expect state.acknowledge(id, "ann") is :landed(_) and model.ack(id, "ann")
         }
       }
+      :take_page(page) =>
+        expect protocol.take_reply(state.take_page("ann", page)) == model.take_page("ann", page)
       :tracker_breaks => {
         _ = state.count_broken_tracker()
         model.break_tracker()

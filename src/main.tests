@@ -60,6 +60,9 @@ fn parse_batch(reply: Str) -> (Text, Text) {
 // Asks for a batch as the named sender, and returns its id and its pages.
 fn take_batch(sender: Str) -> (Text, Text) { parse_batch(ask(sender, "next {sender}")) }
 
+// Asks for one page as ann, and returns the batch's id and its pages.
+fn take_page(page: Int) -> (Text, Text) { parse_batch(ask("ann", "take ann {page}")) }
+
 // Asks for the status, and returns the named fields of it.
 fn status(names: Str) -> Text {
   fields = ask("operator", "status").words().list().map(field => Text(field))
@@ -876,5 +879,130 @@ test "a switch that's made at once tells every sender, and later waits finish wh
     for line in ["next ann", "next ann 0", "await 0", "await 5 0"] {
       expect ask("ann", line) == "finished"
     }
+  })
+}
+
+test "a page that's taken ahead of the queue goes out in a batch like any other" {
+  with_server("--pages 5 --batch-size 2", () => {
+    expect ask("tracker", "write 3 7") == "ok"
+    since = checkpoint()
+    (id, pages) = take_page(3)
+    expect pages == "3:7"
+    expect ask("operator", "show {id}") == "batch {id} 3:7"
+    expect ask("operator", "page 3")
+      == "page state=in_flight batch={id} sending=7 latest=7 acknowledged=none"
+    expect status("dirty in_flight done left") == "dirty=4 in_flight=1 done=0 left=5"
+
+    (second, second_pages) = take_batch("bob")
+    (third, third_pages) = take_batch("bob")
+    expect second_pages == "0:0 1:0" and third_pages == "2:0 4:0"
+    expect second.to_int() == id.to_int().map(number => number + 1)
+    expect ask("operator", "batches") == "batches {id}:ann {second}:bob {third}:bob"
+    expect ask("bob", "ack {id} bob") == "error batch held by ann"
+    expect ask("ann", "ack {id} ann") == "ok"
+    expect ask("ann", "take ann 3") == "done 7"
+
+    lines = since.log_lines().filter_map(line => Text(try line.cut_text(`"level":"info",`).1))
+    fields = `"sender":"ann","batch":` + id + `,"page":3,"generation":7}`
+    expect lines.filter(line => line.contains(`"page":3,`))
+      == [`"msg":"page batched",` + fields, `"msg":"page acknowledged",` + fields]
+  })
+}
+
+test "a taken page that's rewritten in flight joins the back of the queue" {
+  with_server("--pages 3", () => {
+    (id, pages) = take_page(1)
+    expect pages == "1:0"
+    expect ask("tracker", "write 1 4") == "ok"
+    expect status("left") == "left=4"
+    expect ask("ann", "ack {id} ann") == "ok"
+    expect take_batch("bob").1 == "0:0 2:0 1:4"
+  })
+}
+
+test "a taken page doesn't get its old place back when it's written again" {
+  with_server("--pages 3", () => {
+    finish_pages()
+    expect ask("ann", "take ann 2") == "done 0"
+    expect status("complete") == "complete=true"
+    expect ask("tracker", "write 2 1\nwrite 0 1\nwrite 1 1") == "ok\nok\nok"
+    (id, pages) = take_page(0)
+    expect pages == "0:1"
+    expect ask("ann", "ack {id} ann") == "ok"
+    expect ask("tracker", "write 0 2") == "ok"
+    expect take_batch("bob").1 == "2:1 1:1 0:2"
+    expect ask("bob", "next bob 0") == "none"
+  })
+}
+
+test "`take` works while a switch waits, and gets `finished` after it" {
+  with_server("--pages 2", () => {
+    expect ask("switcher", "switch") == ""
+    batches = [take_page(1), take_page(0)]
+    expect batches.map(batch => batch.1) == ["1:0", "0:0"]
+    expect ask("bob", "next bob 0") == "none"
+    expect status("phase left") == "phase=switching left=2"
+    for (id, _) in batches { expect ask("ann", "ack {id} ann") == "ok" }
+    expect parse_switched(receive("switcher")).1 == "final_copies=2 total_copies=2"
+    expect ask("ann", "take ann 0\ntake ann 2") == "finished\nerror no such page"
+    expect ask("tracker", "write 0 1\ntake ann 0") == "error switched\nfinished"
+  })
+}
+
+test "at 10,000 batches in flight, `take` gets no batch, but still says that a page is done" {
+  with_server("--pages 10002 --batch-size 1 LOG_LEVEL=warn", () => {
+    expect ask("ann", "ack {take_page(0).0} ann") == "ok"
+    var batches = List<(Text, Text)>()
+    for _ in 0..10 {
+      for reply in ask("bob", "next bob 0\n".repeat(1000).trim()).lines() {
+        batches.push(parse_batch(reply))
+      }
+    }
+
+    expect batches[0].1 == "1:0" and batches[9999].1 == "10000:0"
+    expect ask("ann", "take ann 10001") == "none"
+    expect ask("operator", "page 10001") == "page state=dirty latest=0 acknowledged=none"
+    expect ask("ann", "take ann 0") == "done 0"
+    expect ask("bob", "ack {batches[0].0} bob") == "ok"
+    expect take_page(10_001).1 == "10001:0"
+  })
+}
+
+test "a bad `take` closes its connection, but one outside the guest doesn't" {
+  with_server("--pages 1", () => {
+    expect ask("ann", "take ann 1\ntake ann 1") == "error no such page\nerror no such page"
+    for index, line in ["take", "take ann", "take ann -1", "take a:b 0", "take ann 0 0"] {
+      reply = write_bytes("client {index}", "{line}\n", 1s)
+      expect reply.bytes() == "error bad command\n" and reply.is_closed()
+    }
+
+    expect status("dirty in_flight") == "dirty=1 in_flight=0"
+  })
+}
+
+test "any page of a large guest can be taken, and `next` skips it" {
+  with_server("--pages 1048576", () => {
+    for page in [1_048_575, 524_288, 1] { expect take_page(page).1 == "{page}:0" }
+    expect take_batch("bob").1
+      == List
+        .filled_by(257, page => page)
+        .filter(page => page != 1)
+        .map(page => "{page}:0")
+        .join(" ")
+  })
+}
+
+test "`take` of a page in flight gets `none`, and changes nothing" {
+  with_server("--pages 2 --batch-size 1", () => {
+    (id, _) = parse_batch(ask("ann", each("next ann", "take ann 0")))
+    since = checkpoint()
+    expect ask("ann", "take ann 0\ntake bob 0") == "none\nnone"
+    expect ask("tracker", "write 0 5") == "ok"
+    expect ask("ann", "take ann 0\ntake bob 0") == "none\nnone"
+    expect ask("operator", "batches") == "batches {id}:ann"
+    expect status("dirty in_flight left") == "dirty=1 in_flight=1 left=3"
+    expect since.log_lines() == []
+    expect ask("ann", "ack {id} ann") == "ok"
+    expect take_page(0).1 == "0:5"
   })
 }

@@ -235,8 +235,9 @@ fn send_pages(edit guest: PageTable, id: BatchId, limit: Size) -> List<PageCopy>
   copies
 }
 
-// A page is `unavailable` while it's in flight, or too many batches are.
-pub type TakeOutcome = taken(Batch) | done(Generation) | unavailable | no_such_page
+// A page is `unavailable` while it's in flight, or too many batches are. It's the hub that answers
+// `finished`, after the switch.
+pub type TakeOutcome = taken(Batch) | done(Generation) | unavailable | no_such_page | finished
 
 // The page goes out alone, at its latest generation, if it needs a copy and can have one. Otherwise
 // nothing changes.

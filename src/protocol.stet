@@ -13,6 +13,7 @@ const name_characters =
 pub type Command =
   | write(page: Int, generation: Generation)
   | next(sender: Text, timeout: Duration)
+  | take_page(sender: Text, page: Int)
   | ack(id: BatchId, sender: Text)
   | set(LimitChange)
   | resynced
@@ -28,6 +29,7 @@ pub fn parse_command(line: [u8]) -> Command? {
     ["write", page, generation] => :write(try parse_number(page), try parse_number(generation))
     ["next", sender] if is_name(sender) => :next(sender, forever)
     ["next", sender, wait_ms] if is_name(sender) => :next(sender, try parse_wait(wait_ms))
+    ["take", sender, page] if is_name(sender) => :take_page(sender, try parse_number(page))
     ["ack", id, sender] if is_name(sender) => :ack(try parse_number(id), sender)
     ["set", "batch_size", pages] => :set(:batch_size(try parse_number(pages)))
     ["set", "byte_budget", bytes] => :set(:byte_budget(try parse_number(bytes)))
@@ -69,6 +71,7 @@ pub fn take_reply(outcome: TakeOutcome) -> Text {
     :done(generation) => "done {generation}"
     :unavailable => "none"
     :no_such_page => "error no such page"
+    :finished => "finished"
   }
 }
 

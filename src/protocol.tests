@@ -1,6 +1,7 @@
 test "a command carries the numbers that were given" (first: Number, second: Number) {
   expect parse_command("write {first} {second}") == :write(first, second)
   expect parse_command("next ann {first}") == :next("ann", Duration.from_ms(first))
+  expect parse_command("take ann {first}") == :take_page("ann", first)
   expect parse_command("ack {first} ann") == :ack(first, "ann")
   expect parse_command("set batch_size {first}") == :set(:batch_size(first))
   expect parse_command("set byte_budget {first}") == :set(:byte_budget(first))
@@ -19,6 +20,7 @@ test "a command with a word too many is refused" {
   line = each(
     "write 1 1",
     "next ann 1",
+    "take ann 1",
     "ack 1 ann",
     "set batch_size 1",
     "set byte_budget 1",
@@ -36,7 +38,7 @@ test "a command with a word too many is refused" {
 
 test "a sender's name is up to 64 letters, digits, hyphens, underscores and dots" {
   allowed = "abcdefghijklmnopqrstuvwxyzABCDEFGHIJKLMNOPQRSTUVWXYZ0123456789-_."
-  (before, after) = each(("next ", ""), ("next ", " 5"), ("ack 1 ", ""))
+  (before, after) = each(("next ", ""), ("next ", " 5"), ("take ", " 0"), ("ack 1 ", ""))
   for code in 0..256 {
     byte = u8(code)
     expect (parse_command(concat([before, "a", [byte], "z", after])) is not none)

@@ -105,6 +105,7 @@ fn run_command(edit connection: listener.Connection, command: Command) -> Text {
   // The hub is changed only as the command asks.
   claim before Hub.write(page, generation) { command == :write(page, generation) }
   claim before Hub.take_batch(sender) { command is :next(name, _) and name == sender }
+  claim before Hub.take_page(sender, page) { command == :take_page(sender, page) }
   claim before Hub.acknowledge(id, sender) { command == :ack(id, sender) }
   claim before Hub.set_limit(change) { command == :set(change) }
   claim before Hub.mark_resynced() { command is :resynced }
@@ -137,6 +138,13 @@ fn run_command(edit connection: listener.Connection, command: Command) -> Text {
     if taken is some(batch) { succeeds and result == protocol.batch_reply(batch) }
   }
 
+  claim if command is :take_page(_, _) {
+    Hub.take_page.calls.size == 1
+      and succeeds
+      and last Hub.take_page returned outcome
+      and result == protocol.take_reply(outcome)
+  }
+
   // Whoever takes a batch over is shown the one that it will acknowledge.
   claim before Hub.batch(id) { command == :show(id) }
   claim every Hub.batch(_) returned found {
@@ -165,12 +173,16 @@ fn run_command(edit connection: listener.Connection, command: Command) -> Text {
 
   // The log is given what the hub reported, and nothing else.
   claim before journal.batch_acknowledged(reported) { Hub.acknowledge returned :landed(reported) }
-  claim before journal.batch_taken(batch) { Hub.take_batch returned some(batch) }
+  claim before journal.batch_taken(batch) {
+    Hub.take_batch returned some(batch) or Hub.take_page returned :taken(batch)
+  }
+
   claim after Hub.acknowledge(_, _) returned :landed(reported) {
     journal.batch_acknowledged(reported) called
   }
 
   claim after Hub.take_batch(_) returned some(batch) { journal.batch_taken(batch) called }
+  claim after Hub.take_page(_, _) returned :taken(batch) { journal.batch_taken(batch) called }
   claim before journal.write_came_late(page, generation) {
     command == :write(page, generation) and Hub.write returned :late
   }
@@ -191,6 +203,11 @@ fn run_command(edit connection: listener.Connection, command: Command) -> Text {
       :served(batch) = turn else return "finished"
       journal.batch_taken(batch)
       protocol.batch_reply(batch)
+    }
+    :take_page(sender, page) => {
+      outcome = Hub.take_page(sender, page)
+      if outcome is :taken(batch) { journal.batch_taken(batch) }
+      protocol.take_reply(outcome)
     }
     :ack(id, sender) => {
       outcome = Hub.acknowledge(id, sender)

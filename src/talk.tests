@@ -412,6 +412,25 @@ test "an `await` that misses a dip is answered at the next one"
   })
 }
 
+// As above, the sender that's woken can't run before the page is taken.
+test "senders keep their places when `take` gets the page that one was woken for" {
+  scenarios.run(serve, () => {
+    for id in 0..2 {
+      _ = Hub.take_batch("ann")
+      expect Hub.acknowledge(id, "ann") is :landed(_)
+    }
+
+    for name in ["bob", "cat"] { expect write_bytes(name, "next {name}\n", 1s).bytes() == "" }
+    expect Hub.write(0, 1) is :dirtied and Hub.take_page("ann", 0) is :taken(_)
+    expect write_bytes("bob", "", 10ms).bytes() == "" and Hub.status().waiting_senders == 2
+
+    expect Hub.write(1, 1) is :dirtied
+    expect write_bytes("bob", "", 1ms).bytes() == "batch 3 1:1\n"
+    expect Hub.write(2, 1) is :dirtied
+    expect write_bytes("cat", "", 1ms).bytes() == "batch 4 2:1\n"
+  })
+}
+
 // The commands that pile up behind the `switch` take more memory than the connection may have.
 test "a switch whose connection is stopped at its memory limit is aborted" {
   sim.allow_panics(1)
