@@ -15,6 +15,7 @@ with scenarios, Hub = hub.new(Migration(page_count, Limits(10, 2, 100), first_id
 type Request =
   | write(page: Int, generation: Int)
   | next(sender: Text)
+  | take_page(sender: Text, page: Int)
   | ack(id: Int, sender: Text)
   | set_batch_size(Int)
   | set_byte_budget(Int)
@@ -47,6 +48,7 @@ fn request_line(request: Request) -> Text {
   match request {
     :write(page, generation) => "write {page} {generation}"
     :next(sender) => "next {sender} 300"
+    :take_page(sender, page) => "take {sender} {page}"
     :ack(id, sender) => "ack {id} {sender}"
     :set_batch_size(pages) => "set batch_size {pages}"
     :set_byte_budget(bytes) => "set byte_budget {bytes}"
@@ -78,7 +80,9 @@ fn hang_up(client: Str, request: Request) -> Exchange {
   })
 }
 
-fn batch_id(next: Exchange) -> Int? { next.result?.words().get(1)?.to_int() }
+fn batch_id(next: Exchange) -> Int? {
+  next.result?.strip_prefix("batch ")?.words().first()?.to_int()
+}
 
 // Returns the ids and the senders in a reply to `batches`.
 fn listed_holders(reply: Str) -> List<(Int, Text)> {
@@ -109,6 +113,19 @@ fn run_sender(name: Str, rounds: Int) -> List<Exchange> {
     next = ask(name, :next(name))
     exchanges.push(next)
     id = batch_id(next) else continue
+    exchanges.push(ask(name, :ack(id, name)))
+  }
+
+  exchanges
+}
+
+// Asks for particular pages, which may be done, in flight or outside the guest.
+fn run_taker(name: Str) -> List<Exchange> {
+  var exchanges = List<Exchange>()
+  for _ in 0..4 {
+    taken = ask(name, :take_page(name, Sim.below(page_count + 1)))
+    exchanges.push(taken)
+    id = batch_id(taken) else continue
     exchanges.push(ask(name, :ack(id, name)))
   }
 
@@ -259,6 +276,7 @@ fn fits(edit model: Model, exchange: Exchange) -> Bool {
       copies = model.next(sender)
       reply == if copies.is_empty() { "none" } else { batch_line(id, copies) }
     }
+    :take_page(sender, page) => reply == model.take_page(sender, page)
     :ack(id, sender) => reply
       == if model.ack(id, sender) {
         "ok"
@@ -377,6 +395,27 @@ test "switches fit one sequential order with writes, acknowledgments and each ot
     })
 
     expect Hub.status().phase is not :switching(_)
+    model = Model(page_count, page_size: 10, batch_size: 2, byte_budget: 100)
+    expect concurrency_check.find_violation(model, exchanges, fits) is none
+  })
+}
+
+fn run_takers() -> List<List<Exchange>> {
+  tasks.map_index(5, client => match client {
+    0 => run_restless_tracker()
+    1 => run_switcher("switcher")
+    2 => run_sender("sender", rounds: 3)
+    else => run_taker("taker-{client}")
+  })
+}
+
+test "`take` fits one sequential order with the other commands, and never doubles a page" {
+  scenarios.run(serve, () => {
+    exchanges = always(
+      () => has_no_page_in_two_batches() and has_nothing_left_once_switched(),
+      () => { concurrency_check.merge(simulate(only: [], run_takers)) },
+    )
+
     model = Model(page_count, page_size: 10, batch_size: 2, byte_budget: 100)
     expect concurrency_check.find_violation(model, exchanges, fits) is none
   })

@@ -10,8 +10,10 @@ import server/listener { Connection }
 const page_count = 1 << 20
 const sender_count = 50
 const awaiter_count = 100
+const taken_pages = 100_000  // enough to make the queue close its gaps
 const tracker_rounds = 200
 const writes_per_round = 1000
+const hot_pages = 500
 
 // The generation of each page on the guest, and at the destination, where -1 means none yet.
 type Copies {
@@ -88,12 +90,33 @@ fn try_largest_replies(edit connection: Connection) {
   expect_ok(edit connection, "set batch_size 256")
 }
 
+// These pages are at the back of the queue, which is where a search would be slowest.
+fn take_last_pages(edit connection: Connection) {
+  for page in reverse page_count - taken_pages..page_count {
+    reply = ask(edit connection, "take ann {page}")
+    if not reply.ends_with(" {page}:0") or finish_batch(edit connection, "ann", reply) != 1 {
+      panic("`take ann {page}` got `{reply}`")
+    }
+  }
+}
+
+// Asks for the tracker's hot pages, which are often in flight.
+fn run_taker(edit connection: Connection) {
+  loop {
+    reply = ask(edit connection, "take taker {Random.below(hot_pages)}")
+    if reply == "finished" { return }
+    if reply != "none" and not reply.starts_with("done ") {
+      _ = finish_batch(edit connection, "taker", reply)
+    }
+  }
+}
+
 // Half of the writes go to a few hot pages, so that many are rewritten in flight.
 fn run_tracker(edit connection: Connection) {
   for _ in 0..tracker_rounds {
     var lines = ""
     for index in 0..writes_per_round {
-      page = Random.below(if index % 2 == 0 { 500 } else { page_count })
+      page = Random.below(if index % 2 == 0 { hot_pages } else { page_count })
       lines.add("write {page} {Memory.write(page)}\n")
     }
 
@@ -141,13 +164,16 @@ fn main() {
 
   with Memory = Copies {} {
     with_connection(port, try_largest_replies)
+    with_connection(port, take_last_pages)
     _ = tasks.map_index(
-      1 + sender_count + awaiter_count,
+      2 + sender_count + awaiter_count,
       client => with_connection(port, connection => {
         if client == 0 {
           run_tracker(edit connection)
         } else if client <= sender_count {
           run_sender(edit connection, "s{client}")
+        } else if client == sender_count + 1 {
+          run_taker(edit connection)
         } else {
           run_awaiter(edit connection, most: Random.below(page_count))
         }
