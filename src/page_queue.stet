@@ -1,6 +1,7 @@
 // A queue of page numbers, which any page can leave without a search. Searching the largest guest's
 // would hold up every client for over 0.1 seconds. A linked list would make `next` twice as slow
 // when writes are scattered, so a page that leaves early leaves a gap in its slot.
+part proofs/page_queue
 
 pub const max_pages = 1 << 26
 
@@ -22,14 +23,15 @@ pub type PageQueue {
 }
   claim @size == @numbers().size and @size <= @tickets.size <= max_pages
   claim @slots.size <= @size + max_gaps(@tickets.size)
-
-  // A page has just one ticket, so it can't be in two slots.
-  claim every at in 0..@slots.size {
-    @slots[at] == gap
-      or (0 <= @slots[at] < @tickets.size and Int(@tickets[@slots[at]] -% @first_ticket) == at)
-  }
-
+  claim match_tickets(@slots.into_list(), @tickets, @first_ticket)
   claim every method { @page_count() == (old self).page_count() }
+
+// A page has just one ticket, so it can't be in two slots.
+spec fn match_tickets(slots: [i32], tickets: [u32], first_ticket: u32) -> Bool {
+  every at, slot in slots {
+    slot == gap or (0 <= slot < tickets.size and Int(tickets[slot] -% first_ticket) == at)
+  }
+}
 
 // The pages from front to back, as a list that claims can slice and join.
 pub spec fn PageQueue.numbers(self) -> [Int] { pages_in(@slots.into_list()) }
@@ -69,15 +71,19 @@ pub fn PageQueue.pop_front(edit self) -> Int? {
     (old self).is_empty() and @is_empty()
   }
 
-  while @slots.pop_front() is some(slot) {
+  loop {
+    invariant match_tickets(@slots.into_list(), @tickets, @first_ticket)
+    invariant @tickets == old @tickets and @size == old @size and @slots.size <= old @slots.size
+    invariant pages_in(@slots.into_list()) == (old self).numbers()
+
+    proof pops_slot(@slots.into_list(), @tickets, @first_ticket)
+    slot = try @slots.pop_front()
     @first_ticket +%= 1
     if slot != gap {
       @size -= 1
       return slot
     }
   }
-
-  none
 }
 
 pub fn PageQueue.remove(edit self, number: Int) {
@@ -85,10 +91,28 @@ pub fn PageQueue.remove(edit self, number: Int) {
   claim @numbers() == (old self).numbers().filter(other => other != number)
   claim @size == old @size - 1
 
+  proof empties_slot(@slots.into_list(), @tickets, @first_ticket, number)
   @slots[@tickets[number] -% @first_ticket] = gap
+  prove @slots.into_list()
+    == (old @slots).into_list().with_item_at(@tickets[number] -% @first_ticket, gap)
   @size -= 1
   if @slots.size > @size + max_gaps(@tickets.size) {
-    @slots.retain(slot => slot != gap)
-    for at, slot in @slots { @tickets[slot] = @first_ticket +% u32(at) }
+    close_gaps(edit @slots, edit @tickets, @first_ticket)
+  }
+}
+
+fn close_gaps(edit slots: Deque<i32>, edit tickets: List<u32>, first_ticket: u32) {
+  proved require match_tickets(slots.into_list(), tickets, first_ticket) and slots.size < 1 << 32
+  claim match_tickets(slots.into_list(), tickets, first_ticket) and tickets.size == old tickets.size
+  claim pages_in(slots.into_list()) == pages_in((old slots).into_list())
+  claim slots.size == pages_in(slots.into_list()).size
+
+  proof keeps_pages(slots.into_list(), tickets, first_ticket)
+  slots.retain(slot => slot != gap)
+  for at in 0..slots.size {
+    invariant tickets.size == old tickets.size
+    invariant every done in 0..at { Int(tickets[slots[done]] -% first_ticket) == done }
+
+    tickets[slots[at]] = first_ticket +% u32(at)
   }
 }
