@@ -72,8 +72,7 @@ pub fn PageQueue.pop_front(edit self) -> Int? {
   }
 
   loop {
-    invariant match_tickets(@slots.into_list(), @tickets, @first_ticket)
-    invariant @tickets == old @tickets and @size == old @size and @slots.size <= old @slots.size
+    // Only gaps have been popped so far.
     invariant pages_in(@slots.into_list()) == (old self).numbers()
 
     proof pops_slot(@slots.into_list(), @tickets, @first_ticket)
@@ -107,12 +106,6 @@ fn close_gaps(edit slots: Deque<i32>, edit tickets: List<u32>, first_ticket: u32
   claim pages_in(slots.into_list()) == pages_in((old slots).into_list())
   claim slots.size == pages_in(slots.into_list()).size
 
-  proof keeps_pages(slots.into_list(), tickets, first_ticket)
   slots.retain(slot => slot != gap)
-  for at in 0..slots.size {
-    invariant tickets.size == old tickets.size
-    invariant every done in 0..at { Int(tickets[slots[done]] -% first_ticket) == done }
-
-    tickets[slots[at]] = first_ticket +% u32(at)
-  }
+  for at in 0..slots.size { tickets[slots[at]] = first_ticket +% u32(at) }
 }

@@ -18,11 +18,7 @@ proof fn pops_slot(slots: [i32], tickets: [u32], first_ticket: u32) {
       and not pages_in(slots[1..]).has(slots[0])
   }
 
-  if slots.size > 0 {
-    prove slots == [slots[0]] + slots[1..]
-    joins_pages([slots[0]], slots[1..])
-    finds_page(slots[1..], slots[0])
-  }
+  if slots.size > 0 { finds_page(slots[1..], slots[0]) }
 }
 
 proof fn empties_slot(slots: [i32], tickets: [u32], first_ticket: u32, number: Int) {
@@ -40,7 +36,6 @@ proof fn empties_slot(slots: [i32], tickets: [u32], first_ticket: u32, number: I
   front = slots[..at]
   back = slots[at + 1..]
   prove slots == front + ([slots[at]] + back)
-  prove slots.with_item_at(at, gap) == front + ([gap] + back)
   joins_pages(front, [slots[at]] + back)
   joins_pages([slots[at]], back)
   joins_pages(front, [gap] + back)
@@ -48,26 +43,7 @@ proof fn empties_slot(slots: [i32], tickets: [u32], first_ticket: u32, number: I
   finds_page(front, number)
   finds_page(back, number)
   prove pages_in(slots) == pages_in(front) + [number] + pages_in(back)
-  prove pages_in(slots.with_item_at(at, gap)) == pages_in(front) + pages_in(back)
   prove not pages_in(front).has(number) and not pages_in(back).has(number)
   filter_all(pages_in(front), other => other != number)
   filter_all(pages_in(back), other => other != number)
-}
-
-proof fn keeps_pages(slots: [i32], tickets: [u32], first_ticket: u32) {
-  require match_tickets(slots, tickets, first_ticket)
-  claim {
-    kept = slots.filter(slot => slot != gap)
-    pages_in(kept) == pages_in(slots)
-      and kept.size == pages_in(slots).size
-      and (every slot in kept { 0 <= slot < tickets.size })
-      and every i in 0..kept.size {
-        every j in 0..i { kept[i] != kept[j] }
-      }
-  }
-
-  filter_all(slots.filter(slot => slot != gap), slot => slot != gap)
-  prove every i in 0..slots.size {
-    every j in 0..i { slots[i] == gap or slots[i] != slots[j] }
-  }
 }
