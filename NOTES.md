@@ -29,6 +29,7 @@
 - The log keeps a line for each page. Every client waits while a batch is logged: about 0.1 seconds for 65,536 pages to a file, and far longer to a slow terminal.
 - `next` hands pages out in the order they became dirty, and a rewrite doesn't move a page in the queue. A batch leaves as soon as one page is dirty, without waiting to fill.
 - A `take` and a waiting sender may both want a page that has just become dirty, or the last room for a batch. Either may get it, and a sender that doesn't keeps its place in line.
+- `take` doesn't search the queue. But once it has handed out a sixteenth of the guest's size, one `take` may tidy the queue while every client waits: about 0.6 seconds for the largest guest, at most once in 4 million.
 - A new limit applies from the next batch. Batches in flight stay as they are, also in `show`.
 - At most 10,000 batches are in flight. Beyond that, `next` waits for an acknowledgment, and `take` gets `none` unless its page is done.
 - A sender that disconnects or closes its sending side while it waits leaves the line with no reply, takes nothing, and has no later commands run. If it had sent over 64 KB of those, its leaving may go unnoticed, and it's given a batch. At a shutdown, waiting senders get `none`.

@@ -126,10 +126,12 @@ These hold of the state that the connections share, for any sequence of writes, 
 - No page is in two batches in flight, or twice in one.
 - A batch stays in flight, unchanged, until it's acknowledged with its id and its holder's name. Its id is then never used again while the server runs. Any other `ack`, including a repeated one, changes no page, count or rate.
 - An acknowledgment queues again exactly those of the batch's pages that were rewritten in flight, and reports just those as requeued, with their newest generations.
-- A batch carries the newest generation that each page had when the batch was made, and pages go out in the order they were queued.
+- A batch carries the newest generation that each page had when the batch was made, and `next` hands pages out in the order they were queued.
 - A page's acknowledged generation never goes backward.
 - The limits start as the options give them, and only `set` changes them. It puts the given value in force and leaves the other limits alone. A value that can't work is refused, and changes nothing.
-- A batch is within the batch size and byte budget that held before it was made, is as full as they and the dirty pages allow, and has only pages of the guest. One can be taken whenever a page is dirty and fewer than 10,000 are in flight.
+- A batch is within the batch size and byte budget that held before it was made, and has only pages of the guest. One from `next` is as full as those limits and the dirty pages allow, and can be taken whenever a page is dirty and fewer than 10,000 are in flight.
+- `take` makes a batch exactly when its page is in the guest, the page's latest generation isn't acknowledged, no batch in flight has the page, and fewer than 10,000 are in flight. That batch has the next id and just that page, and no other page changes its state or its order in the queue.
+- A `take` that gives no batch changes nothing. For a page of the guest, it's `finished` exactly after the switch, and before that it's `done`, with the latest generation, exactly when that's acknowledged.
 - Any change that makes a batch available wakes the line of waiting senders, and the line is given a turn exactly when one is available or the guest has switched.
 - The counts of dirty, in-flight and done pages are exact, and so is `left`. Migration is complete exactly when every page's latest generation is acknowledged, nothing is in flight, and `broken_trackers` and `late_writes` are 0.
 - Counting a broken tracker adds one to `broken_trackers`, and only `resynced` lowers it, to 0. Neither changes a page, a batch or a limit.
@@ -146,6 +148,7 @@ These hold of each command, once it's parsed:
 - Nothing but a command, its client's leaving or a broken tracker changes that state, and a command only with the values that it gives.
 - The reply to `write`, `ack` or `set` is `ok` exactly when the change was made. `resynced` always clears the count, and replies `ok`.
 - `next` takes at most one batch. Once it has, it isn't refused, and its reply is written from that batch. A connection that ends first leaves the batch in flight.
+- `take` asks for its page once, and its reply is written from what it's told, including any batch.
 - `show` looks up only the batch that was asked for, and its reply is written from the one that it finds.
 - The reply to `status` begins `status complete=true` exactly when the migration was complete as the command ran.
 - `next` and `await` reply `finished` only after the switch. When `await` finds few enough copies left and no broken tracker, it replies `ready` with that number.
@@ -158,14 +161,14 @@ No index or sum in the server's own code can panic, apart from 64-bit counters t
 
 ## What's only tested
 
-- Reading and parsing commands, the rest of the replies' text, including a batch's list of pages, and sending them.
+- Reading and parsing commands, the rest of the replies' text, including a batch's list of pages and the words of each reply to `take`, and sending them.
 - That each way of breaking counts a tracker once, with one warning, and that a clean close, a shutdown and a client that never wrote don't count.
-- That a woken sender is in fact served, promptly and in its turn, and that one who has left takes nothing. The proof stops where the line is handed to Stet's `server/waiters`.
+- That a woken sender is in fact served, promptly and in its turn, that it keeps its place if a `take` gets there first, and that one who has left takes nothing. The proof stops where the line is handed to Stet's `server/waiters`.
 - That an `await` or a `switch` is woken when it should be, that a client's leaving aborts its `switch`, and that a timeout or a shutdown ends a wait. After the switch, that every `next` and `await` gets `finished`.
 - That each outcome of a `switch` is logged once, and that the other commands are answered as they always were until one is sent.
 - The lines that the log writes, and that a log which nobody reads doesn't hold the server up.
 - That a guest which the server starts with fits in memory, even with all of its pages in flight.
 - The rates, the count of waiting senders, the order of `batches`, timeouts, shutdown, and refusing an id from before a restart.
-- That concurrent clients' replies fit one sequential order, also when the limits change, trackers break and resync, and senders disconnect, repeat an `ack`, give a wrong id or finish each other's batches. The same goes for several clients that await and switch while the guest writes.
+- That concurrent clients' replies fit one sequential order, also when the limits change, trackers break and resync, and senders disconnect, repeat an `ack`, give a wrong id or finish each other's batches. The same goes for several clients that await, switch and `take` pages while the guest writes.
 
 The server takes `ack`, `resynced` and `switch` on trust. Nothing checks that the guest is paused, that the pages did land, that a sender whose batch was taken over has stopped copying, or that lost writes were sent again.
