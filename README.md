@@ -121,41 +121,54 @@ If the server has gone, so has the outcome, unless it's in the log. Nobody start
 
 ## What's proved
 
-These hold of the state that the connections share, for any sequence of writes, batches, acknowledgments, changes of limits, broken trackers, resyncs and switches:
+The proofs cover the server's record of the migration, and what each command does once it's parsed. They assume that there's enough memory. They don't cover reading a command, or most of a reply's text.
+
+These hold for any sequence of commands and broken trackers.
+
+**Pages**
+
+- Until the switch, a write to a page of the guest is recorded exactly when its generation is newer.
+- A page whose latest generation isn't acknowledged is always queued or in flight.
+- A page's acknowledged generation never goes backward.
+- The counts of dirty, in-flight and done pages are exact, and so is `left`.
+- Migration is complete exactly when every page's latest generation is acknowledged, nothing is in flight, and `broken_trackers` and `late_writes` are 0.
+- Counting a broken tracker adds one to `broken_trackers`, and only `resynced` lowers it, to 0. Neither changes a page, a batch or a limit.
+
+**Batches**
 
 - No page is in two batches in flight, or twice in one.
+- A batch has only pages of the guest, each at the newest generation that it had when the batch was made. It's within the batch size and byte budget that were then in force.
+- Those limits start as the options give them. Only `set` changes one, to the value given. A value that can't work is refused, and changes nothing.
+- `next` hands pages out in the order they were queued, and fills its batch as far as the limits allow.
+- A batch is available to `next` whenever a page is dirty and fewer than 10,000 batches are in flight. When one becomes available, the line of waiting senders is woken.
+- `take` makes a batch exactly when its page is dirty and fewer than 10,000 batches are in flight. That batch has the next id and just that page. No other page changes its state or its order in the queue.
+- A `take` that gives no batch changes nothing. For a page of the guest, its outcome is always `finished` after the switch, and never before. Until then it's `done`, with the latest generation, exactly when that's acknowledged.
 - A batch stays in flight, unchanged, until it's acknowledged with its id and its holder's name. Its id is then never used again while the server runs. Any other `ack`, including a repeated one, changes no page, count or rate.
-- An acknowledgment queues again exactly those of the batch's pages that were rewritten in flight, and reports just those as requeued, with their newest generations.
-- A batch carries the newest generation that each page had when the batch was made, and `next` hands pages out in the order they were queued.
-- A page's acknowledged generation never goes backward.
-- The limits start as the options give them, and only `set` changes them. It puts the given value in force and leaves the other limits alone. A value that can't work is refused, and changes nothing.
-- A batch is within the batch size and byte budget that held before it was made, and has only pages of the guest. One from `next` is as full as those limits and the dirty pages allow, and can be taken whenever a page is dirty and fewer than 10,000 are in flight.
-- `take` makes a batch exactly when its page is in the guest, the page's latest generation isn't acknowledged, no batch in flight has the page, and fewer than 10,000 are in flight. That batch has the next id and just that page, and no other page changes its state or its order in the queue.
-- A `take` that gives no batch changes nothing. For a page of the guest, it's `finished` exactly after the switch, and before that it's `done`, with the latest generation, exactly when that's acknowledged.
-- Any change that makes a batch available wakes the line of waiting senders, and the line is given a turn exactly when one is available or the guest has switched.
-- The counts of dirty, in-flight and done pages are exact, and so is `left`. Migration is complete exactly when every page's latest generation is acknowledged, nothing is in flight, and `broken_trackers` and `late_writes` are 0.
-- Counting a broken tracker adds one to `broken_trackers`, and only `resynced` lowers it, to 0. Neither changes a page, a batch or a limit.
-- Until the switch, a write to a page of the guest is recorded exactly when its generation is newer. A page whose latest generation isn't acknowledged is always queued or in flight.
-- The phase leaves `copying` only when a `switch` begins. It becomes `switched` only for one that's unsettled, and only in a step that leaves the migration complete. One that has been aborted never switches it.
-- A `switch` never stays unsettled once the migration is complete, a write is recorded or a tracker is counted as broken. One that has to wait is switched by the acknowledgment that completes the migration, unless its time has passed or the server is stopping. A stale or refused write aborts nothing, and nor does the end of another `switch`.
-- The figures of a switch are the time and the copies acknowledged since it began, and all of the copies acknowledged.
+- An acknowledgment requeues exactly those of the batch's pages that were rewritten in flight, and reports just those, with their newest generations.
+
+**Switching**
+
+- The guest switches only for a `switch` that's still under way, and only when the migration is complete. One that has been aborted never switches it. Without a `switch`, the phase stays `copying`.
+- A waiting `switch` succeeds at the acknowledgment that completes the migration, unless its time has passed or the server is stopping.
+- It's aborted as soon as a write is recorded or a tracker is counted as broken. A stale or refused write doesn't abort it, and nor does the end of another `switch`.
+- `downtime_ms` and `final_copies` count from the start of the `switch`, and `total_copies` counts every copy acknowledged.
 - Once switched, it stays switched with the same figures, every page's latest generation stays acknowledged, and nothing is in flight.
 - After the switch, a write that would have been recorded adds one to `late_writes`, and changes nothing else. Nothing else changes that count.
 
-These hold of each command, once it's parsed:
+**Commands and replies**
 
-- It's run at most once, and its reply is passed to the connection before the next is run.
-- Nothing but a command, its client's leaving or a broken tracker changes that state, and a command only with the values that it gives.
-- The reply to `write`, `ack` or `set` is `ok` exactly when the change was made. `resynced` always clears the count, and replies `ok`.
-- `next` takes at most one batch. Once it has, it isn't refused, and its reply is written from that batch. A connection that ends first leaves the batch in flight.
-- `take` asks for its page once, and its reply is written from what it's told, including any batch.
-- `show` looks up only the batch that was asked for, and its reply is written from the one that it finds.
-- The reply to `status` begins `status complete=true` exactly when the migration was complete as the command ran.
-- `next` and `await` reply `finished` only after the switch. When `await` finds few enough copies left and no broken tracker, it replies `ready` with that number.
-- `switch` begins at most one attempt. If it's told an outcome, that's its own attempt's, or the switch that had already been made, and the reply begins `switched` exactly if that's a switch.
-- Each batch that's taken, each acknowledgment and each late write is passed to the log as it was made, and no other is.
+- Each command is run at most once, and its reply is passed to the connection before that connection's next command is run.
+- Only a command, its client's leaving or a broken tracker changes the migration, and a command only with the values that it gives.
+- `write`, `ack` and `set` reply `ok` exactly when the change was made. `resynced` always clears the count, and replies `ok`.
+- `status` says `complete=true` exactly when the migration was complete as the command ran.
+- `next` and `take` each make at most one batch, and reply with the one that they made. If the connection ends first, the batch stays in flight. **The server itself may end it, if memory runs out while it writes the reply** (see REVIEWS.md).
+- When `show` finds the batch that was asked for, it replies with that one.
+- When `await` finds few enough copies left and no broken tracker, it replies `ready` with that number.
+- `switch` begins at most one attempt. When that's settled, it replies `switched` exactly if the attempt succeeded. If the guest had already switched, it reports that switch.
+- Each batch, acknowledgment and late write is passed to the log as it was made, and no other is.
+- A connection counts as a tracker from before its first `write` is run. Its end is treated as clean only if the client closed after a whole line and every reply was sent, or if the server is stopping. That every other end adds to `broken_trackers` is only tested.
 
-A connection is marked as a tracker before its first `write` is run. It's let off being counted as broken only if the client closed with no part of a line left over and the replies were all sent, or if the server is stopping. That any other end is then counted rests on a Stet cleanup, which the proofs don't follow, so that's only tested.
+For `next`, `show`, `await` and `switch`, the proofs go one way. That `batch`, `ready` and `switched` are never said at other times, such as when a wait runs out, is only tested. So is that `next` and `await` say `finished` only after the switch.
 
 No index or sum in the server's own code can panic, apart from 64-bit counters that step by one, which are checked at run time.
 
@@ -167,7 +180,7 @@ No index or sum in the server's own code can panic, apart from 64-bit counters t
 - That an `await` or a `switch` is woken when it should be, that a client's leaving aborts its `switch`, and that a timeout or a shutdown ends a wait. After the switch, that every `next` and `await` gets `finished`.
 - That each outcome of a `switch` is logged once, and that the other commands are answered as they always were until one is sent.
 - The lines that the log writes, and that a log which nobody reads doesn't hold the server up.
-- That a guest which the server starts with fits in memory, even with all of its pages in flight.
+- That a guest which the server starts with fits in memory, even with all of its pages in flight. That leaves out large replies that are waiting to be read.
 - The rates, the count of waiting senders, the order of `batches`, timeouts, shutdown, and refusing an id from before a restart.
 - That concurrent clients' replies fit one sequential order, also when the limits change, trackers break and resync, and senders disconnect, repeat an `ack`, give a wrong id or finish each other's batches. The same goes for several clients that await, switch and `take` pages while the guest writes.
 
