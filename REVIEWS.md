@@ -37,3 +37,36 @@ README.md or NOTES.md names each of these gaps, so they aren't counted as bugs. 
 - Odd lines, numbers and waits up to 2^63 - 1, the 256-byte limit, bad options, the 60-second timeouts, SIGTERM and SIGINT with clients waiting, and a log that was piped, full or unread.
 - All 67,108,864 pages in flight and then switched, in README.md's memory. 600,000 scattered `take`s from a reordered queue of 4,194,304 pages, which kept its order.
 - Up to 8,000 waiting clients. The listener admitted a burst of thousands out of order, and as slowly as 100 a second, which seems to be the library's way of holding off callers. In one such run a sender got no batch. My script didn't record whether it timed out or was cut off, and it didn't recur.
+
+## 2027-01-07, second review, of a2692b0
+
+The code hasn't changed since the review above, so its bug and its five gaps are still open.
+
+### Bug: senders that wait for work get `error server full`, with most of the memory free
+**Input.** This gives the server the memory that README.md asks for:
+
+    STET_MEMORY=136M tmp/main --listen 127.0.0.1:9000 \
+      --pages 1048576 --batch-size 65536 --byte-budget 268435456 2>log
+
+1. Start 16 ordinary senders together. Each has a connection of its own, and repeats this: send `next NAME`, read the batch at once, copy for 0.3 seconds, and `ack` it.
+2. Write nothing. Once `await 0` is ready, send `status`, and then wait for 35 seconds.
+
+**The right answer.** `status` has `waiting_senders=16`, and all 16 wait until there's a page or a switch. README.md says that "senders wait in line, by default with no limit". NOTES.md allows `error server full` when there's no room for a long reply, but no page is dirty, so there's no reply to make. The server was using 54 MB of its 136.
+
+**What it did.** In all 10 runs, `waiting_senders` was 8 to 10. The other 6 to 8 senders got `error server full` after about 30 seconds, and were cut off. They held no batch, and no write was lost.
+
+**The same trouble shows in two other ways.** Start that server afresh, open 24 connections, and send one `next` on each at the same moment. Sixteen get batches. Acknowledge none.
+
+- **`WAIT_MS` isn't kept.** With `next NAME 5000`, the other eight should get `none` after about 5 seconds. They got it one at a time, after 6, 11, 16, 21, 26, 31, 36 and 41 seconds. That was in 2 of 3 runs.
+- **An operator can't `show` a batch.** With a plain `next NAME`, `status` had `waiting_senders=1`, and seven senders were cut off as above. Meanwhile, `show` of a batch in flight hung for 30 seconds and then got `error server full`, with 70 MB in use. That's the command for taking over a dead sender's batch. It happened in all 3 runs with `LOG_LEVEL=warn`, and in 2 of 7 with the default level. With 17 senders, so that just one was waiting, `show` failed in the same way.
+
+**How far it goes.** It needs large batches, and a memory limit near README.md's figure. The first input also failed with 152M, but not with 200M or 272M. Senders were also cut off with 4,194,304 pages in 496M, and with 262,144 pages in 46M and batches of 16,384. I didn't see it with batches of 8,192 or fewer, or with no `STET_MEMORY` on a machine of 24 GB. Unlike the bug above, it needs no long generations and no late reader.
+
+### What else I tried, and found right
+- **Long runs.** A million aborted switches, a million empty `next`s, 1.6 million `await`s with differing goals, and 60,000 clients that reset their connections. Memory didn't keep growing.
+- **README.md's memory with the default log,** to a file or to a pipe that nobody read, with every page rewritten in flight. It was enough for one sender, from 1,000 to 1,048,576 pages.
+- **Slow and odd senders.** Some kept several `next`s outstanding while they copied, some polled with `next NAME 0`, and some closed their sending side after one command. One that didn't read its replies never held up the line.
+- **Races.** 600 rounds of two `switch`es, a write and the last `ack` in random order. A write was either recorded with no switch made, or counted as late. A server that was suspended past a switch's time aborted it, though the last `ack` had arrived.
+- **Trackers** cut off at every byte of three writes, or sending HTTP, TLS or STUN after a write. Each break was counted, and no part of a line was run.
+- **Load.** A full listener refused newcomers, and kept its trackers and its waiting sender. Beside eight trackers that flooded it, `status` took under 3 ms, and `switch 50` under 54 ms. Three bursts of 8,000 connecting senders all got their batches, so I couldn't repeat the miss above.
+- **The rest.** The rates against a known pace, an `await` through a brief dip, a million log lines through a pipe, closed standard streams, a second server on the same port, and an old id after a restart.
