@@ -279,6 +279,73 @@ test "a tracker that leaves while it waits to switch is broken, and its later li
   })
 }
 
+fn writes_to_page_0(first: Int, last: Int) -> Text {
+  List.filled_by(last - first + 1, index => "write 0 {first + index}\n").join("")
+}
+
+// Returns what arrives until the connection ends, or is silent for a second.
+fn read_replies(socket: net.Conn) -> Text {
+  var replies = List<u8>()
+  while tasks.limit_waits(1s, () => Net.read(socket, edit replies, 1 << 16)) is :ok(_) {}
+  replies.utf8_lossy()
+}
+
+fn connect_tracker() -> net.Conn {
+  socket = net.connect("127.0.0.1", scenarios.port) catch _ { panic("no connection") }
+  _ = Net.write(socket, "write 0 0\n")
+  expect read_replies(socket) == "stale 0\n"
+  socket
+}
+
+test "a tracker with 40,000 writes behind a wait is broken, whether or not it has closed" {
+  command = each("next bob", "await 0", "switch")
+  does_close = each(true, false)
+  with_server("--pages 1", () => {
+    (id, _) = take_batch("ann")
+    socket = connect_tracker()
+    _ = tasks.limit_waits(10ms, () => Net.write(socket, "{command}\n{writes_to_page_0(1, 40_000)}"))
+    if does_close { Net.close(socket) }
+    wait(2s)
+    expect status("waiting_senders broken_trackers phase")
+      == "waiting_senders=0 broken_trackers=1 phase=copying"
+    expect ask("ann", "ack {id} ann") == "ok"
+    expect status("complete") == "complete=false"
+    expect ask("operator", "page 0") == "page state=done latest=0 acknowledged=0"
+    expect ask("operator", "switch 0") == "aborted broken_tracker"
+    _ = take socket
+  })
+}
+
+test "a tracker may wait with 4,000 writes behind it, which are run afterwards" {
+  with_server("--pages 1", () => {
+    (id, _) = take_batch("ann")
+    socket = connect_tracker()
+    _ = Net.write(socket, "await 0\n{writes_to_page_0(1, 4000)}")
+    wait(2s)
+    expect status("broken_trackers") == "broken_trackers=0"
+    expect ask("ann", "ack {id} ann") == "ok"
+    expect read_replies(socket) == "ready 0\n{"ok\n".repeat(4000)}"
+    expect ask("operator", "page 0") == "page state=dirty latest=4000 acknowledged=0"
+  })
+}
+
+test "a tracker may send any amount behind a command that needn't wait" {
+  with_server("--pages 1", () => {
+    socket = net.connect("127.0.0.1", scenarios.port)
+    unwaiting = "next ann\nnext ann 0\nawait 1\nawait 0 0\nswitch 0\n"
+    (_, replies) = tasks.all(
+      () => Net.write(socket, "write 0 1\n{unwaiting}{writes_to_page_0(2, 40_001)}"),
+      () => read_replies(socket),
+    )
+    id = replies.words().get(2) else panic("no batch")
+    expect replies
+      == "ok\nbatch {id} 0:1\nnone\nready 1\nnone\naborted timeout\n{"ok\n".repeat(40_000)}"
+    _ = take socket
+    wait(1s)
+    expect status("broken_trackers") == "broken_trackers=0"
+  })
+}
+
 // Sends a write and far more queries than there's room to answer, and reads nothing.
 fn stuck_tracker() -> net.Conn {
   socket = net.connect("127.0.0.1", scenarios.port) catch _ { panic("no connection") }
@@ -367,8 +434,7 @@ fn Client.run(self) -> net.Conn? {
   socket = net.connect("127.0.0.1", scenarios.port)
   _ = Net.write(socket, @lines.map(line => line.text()).join(""))
   if @ending is :closes_partway | :stalls_partway { _ = Net.write(socket, "write 2 9") }
-  var replies = List<u8>()
-  while tasks.limit_waits(1s, () => Net.read(socket, edit replies, 1 << 16)) is :ok(_) {}
+  _ = read_replies(socket)
   if @ending is :resets { Net.reset_on_close(socket) }
   if @ending is :stays_open | :stalls_partway { socket } else { none }
 }

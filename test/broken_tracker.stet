@@ -88,6 +88,17 @@ fn expect_reset_is_noticed(port: net.Port, edit operator: Connection) {
   expect_status(edit operator, is_complete: false, broken_trackers: 1)
 }
 
+// The close is stuck behind input that the server's side has no room for. With much more, the write
+// wouldn't finish, and the close would be a reset.
+fn expect_hidden_close_is_noticed(port: net.Port, edit operator: Connection) {
+  socket = net.connect("127.0.0.1", port)
+  var tracker = listener.wrap_outgoing(socket.id(), 60s)
+  if ask(edit tracker, "write 0 0") != "stale 1" { panic("an old write wasn't stale") }
+  _ = tasks.limit_waits(1s, () => Net.write(socket, "next bob\n{"write 0 2\n".repeat(25_000)}"))
+  _ = take socket
+  expect_status(edit operator, is_complete: false, broken_trackers: 2)
+}
+
 fn main() {
   program = Env.get("PROGRAM") else panic("PROGRAM isn't set")
   port = settings.port("PORT") else panic("PORT isn't set")
@@ -102,5 +113,6 @@ fn main() {
   expect_lost_writes_are_noticed(port, edit operator)
   expect_recovery(port, edit operator)
   expect_reset_is_noticed(port, edit operator)
+  expect_hidden_close_is_noticed(port, edit operator)
   _ = exec.stop(server, :kill, 10s)
 }
