@@ -346,6 +346,57 @@ test "a tracker may send any amount behind a command that needn't wait" {
   })
 }
 
+type Wait = next | await | switch
+type Seconds = Int where 2 <= it <= 5
+
+// Most sizes are far from 64 KB, so the ones around it are drawn by themselves.
+type Kilobytes = Int where 0 <= it <= 200
+type Nudge = Int where -2 <= it <= 2
+type Backlog = anywhere(Kilobytes) | near_limit(Nudge)
+
+table Wait.line(self) -> Str {
+  :next   => "next bob"
+  :await  => "await 0"
+  :switch => "switch"
+}
+
+fn Backlog.size(self) -> Int {
+  match self {
+    :anywhere(kilobytes) => kilobytes << 10
+    :near_limit(nudge) => (64 << 10) + nudge
+  }
+}
+
+// A close can hide behind the backlog, so the server has to act without seeing one.
+test "a waiting tracker is either counted as broken within a second, or has every write run" (
+  command: Wait,
+  limit: Seconds?,
+  backlog: Backlog,
+  is_backlog_late: Bool,
+) {
+  line = command.line() + (limit.map(seconds => " {seconds}000") else "")
+  writes =
+    List.filled_by(backlog.size() / 128 + 1, index => "write 0 {(index + 1).zero_pad(119)}\n")
+  with_server("--pages 1", () => {
+    (id, _) = take_batch("ann")
+    socket = connect_tracker()
+    _ = Net.write(socket, "{line}\n")
+    if is_backlog_late { wait(700ms) }
+    _ = tasks.limit_waits(10ms, () => Net.write(socket, writes.join("")[..backlog.size()]))
+    wait(990ms)
+
+    is_broken = backlog.size() >= 64 << 10
+    expect is_broken == (Net.peek(socket) is not :quiet)
+    expect status("broken_trackers") == "broken_trackers={if is_broken { 1 } else { 0 }}"
+
+    // The wait ends when its time runs out, or else at the switch.
+    if limit is none { _ = ask("ann", "ack {id} ann\nswitch 0") }
+    wait(5s)
+    replies = read_replies(socket).lines()
+    expect replies.size == if is_broken { 0 } else { 1 + backlog.size() / 128 }
+  })
+}
+
 // Sends a write and far more queries than there's room to answer, and reads nothing.
 fn stuck_tracker() -> net.Conn {
   socket = net.connect("127.0.0.1", scenarios.port) catch _ { panic("no connection") }
