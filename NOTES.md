@@ -19,6 +19,7 @@
 13. Until someone sends `switch`, every other command is answered as if the server had no such command. The phase is `copying`, and nobody is told `finished` or `error switched`.
 14. A batch from `take` holds only the page that was asked for, and no other page changes its state or its order in the queue.
 15. A `take` that gives no batch changes nothing.
+16. Unless the server is stopping, a tracker that ends with a write unrun is counted as broken, however much it had sent.
 
 ## Other rules
 - Every page starts dirty, at generation 0, so one that the guest never writes is still sent.
@@ -32,13 +33,14 @@
 - `take` doesn't search the queue. But once it has handed out a sixteenth of the guest's size, one `take` may tidy the queue while every client waits: about 0.6 seconds for the largest guest, at most once in 4 million.
 - A new limit applies from the next batch. Batches in flight stay as they are, also in `show`.
 - At most 10,000 batches are in flight. Beyond that, `next` waits for an acknowledgment, and `take` gets `none` unless its page is done.
-- A sender that disconnects or closes its sending side while it waits leaves the line with no reply, takes nothing, and has no later commands run. If it had sent over 64 KB of those, its leaving may go unnoticed, and it's given a batch. At a shutdown, waiting senders get `none`.
+- A sender that disconnects or closes its sending side while it waits leaves the line with no reply, takes nothing, and has no later commands run. If it had sent over 64 KB of those, its leaving may go unnoticed, and it's given a batch, unless it's a tracker and is cut off first. At a shutdown, waiting senders get `none`.
 - `await` and `switch` treat their connections as `next` does. So a `switch` that has to wait is aborted if its client closes its sending side.
 - A `switch` starts, with its downtime and its `WAIT_MS`, once the earlier replies on its connection have been sent.
 - If several outcomes hold as a `switch` starts, it gets the first of `switched`, `aborted broken_tracker`, `aborted timeout` and `aborted shutdown`. Otherwise nothing switches it once its time has passed or a shutdown has begun, even if the server was too busy to say so yet.
 - A switch is logged at the level `info`, and an abort as a warning. The reason for a client that leaves is `client_left`. A `switch` that's refused, or that repeats the `switched` line, isn't logged.
 - A late write isn't remembered, so the same one counts again each time that it's sent.
 - A tracker must read its replies. One that leaves while it waits in `next`, `await` or `switch` is broken, since that line was never answered. So is one that sends several hundred thousand writes before it reads, which is blocked and then cut off.
+- A waiting tracker's backlog is checked four times a second, and each check sends it to the back of its line. So as a sender it may be passed over for as long as others are waiting.
 - A reply counts as answered once the system has taken it. So a tracker that closes without reading may still end cleanly, but only if all of its lines were run.
 - `resynced` clears only the breaks that the server has seen so far, and a tracker that sends it is still a tracker.
 - Batch ids count up from a random number, so an id from before a restart is refused.

@@ -63,6 +63,8 @@ Rates are averages over the last five seconds. `dirtied` counts the writes that 
 
 If the server only notices the old connection's end after that, the count goes up again and needs another `resynced`.
 
+**A tracker may wait in `next`, `await` or `switch`, but with less than 64 KB (65,536 bytes) of input behind that command.** With that much or more, the server couldn't see it leave. So it's disconnected within a second, with no reply, and counts as broken. A command that needn't wait is never affected. A waiting tracker doesn't keep its place among the senders, so give the two jobs separate connections.
+
 The server can't know of writes that were never sent, or of a connection that broke before its first `write` was run. So a tracker should recover in this way after any lost connection, even if `broken_trackers` is 0.
 
 **To get one page to the destination now,** `take` it, and copy and `ack` that batch like any other. The other pages keep their order. A page is never in two batches, so if it's in flight already you get `none`, even if it has been rewritten since. `page PAGE` shows which batch has it. Once that's acknowledged, `take` it again.
@@ -175,7 +177,7 @@ No index or sum in the server's own code can panic, apart from 64-bit counters t
 ## What's only tested
 
 - Reading and parsing commands, the rest of the replies' text, including a batch's list of pages and the words of each reply to `take`, and sending them.
-- That each way of breaking counts a tracker once, with one warning, and that a clean close, a shutdown and a client that never wrote don't count.
+- That each way of breaking counts a tracker once, with one warning, and that a clean close, a shutdown and a client that never wrote don't count. That a tracker with 64 KB behind a wait is cut off within a second, and one with less isn't.
 - That a woken sender is in fact served, promptly and in its turn, that it keeps its place if a `take` gets there first, and that one who has left takes nothing. The proof stops where the line is handed to Stet's `server/waiters`.
 - That an `await` or a `switch` is woken when it should be, that a client's leaving aborts its `switch`, and that a timeout or a shutdown ends a wait. After the switch, that every `next` and `await` gets `finished`.
 - That each outcome of a `switch` is logged once, and that the other commands are answered as they always were until one is sent.

@@ -9,12 +9,14 @@ import net
 import tasks
 import server/config
 import server/listener
+import server/waiters
 import ./hub { Hub }
 import ./limits { Limits, PageSize }
 import ./migration { Migration, max_memory }
 import ./page_queue { PageCount }
 import ./talk
 import ./trackers
+import ./waiting
 
 // Hands batches of a guest's dirty pages to sender connections.
 data Options is cli.Cli {
@@ -29,6 +31,9 @@ data Options is cli.Cli {
 claim never uses Hub except [talk.run_command, trackers.report_break]
 claim never uses Hub.count_broken_tracker except [trackers.report_break]
 claim never uses Hub.mark_resynced except [talk.run_command]
+
+// No wait in a line skips the check on a tracker's backlog.
+claim never uses waiters.wait_in_queue except [waiting.in_line]
 
 // The exit code is 2 for a bad option, and 1 for any other failure.
 fn main() {

@@ -1,16 +1,20 @@
 // Runs a `switch` for one client, and sees that its attempt ends and is logged however it goes.
 import server/listener
-import server/waiters
 import ./hub { Hub }
 import ./journal
 import ./switchover { AbortReason, AttemptId, Outcome }
+import ./waiting
 
 // A connection holds one of these while it waits. Dropping it aborts the attempt, so that can't
 // outlive its client, even if a memory limit stops the connection's task.
 unique type Pending { id: AttemptId } cleanup end_attempt(id, :client_left)
 
 // Returns none if another attempt is under way.
-pub fn switch(edit connection: listener.Connection, timeout: Duration) -> Outcome? {
+pub fn switch(
+  edit connection: listener.Connection,
+  is_tracker: Bool,
+  timeout: Duration,
+) -> Outcome? {
   // The client is told how its own attempt went, or else of the switch that has been made.
   claim Hub.begin_switch.calls.size <= 1
   claim if succeeds {
@@ -33,13 +37,13 @@ pub fn switch(edit connection: listener.Connection, timeout: Duration) -> Outcom
     :already_switched(figures) => return :switched(figures)
   }
 
-  _ = waiters.wait_in_queue(
+  _ = waiting.in_line(
     edit connection,
-    [hub.switch_line(pending.id)],
+    is_tracker,
+    hub.switch_line(pending.id),
     timeout,
-    waiters.WaitOptions {},
     query => Hub.answer_switcher(query, pending.id),
-    _ => some(()),
+    () => some(()),
   )
 
   // Only the hub can say how it went, since an acknowledgment may come just as the wait ends.

@@ -2,7 +2,6 @@
 import net
 import tasks
 import server/listener
-import server/waiters
 import ./awaiters
 import ./hub { Hub, ItemCount }
 import ./journal
@@ -12,6 +11,7 @@ import ./page_queue { PageCount }
 import ./protocol { Command }
 import ./switching
 import ./trackers { Tracker, excuse }
+import ./waiting
 
 const max_line_size = 256
 const memory_per_item = 128  // About what each page or batch adds to the cost of a long reply.
@@ -96,12 +96,12 @@ fn answer_lines(edit connection: listener.Connection, edit tracker: Tracker?) {
 
     // A tracker is silent for as long as its guest is, and a sender while it copies.
     connection.idle_timeout = forever
-    reply = run_command(edit connection, command)
+    reply = run_command(edit connection, command, is_tracker: tracker is not none)
     connection.send("{reply}\n")
   }
 }
 
-fn run_command(edit connection: listener.Connection, command: Command) -> Text {
+fn run_command(edit connection: listener.Connection, command: Command, is_tracker: Bool) -> Text {
   // The hub is changed only as the command asks.
   claim before Hub.write(page, generation) { command == :write(page, generation) }
   claim before Hub.take_batch(sender) { command is :next(name, _) and name == sender }
@@ -199,7 +199,7 @@ fn run_command(edit connection: listener.Connection, command: Command) -> Text {
     }
     :next(sender, timeout) => {
       reserve_reply(edit connection, Hub.next_batch_size())
-      turn = wait_for_batch(edit connection, sender, timeout) else return "none"
+      turn = wait_for_batch(edit connection, is_tracker, sender, timeout) else return "none"
       :served(batch) = turn else return "finished"
       journal.batch_taken(batch)
       protocol.batch_reply(batch)
@@ -223,12 +223,13 @@ fn run_command(edit connection: listener.Connection, command: Command) -> Text {
       "ok"
     }
     :await(most, timeout) => {
-      turn = wait_until_ready(edit connection, most, timeout) else return "none"
+      turn = wait_until_ready(edit connection, is_tracker, most, timeout) else return "none"
       :served(left) = turn else return "finished"
       "ready {left}"
     }
     :switch(timeout) => {
-      outcome = switching.switch(edit connection, timeout) else return "error already switching"
+      outcome =
+        switching.switch(edit connection, is_tracker, timeout) else return "error already switching"
       protocol.switch_reply(outcome)
     }
     :status => protocol.status_reply(Hub.status())
@@ -250,32 +251,34 @@ type Turn<T> = served(T) | finished
 // Returns none if the time runs out or the server is stopping.
 fn wait_for_batch(
   edit connection: listener.Connection,
+  is_tracker: Bool,
   sender: Str,
   timeout: Duration,
 ) -> Turn<Batch>? {
-  waiters.wait_in_queue(
+  waiting.in_line(
     edit connection,
-    [hub.sender_line],
+    is_tracker,
+    hub.sender_line,
     timeout,
-    waiters.WaitOptions {},
     query => Hub.answer_waiter(query),
-    _ => if Hub.has_switched() { :finished } else { :served(try Hub.take_batch(sender)) },
+    () => if Hub.has_switched() { :finished } else { :served(try Hub.take_batch(sender)) },
   )
 }
 
 // Returns none if the time runs out or the server is stopping.
 fn wait_until_ready(
   edit connection: listener.Connection,
+  is_tracker: Bool,
   most: Int,
   timeout: Duration,
 ) -> Turn<Int>? {
-  waiters.wait_in_queue(
+  waiting.in_line(
     edit connection,
-    [awaiters.line(most)],
+    is_tracker,
+    awaiters.line(most),
     timeout,
-    waiters.WaitOptions {},
     query => Hub.answer_awaiter(query, most),
-    _ => if Hub.has_switched() { :finished } else { :served(try Hub.readiness(most)) },
+    () => if Hub.has_switched() { :finished } else { :served(try Hub.readiness(most)) },
   )
 }
 

@@ -1,0 +1,34 @@
+// Waits on behalf of a connection, and sees that a tracker can't leave unnoticed meanwhile.
+import tasks
+import server/listener
+import server/waiters
+
+// A waiting connection reads no more than this, and TCP holds its close back behind the rest.
+const max_backlog = 64 << 10
+const check_interval = 250ms
+
+// Is like `waiters.wait_in_queue`, but a tracker goes to the back of the line at each check.
+pub fn in_line<T: Owned>(
+  edit connection: listener.Connection,
+  is_tracker: Bool,
+  line: Str,
+  timeout: Duration,
+  query: concurrent nonblocking fn(waiters.Query) -> waiters.Reply,
+  get: concurrent fn() -> T?,
+) -> T? {
+  options = waiters.WaitOptions { read_ahead_bytes: max_backlog }
+  started = Clock.monotonic()
+  var left = timeout
+  loop {
+    limit = if is_tracker { min(left, check_interval) } else { left }
+    found = waiters.wait_in_queue(edit connection, [line], limit, options, query, _ => get())
+    if found is not none or not is_tracker or timeout == 0s or listener.is_stopping() {
+      return found
+    }
+
+    // It may have closed already, with writes that would never be run.
+    if connection.buffered_size() >= max_backlog { fail listener.EndReason.closed }
+    left = timeout - (Clock.monotonic() - started)
+    if left <= 0s or tasks.is_canceled() { return none }
+  }
+}
