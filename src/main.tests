@@ -258,6 +258,36 @@ test "a tracker whose write was refused still counts, and one resynced clears th
   })
 }
 
+test "a connection that breaks in its first write is a broken tracker" {
+  with_server("--pages 1", () => {
+    finish_pages()
+    expect write_bytes("curt", "stat", 1s).bytes() == ""
+    close("curt")
+    expect ask("stranger", "hello") == "error bad command"
+    expect status("complete broken_trackers") == "complete=true broken_trackers=0"
+
+    expect write_bytes("closer", "write 0 7", 1s).bytes() == ""
+    close("closer")
+    wait(1s)
+    expect status("broken_trackers") == "broken_trackers=1"
+    socket = net.connect("127.0.0.1", scenarios.port)
+    _ = Net.write(socket, "write 0")
+    wait(100ms)
+    Net.reset_on_close(socket)
+    _ = take socket
+    wait(1s)
+    expect status("broken_trackers") == "broken_trackers=2"
+    expect ask("bad", "write 0 -1") == "error bad command"
+    expect status("broken_trackers") == "broken_trackers=3"
+    expect ask("overlong", "write 0 {"1".repeat(300)}") == "error line too long"
+    expect status("broken_trackers") == "broken_trackers=4"
+
+    expect ask("operator", "page 0") == "page state=done latest=0 acknowledged=0"
+    expect ask("operator", "switch 0\nresynced") == "aborted broken_tracker\nok"
+    expect parse_switched(ask("operator", "switch 0")).1 == "final_copies=0 total_copies=1"
+  })
+}
+
 test "a tracker that leaves while its `next` waits is broken" {
   with_server("--pages 1", () => {
     finish_pages()

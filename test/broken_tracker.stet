@@ -99,6 +99,15 @@ fn expect_hidden_close_is_noticed(port: net.Port, edit operator: Connection) {
   expect_status(edit operator, is_complete: false, broken_trackers: 2)
 }
 
+fn expect_broken_first_write_is_noticed(port: net.Port, edit operator: Connection) {
+  socket = net.connect("127.0.0.1", port)
+  _ = Net.write(socket, "write 0 7")
+  _ = tasks.sleep(500ms)
+  Net.reset_on_close(socket)
+  _ = take socket
+  expect_status(edit operator, is_complete: false, broken_trackers: 3)
+}
+
 fn main() {
   program = Env.get("PROGRAM") else panic("PROGRAM isn't set")
   port = settings.port("PORT") else panic("PORT isn't set")
@@ -114,5 +123,6 @@ fn main() {
   expect_recovery(port, edit operator)
   expect_reset_is_noticed(port, edit operator)
   expect_hidden_close_is_noticed(port, edit operator)
+  expect_broken_first_write_is_noticed(port, edit operator)
   _ = exec.stop(server, :kill, 10s)
 }
