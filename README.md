@@ -55,7 +55,7 @@ Here is a session, such as one with `nc 127.0.0.1 9000`. Your batch ids will dif
 
 Rates are averages over the last five seconds. `dirtied` counts the writes that make a page need one more copy, and `sent` counts acknowledged pages. `complete` covers the writes reported so far, and any new one takes it back, so start the guest at the destination only once `switch` says so.
 
-**If a tracker's connection breaks,** writes may have been lost. A connection is a tracker once the server has run a `write` from it, whatever the reply. It ends cleanly if the client closes after whole lines, all of which were run and answered. Any other end but the server's own shutdown breaks it: a reset, a reply that can't be sent, a timeout, half a line, a bad or overlong line, or lack of memory. Each adds one to `broken_trackers`, and while that's above 0, `status` says `complete=false`. Everything else goes on as usual. To recover:
+**If a tracker's connection breaks,** writes may have been lost. A connection is a tracker once the server has run a `write` from it, whatever the reply, or has reached a line that begins with `write` and a space, even if that line is cut short, bad or overlong. It ends cleanly if the client closes after whole lines, all of which were run and answered. Any other end but the server's own shutdown breaks it: a reset, a reply that can't be sent, a timeout, half a line, a bad or overlong line, or lack of memory. Each adds one to `broken_trackers`, and while that's above 0, `status` says `complete=false`. Everything else goes on as usual. To recover:
 
 1. Connect again, and send every write whose reply you didn't read. One that had arrived after all gets `stale`, which does no harm.
 2. Read all of the replies.
@@ -65,7 +65,7 @@ If the server only notices the old connection's end after that, the count goes u
 
 **A tracker may wait in `next`, `await` or `switch`, but with less than 64 KB (65,536 bytes) of input behind that command.** With that much or more, the server couldn't see it leave. So it's disconnected within a second, with no reply, and counts as broken. A command that needn't wait is never affected. A waiting tracker doesn't keep its place among the senders, so give the two jobs separate connections.
 
-The server can't know of writes that were never sent, or of a connection that broke before its first `write` was run. So a tracker should recover in this way after any lost connection, even if `broken_trackers` is 0.
+The server can't know of writes that were never sent, or of a connection that ended before the server reached its first `write` and the space after it, such as one whose first write was behind a waiting `next`. So a tracker should recover in this way after any lost connection, even if `broken_trackers` is 0.
 
 **To get one page to the destination now,** `take` it, and copy and `ack` that batch like any other. The other pages keep their order. A page is never in two batches, so if it's in flight already you get `none`, even if it has been rewritten since. `page PAGE` shows which batch has it. Once that's acknowledged, `take` it again.
 
@@ -168,7 +168,7 @@ These hold for any sequence of commands and broken trackers.
 - When `await` finds few enough copies left and no broken tracker, it replies `ready` with that number.
 - `switch` begins at most one attempt. When that's settled, it replies `switched` exactly if the attempt succeeded. If the guest had already switched, it reports that switch.
 - Each batch, acknowledgment and late write is passed to the log as it was made, and no other is.
-- A connection counts as a tracker from before its first `write` is run. Its end is treated as clean only if the client closed after a whole line and every reply was sent, or if the server is stopping. That every other end adds to `broken_trackers` is only tested.
+- A connection counts as a tracker from before its first `write` is run, and before a line that begins with `write` and a space is read to its end. Its end is treated as clean only if the client closed after a whole line and every reply was sent, or if the server is stopping. That every other end adds to `broken_trackers` is only tested.
 
 For `next`, `show`, `await` and `switch`, the proofs go one way. That `batch`, `ready` and `switched` are never said at other times, such as when a wait runs out, is only tested. So is that `next` and `await` say `finished` only after the switch.
 
@@ -177,7 +177,7 @@ No index or sum in the server's own code can panic, apart from 64-bit counters t
 ## What's only tested
 
 - Reading and parsing commands, the rest of the replies' text, including a batch's list of pages and the words of each reply to `take`, and sending them.
-- That each way of breaking counts a tracker once, with one warning, and that a clean close, a shutdown and a client that never wrote don't count. That a tracker with 64 KB behind a wait is cut off within a second, and one with less isn't.
+- That each way of breaking counts a tracker once, with one warning, and that a clean close, a shutdown and a client that never began a write don't count. That a tracker with 64 KB behind a wait is cut off within a second, and one with less isn't.
 - That a woken sender is in fact served, promptly and in its turn, that it keeps its place if a `take` gets there first, and that one who has left takes nothing. The proof stops where the line is handed to Stet's `server/waiters`.
 - That an `await` or a `switch` is woken when it should be, that a client's leaving aborts its `switch`, and that a timeout or a shutdown ends a wait. After the switch, that every `next` and `await` gets `finished`.
 - That each outcome of a `switch` is logged once, and that the other commands are answered as they always were until one is sent.

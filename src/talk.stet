@@ -14,6 +14,7 @@ import ./trackers { Tracker, excuse }
 import ./waiting
 
 const max_line_size = 256
+const write_prefix = "write "
 const memory_per_item = 128  // About what each page or batch adds to the cost of a long reply.
 
 pub const options: listener.Options = listener.Options {
@@ -26,10 +27,16 @@ pub const options: listener.Options = listener.Options {
 pub fn handle_connection(edit connection: listener.Connection) {
   claim never uses run_command except [answer_lines]
 
-  // A connection gets one Tracker, just before its first write is run.
+  // A connection gets one Tracker, before its first write is read to the end, or else is run.
+  claim before listener.Connection.read_line(_, _) {
+    Tracker.new called or last is_at_write returned false
+  }
+
   claim before Hub.write(_, _) { Tracker.new called }
   claim before Tracker.new() {
-    not Tracker.new called and last protocol.parse_command returned some(:write(_, _))
+    not Tracker.new called
+      and (last is_at_write returned true
+        or last protocol.parse_command returned some(:write(_, _)))
   }
 
   // Dropping that counts a break, unless the client closed cleanly or the server is stopping.
@@ -43,7 +50,7 @@ pub fn handle_connection(edit connection: listener.Connection) {
 }
 
 spec fn has_closed_cleanly() -> Bool {
-  listener.Connection.read_line failed :closed
+  (listener.Connection.read_line failed :closed or is_at_write failed :closed)
     and last listener.Connection.buffered_size returned 0
     and listener.Connection.flush returned _
 }
@@ -75,8 +82,13 @@ fn answer_lines(edit connection: listener.Connection, edit tracker: Tracker?) {
       any listener.Connection.send(_, sent) returned _ { sent == "{reply}\n" }
     }
 
+    invariant tracker is not none or not Tracker.new called
+
     connection.mark_idle()
-    line = connection.read_line(max_line_size) catch reason {
+    line = {
+      if tracker is none and is_at_write(edit connection) { tracker = Tracker() }
+      connection.read_line(max_line_size)
+    } catch reason {
       // The client has closed after a whole line. That's a clean end, once it has every reply.
       if reason is :closed and connection.buffered_size() == 0 {
         connection.flush()
@@ -92,6 +104,7 @@ fn answer_lines(edit connection: listener.Connection, edit tracker: Tracker?) {
       return connection.send("error bad command\n")
     }
 
+    // A write may also be spaced in other ways.
     if command is :write(_, _) and tracker is none { tracker = Tracker() }
 
     // A tracker is silent for as long as its guest is, and a sender while it copies.
@@ -99,6 +112,21 @@ fn answer_lines(edit connection: listener.Connection, edit tracker: Tracker?) {
     reply = run_command(edit connection, command, is_tracker: tracker is not none)
     connection.send("{reply}\n")
   }
+}
+
+// Waits for just enough of the next line to tell, since the rest of it may never come.
+fn is_at_write(edit connection: listener.Connection) -> Bool {
+  claim if succeeds {
+    result == connection.buffered().starts_with("write ")
+      and (result or not "write ".bytes.starts_with(connection.buffered()))
+  }
+
+  while not connection.buffered().starts_with(write_prefix) {
+    if not write_prefix.bytes.starts_with(connection.buffered()) { return false }
+    connection.fill_buffer()
+  }
+
+  true
 }
 
 fn run_command(edit connection: listener.Connection, command: Command, is_tracker: Bool) -> Text {

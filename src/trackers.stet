@@ -2,8 +2,8 @@
 import ./hub { Hub }
 import ./journal
 
-// A connection holds one of these from its first write. Dropping it counts a broken tracker, so no
-// way of ending is missed, even if a memory limit stops the connection's task.
+// A connection holds one of these from the start of its first write. Dropping it counts a broken
+// tracker, so no way of ending is missed, even if a memory limit stops the connection's task.
 pub unique type Tracker {} cleanup report_break()
 
 pub fn Tracker.new() -> Tracker { Tracker {} }
