@@ -173,6 +173,9 @@ fn run_command(edit connection: listener.Connection, command: Command, is_tracke
       and result == protocol.take_reply(outcome)
   }
 
+  // A client that waits in a line has no memory set aside, and isn't kept waiting for any.
+  claim waiting.in_line never called or listener.Connection.reserve_memory never called
+
   // Whoever takes a batch over is shown the one that it will acknowledge.
   claim before Hub.batch(id) { command == :show(id) }
   claim every Hub.batch(_) returned found {
