@@ -484,3 +484,31 @@ test "a switch whose connection is stopped at its memory limit is aborted" {
     },
   )
 }
+
+type GuestSize = Int where 1 <= it <= 6000
+type Digits = Int where 1 <= it <= 19
+
+// The longest of these replies is 150 KB. A sender that has waited is late to read it.
+test "a sender needs little memory to get its batch, however long that is" (
+  pages: GuestSize,
+  digits: Digits,
+  has_to_wait: Bool,
+) {
+  generation = 10.pow(digits - 1)
+  tight = listener.Options { ..options, limits: tasks.Limits { memory: 100 << 10 } }
+  with Hub = hub.new(Migration(pages, Limits(1, pages, pages), first_id: 0)) {
+    scenarios.run(
+      () => serve_with(tight),
+      () => {
+        _ = Hub.take_batch("ann")
+        for page in 0..pages { _ = Hub.write(page, generation) }
+        if has_to_wait { expect write_bytes("bob", "next bob\n", 1s).bytes() == "" }
+        _ = Hub.acknowledge(0, "ann")
+        scenarios.wait(5s)
+        reply = write_bytes("bob", if has_to_wait { "" } else { "next bob\n" }, 1s)
+        expect reply.bytes()
+          == "{batch_line(1, List.filled_by(pages, page => (page, generation)))}\n"
+      },
+    )
+  }
+}

@@ -1,4 +1,4 @@
-// What the scripts share that run a large guest in exactly the memory that README.md asks for.
+// What the scripts share that run large batches in the memory that README.md asks for.
 import exec
 import net
 import server/listener { Connection }
@@ -6,11 +6,16 @@ import server/listener { Connection }
 pub const page_count = 1 << 20
 pub const batch_count = 16
 
-pub fn start(port: net.Port, log_level: Setting = "warn") -> exec.Child {
+pub fn start(
+  port: net.Port,
+  pages: Int = page_count,
+  memory: Setting = "136M",
+  log_level: Setting = "warn",
+) -> exec.Child {
   program = Env.get("PROGRAM") else panic("PROGRAM isn't set")
   command = exec.any_program(program, [
     "--listen=127.0.0.1:{port}",
-    "--pages={page_count}",
+    "--pages={pages}",
     "--batch-size=65536",
     "--byte-budget=268435456",
   ])
@@ -19,7 +24,7 @@ pub fn start(port: net.Port, log_level: Setting = "warn") -> exec.Child {
     output: :pipe,
     error: :discard,
     settings: [
-      exec.EnvVar { name: "STET_MEMORY", value: "136M" },
+      exec.EnvVar { name: "STET_MEMORY", value: memory },
       exec.EnvVar { name: "LOG_LEVEL", value: log_level },
     ],
   }
