@@ -20,6 +20,7 @@
 14. A batch from `take` holds only the page that was asked for, and no other page changes its state or its order in the queue.
 15. A `take` that gives no batch changes nothing.
 16. Unless the server is stopping, a tracker that ends with a write unrun is counted as broken, however much it had sent.
+17. A sender for whom there's no batch waits for as long as it asked, and doesn't keep any other client from its reply.
 
 ## Other rules
 - Every page starts dirty, at generation 0, so one that the guest never writes is still sent.

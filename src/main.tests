@@ -1154,6 +1154,17 @@ test "any page of a large guest can be taken, and `next` skips it" {
   })
 }
 
+test "a long batch arrives whole and in order, also among other replies" {
+  pages = each(511, 512, 513, 1024, 1025, 3000)
+  with_server("--pages {pages} --batch-size 3000 --page-size 1 LOG_LEVEL=warn", () => {
+    replies = ask("ann", "batches\nnext ann\nnext ann 0").lines()
+    expect replies.size == 3 and replies[0] == "batches" and replies[2] == "none"
+    (id, listed) = parse_batch(replies[1])
+    expect listed == List.filled_by(pages, page => "{page}:0").join(" ")
+    expect ask("operator", "show {id}") == replies[1]
+  })
+}
+
 test "`take` of a page in flight gets `none`, and changes nothing" {
   with_server("--pages 2 --batch-size 1", () => {
     (id, _) = parse_batch(ask("ann", each("next ann", "take ann 0")))

@@ -15,7 +15,8 @@ pub fn max_memory(page_count: PageCount) -> Size {
   page_count * 84 + min(page_count, max_batches_in_flight) * 256
 }
 
-pub data Batch { id: BatchId, sender: Text, copies: List<PageCopy> }
+// The copies are shared, so that a sender's connection needs no memory for them.
+pub data Batch { id: BatchId, sender: Text, copies: Frozen<List<PageCopy>> }
 
 pub type Migration {
   pub readonly limits: Limits,
@@ -196,7 +197,8 @@ pub fn Migration.take_batch(edit self, sender: Str) -> Batch? {
   if not @has_batch_ready() { return none }
   id = @next_id
   @next_id += 1
-  batch = Batch { id, sender, copies: send_pages(edit @guest, id, @limits.pages_per_batch()) }
+  copies = send_pages(edit @guest, id, @limits.pages_per_batch())
+  batch = Batch { id, sender, copies: Frozen.of(copies) }
   @batches[id] = batch
   batch
 }
@@ -287,7 +289,7 @@ pub fn Migration.take_page(edit self, sender: Str, number: Int) -> TakeOutcome {
     :dirty => {
       id = @next_id
       @next_id += 1
-      batch = Batch { id, sender, copies: [@guest.send(number, id)] }
+      batch = Batch { id, sender, copies: Frozen.of([@guest.send(number, id)]) }
       @batches[id] = batch
       :taken(batch)
     }

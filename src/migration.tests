@@ -66,8 +66,12 @@ test "a page in flight can't be taken, even if it has been rewritten" {
   expect migration.take_page("bob", 0) is :unavailable
 
   expect migration.acknowledge(1, "ann") is :landed(_)
-  expect migration.take_page("bob", 0)
-    == :taken(Batch { id: 2, sender: "bob", copies: [PageCopy { page: 0, generation: 3 }] })
+  expect migration.take_page("bob", 0) == :taken(Batch {
+    id: 2,
+    sender: "bob",
+    copies: Frozen.of([PageCopy { page: 0, generation: 3 }]),
+  })
+
   expect migration.next() == [(1, 0)]
   expect migration.next() == []
 }

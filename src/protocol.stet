@@ -83,10 +83,15 @@ pub fn ack_reply(outcome: AckOutcome) -> Text {
   }
 }
 
-pub fn batch_reply(batch: Batch) -> Text {
-  var reply = "batch {batch.id}"
-  for sent in batch.copies { reply.add(" {sent.page}:{sent.generation}") }
-  reply
+pub fn batch_reply(batch: Batch) -> Text { batch_reply_part(batch, 0, batch.copies.size) }
+
+// Returns the part of that reply which lists the copies in `from..to`.
+pub fn batch_reply_part(batch: Batch, from: Int, to: Int) -> Text {
+  require 0 <= from <= to <= batch.copies.size
+
+  var part = if from == 0 { "batch {batch.id}" } else { "" }
+  for sent in batch.copies[from..to] { part.add(" {sent.page}:{sent.generation}") }
+  part
 }
 
 pub fn batches_reply(holders: [(BatchId, Text)]) -> Text {

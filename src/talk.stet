@@ -16,6 +16,7 @@ import ./waiting
 const max_line_size = 256
 const write_prefix = "write "
 const memory_per_item = 128  // About what each page or batch adds to the cost of a long reply.
+const copies_per_part = 512  // That's at most 15 KB of a reply.
 
 pub const options: listener.Options = listener.Options {
   read_timeout: 60s,
@@ -129,6 +130,7 @@ fn is_at_write(edit connection: listener.Connection) -> Bool {
   true
 }
 
+// Returns the reply, or what's still to be sent of it.
 fn run_command(edit connection: listener.Connection, command: Command, is_tracker: Bool) -> Text {
   // The hub is changed only as the command asks.
   claim before Hub.write(page, generation) { command == :write(page, generation) }
@@ -162,9 +164,12 @@ fn run_command(edit connection: listener.Connection, command: Command, is_tracke
 
   // A command takes at most one batch. It's then never refused, and that batch is its reply.
   claim before Hub.take_batch(_) { not Hub.take_batch returned some(_) }
-  claim every Hub.take_batch(_) returned taken {
-    if taken is some(batch) { succeeds and result == protocol.batch_reply(batch) }
+  claim after Hub.take_batch(_) returned some(batch) { begin_batch_reply(_, batch) called }
+  claim before begin_batch_reply(_, batch) {
+    Hub.take_batch returned some(batch) and not begin_batch_reply called
   }
+
+  claim every begin_batch_reply(_, _) returned rest { succeeds and result == rest }
 
   claim if command is :take_page(_, _) {
     Hub.take_page.calls.size == 1
@@ -229,11 +234,10 @@ fn run_command(edit connection: listener.Connection, command: Command, is_tracke
       protocol.write_reply(outcome)
     }
     :next(sender, timeout) => {
-      reserve_reply(edit connection, Hub.next_batch_size())
       turn = wait_for_batch(edit connection, is_tracker, sender, timeout) else return "none"
       :served(batch) = turn else return "finished"
       journal.batch_taken(batch)
-      protocol.batch_reply(batch)
+      begin_batch_reply(edit connection, batch)
     }
     :take_page(sender, page) => {
       outcome = Hub.take_page(sender, page)
@@ -311,6 +315,34 @@ fn wait_until_ready(
     query => Hub.answer_awaiter(query, most),
     () => if Hub.has_switched() { :finished } else { :served(try Hub.readiness(most)) },
   )
+}
+
+// Sends all but the last part of a batch's reply, and returns that. Holding one part at a time, a
+// sender needs no memory set aside, however long its batch is and however late it reads.
+fn begin_batch_reply(edit connection: listener.Connection, batch: Batch) -> Text {
+  // Each part starts where the one before it ended, and only the connection can cut them short.
+  claim before listener.Connection.send(_, sent) {
+    from = listener.Connection.send.calls.size * copies_per_part
+    sent == protocol.batch_reply_part(batch, from, from + copies_per_part)
+  }
+
+  claim if succeeds {
+    from = listener.Connection.send.calls.size * copies_per_part
+    result == protocol.batch_reply_part(batch, from, batch.copies.size)
+  }
+
+  claim succeeds or listener.Connection.send failed _ or listener.Connection.flush failed _
+
+  var from = 0
+  while batch.copies.size - from > copies_per_part {
+    invariant from == listener.Connection.send.calls.size * copies_per_part
+
+    connection.send(protocol.batch_reply_part(batch, from, from + copies_per_part))
+    connection.flush()
+    from += copies_per_part
+  }
+
+  protocol.batch_reply_part(batch, from, batch.copies.size)
 }
 
 pub fn max_reply_memory(page_count: PageCount) -> Size {
