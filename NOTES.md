@@ -21,6 +21,7 @@
 15. A `take` that gives no batch changes nothing.
 16. Unless the server is stopping, a tracker that ends with a write unrun is counted as broken, however much it had sent.
 17. A sender for whom there's no batch waits for as long as it asked, and doesn't keep any other client from its reply.
+18. When memory is short, a sender that reads its replies either gets its batch or holds none.
 
 ## Other rules
 - Every page starts dirty, at generation 0, so one that the guest never writes is still sent.
@@ -48,6 +49,6 @@
 - A sender's name has up to 64 letters, digits, `-`, `_` and `.`, and case matters. In `next`, `take` or `ack`, any other makes a bad command. Nothing stops two senders from using the same one.
 - An `ack` of an id that isn't in flight gets `error no such batch`, whatever the name.
 - A line that isn't a command, or is over 256 bytes, gets an error and closes the connection. Numbers go up to 2^63 - 1.
-- If there's no room for a connection, or for a long reply after a wait, the client gets `error server full` and the connection is closed. Other errors leave it open.
+- If there's no room for a connection, or after a wait for a long reply to `show` or `batches`, the client gets `error server full` and the connection is closed. So does a sender, at once, if its `next` or `take` would make a batch with more than about 84% of the memory limit in use. Other errors leave the connection open.
 - A connection is closed after 60 seconds of silence before its first command, or partway through a line. Otherwise it may stay silent, so a tracker with nothing to report yet should send `status`. It's also closed if a reply can't be sent for 60 seconds.
 - If standard error isn't read in time, log lines are dropped, and a later line says how many.

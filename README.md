@@ -163,7 +163,7 @@ These hold for any sequence of commands and broken trackers.
 - Only a command, its client's leaving or a broken tracker changes the migration, and a command only with the values that it gives.
 - `write`, `ack` and `set` reply `ok` exactly when the change was made. `resynced` always clears the count, and replies `ok`.
 - `status` says `complete=true` exactly when the migration was complete as the command ran.
-- `next` and `take` each make at most one batch, and reply with the one that they made. A long one is passed to the connection a part at a time, in order. If the connection ends first, the batch stays in flight.
+- `next` and `take` each make at most one batch, and reply with the one that they made. A long one is passed to the connection a part at a time, in order. If the connection ends first, the batch stays in flight. Neither makes one unless the server has just checked that there's memory for it.
 - A client that waits in `next`, `await` or `switch` has no memory set aside for its reply, and never waits for any.
 - When `show` finds the batch that was asked for, it replies with that one.
 - When `await` finds few enough copies left and no broken tracker, it replies `ready` with that number.
@@ -184,6 +184,7 @@ No index or sum in the server's own code can panic, apart from 64-bit counters t
 - That each outcome of a `switch` is logged once, and that the other commands are answered as they always were until one is sent.
 - The lines that the log writes, and that a log which nobody reads doesn't hold the server up.
 - That a guest which the server starts with fits in memory, even with all of its pages in flight. That senders then get their batches even if they all read late, and that those with no batch go on waiting. That leaves out replies to `show` and `batches` that are waiting to be read.
+- That when other clients fill the memory, a sender gets `error server full` and holds no batch because of it. A flood that goes on to use over 93% of the limit can end any connection, even partway through a batch.
 - The rates, the count of waiting senders, the order of `batches`, timeouts, shutdown, and refusing an id from before a restart.
 - That concurrent clients' replies fit one sequential order, also when the limits change, trackers break and resync, and senders disconnect, repeat an `ack`, give a wrong id or finish each other's batches. The same goes for several clients that await, switch and `take` pages while the guest writes.
 

@@ -1,5 +1,7 @@
 // Handles one connection: it reads each line, runs it as a command, and sends the reply.
 import net
+import runtime
+import serving
 import tasks
 import server/listener
 import ./awaiters
@@ -16,6 +18,7 @@ import ./waiting
 const max_line_size = 256
 const write_prefix = "write "
 const memory_per_item = 128  // About what each page or batch adds to the cost of a long reply.
+const memory_per_copy = 32   // About what each page adds to the cost of making a batch.
 const copies_per_part = 512  // That's at most 15 KB of a reply.
 
 pub const options: listener.Options = listener.Options {
@@ -171,7 +174,11 @@ fn run_command(edit connection: listener.Connection, command: Command, is_tracke
 
   claim every begin_batch_reply(_, _) returned rest { succeeds and result == rest }
 
-  claim if command is :take_page(_, _) {
+  // No batch is made unless there's room for it. Nothing else refuses a `take`.
+  claim before Hub.take_batch(_) { last has_room_for returned true }
+  claim before Hub.take_page(_, _) { last has_room_for returned true }
+
+  claim if command is :take_page(_, _) and not has_room_for returned false {
     Hub.take_page.calls.size == 1
       and succeeds
       and last Hub.take_page returned outcome
@@ -235,11 +242,14 @@ fn run_command(edit connection: listener.Connection, command: Command, is_tracke
     }
     :next(sender, timeout) => {
       turn = wait_for_batch(edit connection, is_tracker, sender, timeout) else return "none"
-      :served(batch) = turn else return "finished"
+      :served(taken) = turn else return "finished"
+      batch = taken else fail listener.EndReason.full
       journal.batch_taken(batch)
       begin_batch_reply(edit connection, batch)
     }
     :take_page(sender, page) => {
+      is_dirty = Hub.page(page)?.phase is some(:dirty)
+      if not has_room_for(if is_dirty { 1 } else { 0 }) { fail listener.EndReason.full }
       outcome = Hub.take_page(sender, page)
       if outcome is :taken(batch) { journal.batch_taken(batch) }
       protocol.take_reply(outcome)
@@ -283,20 +293,25 @@ fn run_command(edit connection: listener.Connection, command: Command, is_tracke
 // Once the guest has switched, there's nothing more to wait for.
 type Turn<T> = served(T) | finished
 
-// Returns none if the time runs out or the server is stopping.
+// Returns none if the time runs out or the server is stopping. A sender is served with none if
+// there's a batch for it, but no room.
 fn wait_for_batch(
   edit connection: listener.Connection,
   is_tracker: Bool,
   sender: Str,
   timeout: Duration,
-) -> Turn<Batch>? {
+) -> Turn<Batch?>? {
   waiting.in_line(
     edit connection,
     is_tracker,
     hub.sender_line,
     timeout,
     query => Hub.answer_waiter(query),
-    () => if Hub.has_switched() { :finished } else { :served(try Hub.take_batch(sender)) },
+    () => {
+      if Hub.has_switched() { return :finished }
+      if not has_room_for(Hub.next_batch_size()) { return :served(none) }
+      :served(some(try Hub.take_batch(sender)))
+    },
   )
 }
 
@@ -315,6 +330,16 @@ fn wait_until_ready(
     query => Hub.answer_awaiter(query, most),
     () => if Hub.has_switched() { :finished } else { :served(try Hub.readiness(most)) },
   )
+}
+
+// Not far above this share of the limit, the runtime stops even a small connection, which would
+// strand a batch that it had just taken.
+fn has_room_for(page_count: ItemCount) -> Bool {
+  claim result or page_count > 0
+
+  limit = runtime.read(:memory_limit) else return true
+  used = runtime.read(:memory) else return true
+  page_count == 0 or used <= serving.Split.shut.of(limit) - page_count * memory_per_copy
 }
 
 // Sends all but the last part of a batch's reply, and returns that. Holding one part at a time, a
