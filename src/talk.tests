@@ -1,6 +1,7 @@
 // A tracker, senders and an operator act at the same time, over simulated connections. The test
 // owns the Hub, so that it can look at the state after every step.
 import concurrency_check { Call, Timing }
+import runtime
 import sim
 import server/scenarios { close, write_bytes }
 import ./limits { Limits }
@@ -511,4 +512,21 @@ test "a sender needs little memory to get its batch, however long that is" (
       },
     )
   }
+}
+
+// The replies to pipelined commands are held back, and here they outgrow the connection's limit.
+test "when memory is short, a sender that's stopped has been told of each batch that it holds"
+    with Hub = hub.new(Migration(page_count, Limits(1, 1, 1), first_id: 0)) {
+  command = each("next bob", "take bob 0")
+  sim.allow_panics(1)
+  tight = listener.Options { ..options, limits: tasks.Limits { memory: 40 << 10 } }
+  scenarios.run(
+    () => serve_with(tight),
+    () => {
+      runtime.simulate_memory_shortage(true)
+      reply = write_bytes("bob", "{command}\n{"status\n".repeat(300)}", 1s)
+      expect reply.is_closed() and sim.panic_count() == 1
+      expect reply.bytes().starts_with("batch 0 0:0\n") and Hub.batch_count() == 1
+    },
+  )
 }
