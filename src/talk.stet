@@ -1,13 +1,12 @@
 // Handles one connection: it reads each line, runs it as a command, and sends the reply.
 import net
-import runtime
-import serving
 import tasks
 import server/listener
 import ./awaiters
 import ./hub { Hub, ItemCount }
 import ./journal
 import ./limits { max_batch_size }
+import ./memory { has_room_for_batch }
 import ./migration { Batch }
 import ./page_queue { PageCount }
 import ./protocol { Command }
@@ -18,7 +17,6 @@ import ./waiting
 const max_line_size = 256
 const write_prefix = "write "
 const memory_per_item = 128  // About what each page or batch adds to the cost of a long reply.
-const memory_per_copy = 32   // About what each page adds to the cost of making a batch.
 const copies_per_part = 512  // That's at most 15 KB of a reply.
 
 pub const options: listener.Options = listener.Options {
@@ -115,6 +113,9 @@ fn answer_lines(edit connection: listener.Connection, edit tracker: Tracker?) {
     connection.idle_timeout = forever
     reply = run_command(edit connection, command, is_tracker: tracker is not none)
     connection.send("{reply}\n")
+
+    // A reply that's held back for later ones is lost if the connection is stopped.
+    if command is :next(_, _) | :take_page(_, _) and memory.is_short() { connection.flush() }
   }
 }
 
@@ -175,10 +176,10 @@ fn run_command(edit connection: listener.Connection, command: Command, is_tracke
   claim every begin_batch_reply(_, _) returned rest { succeeds and result == rest }
 
   // No batch is made unless there's room for it. Nothing else refuses a `take`.
-  claim before Hub.take_batch(_) { last has_room_for returned true }
-  claim before Hub.take_page(_, _) { last has_room_for returned true }
+  claim before Hub.take_batch(_) { last has_room_for_batch returned true }
+  claim before Hub.take_page(_, _) { last has_room_for_batch returned true }
 
-  claim if command is :take_page(_, _) and not has_room_for returned false {
+  claim if command is :take_page(_, _) and not has_room_for_batch returned false {
     Hub.take_page.calls.size == 1
       and succeeds
       and last Hub.take_page returned outcome
@@ -249,7 +250,7 @@ fn run_command(edit connection: listener.Connection, command: Command, is_tracke
     }
     :take_page(sender, page) => {
       is_dirty = Hub.page(page)?.phase is some(:dirty)
-      if not has_room_for(if is_dirty { 1 } else { 0 }) { fail listener.EndReason.full }
+      if not has_room_for_batch(if is_dirty { 1 } else { 0 }) { fail listener.EndReason.full }
       outcome = Hub.take_page(sender, page)
       if outcome is :taken(batch) { journal.batch_taken(batch) }
       protocol.take_reply(outcome)
@@ -309,7 +310,7 @@ fn wait_for_batch(
     query => Hub.answer_waiter(query),
     () => {
       if Hub.has_switched() { return :finished }
-      if not has_room_for(Hub.next_batch_size()) { return :served(none) }
+      if not has_room_for_batch(Hub.next_batch_size()) { return :served(none) }
       :served(some(try Hub.take_batch(sender)))
     },
   )
@@ -330,16 +331,6 @@ fn wait_until_ready(
     query => Hub.answer_awaiter(query, most),
     () => if Hub.has_switched() { :finished } else { :served(try Hub.readiness(most)) },
   )
-}
-
-// Not far above this share of the limit, the runtime stops even a small connection, which would
-// strand a batch that it had just taken.
-fn has_room_for(page_count: ItemCount) -> Bool {
-  claim result or page_count > 0
-
-  limit = runtime.read(:memory_limit) else return true
-  used = runtime.read(:memory) else return true
-  page_count == 0 or used <= serving.Split.shut.of(limit) - page_count * memory_per_copy
 }
 
 // Sends all but the last part of a batch's reply, and returns that. Holding one part at a time, a
