@@ -5,7 +5,7 @@ import net
 import settings
 import tasks
 import server/listener { Connection }
-import ./large_server { ask, batch_id, read_reply, with_connection }
+import ./large_server { ask, batch_id, join_crowd, read_reply, with_connection }
 
 const max_rounds = 100
 
@@ -17,13 +17,6 @@ fn Asking.lines(self, round: Int) -> List<Text> {
     :next => ["next bob 0\n"]
     :take_pages => List.filled_by(50, index => "take bob {round * 50 + index}\n")
   }
-}
-
-// The server holds on to what this client has sent behind its wait.
-fn join_crowd(port: net.Port) -> net.Conn {
-  socket = net.connect("127.0.0.1", port)
-  _ = Net.write(socket, "await 0\n{"status\n".repeat(4000)}")
-  socket
 }
 
 // Returns the batches that it got, as `batches` lists them.

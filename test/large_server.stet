@@ -57,3 +57,10 @@ pub fn batch_id(reply: Str) -> Text? { Text((try reply.strip_prefix("batch ")).c
 pub fn has_waiting_senders(edit operator: Connection, count: Int) -> Bool {
   ask(edit operator, "status").contains(" waiting_senders={count} ")
 }
+
+// The server holds on to what this client has sent behind its wait.
+pub fn join_crowd(port: net.Port) -> net.Conn {
+  socket = net.connect("127.0.0.1", port)
+  _ = Net.write(socket, "await 0\n{"status\n".repeat(4000)}")
+  socket
+}
