@@ -43,6 +43,7 @@
 - A late write isn't remembered, so the same one counts again each time that it's sent.
 - A tracker must read its replies. One that leaves while it waits in `next`, `await` or `switch` is broken, since that line was never answered. So is one that sends several hundred thousand writes before it reads, which is blocked and then cut off.
 - A waiting tracker's backlog is checked four times a second, and each check sends it to the back of its line. So as a sender it may be passed over for as long as others are waiting.
+- A tracker's `show` or `batches` waits for memory for a second at most, since its leaving might not be seen meanwhile. It then gets `error server full`, and is broken.
 - A reply counts as answered once the system has taken it. So a tracker that closes without reading may still end cleanly, but only if all of its lines were run.
 - `resynced` clears only the breaks that the server has seen so far, and a tracker that sends it is still a tracker.
 - Batch ids count up from a random number, so an id from before a restart is refused.

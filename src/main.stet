@@ -32,7 +32,8 @@ claim never uses Hub except [talk.run_command, trackers.report_break]
 claim never uses Hub.count_broken_tracker except [trackers.report_break]
 claim never uses Hub.mark_resynced except [talk.run_command]
 
-// No wait in a line skips the check on a tracker's backlog.
+// No command waits in a way that would hide a tracker's leaving.
+claim never uses listener.Connection.reserve_memory except [waiting.for_memory]
 claim never uses waiters.wait_in_queue except [waiting.in_line]
 
 // The exit code is 2 for a bad option, and 1 for any other failure.

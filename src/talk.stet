@@ -281,11 +281,12 @@ fn run_command(edit connection: listener.Connection, command: Command, is_tracke
     :status => protocol.status_reply(Hub.status())
     :page(number) => protocol.page_reply(Hub.page(number) else return "error no such page")
     :batches => {
-      reserve_reply(edit connection, Hub.batch_count())
+      reserve_reply(edit connection, is_tracker, Hub.batch_count())
       protocol.batches_reply(Hub.holders())
     }
     :show(id) => {
-      reserve_reply(edit connection, Hub.batch_size(id) else return "error no such batch")
+      size = Hub.batch_size(id) else return "error no such batch"
+      reserve_reply(edit connection, is_tracker, size)
       protocol.batch_reply(Hub.batch(id) else return "error no such batch")
     }
   }
@@ -366,8 +367,8 @@ pub fn max_reply_memory(page_count: PageCount) -> Size {
 }
 
 // This may wait or fail, so call it before taking or copying anything from the hub.
-fn reserve_reply(edit connection: listener.Connection, item_count: ItemCount) {
-  connection.reserve_memory(item_count * memory_per_item)
+fn reserve_reply(edit connection: listener.Connection, is_tracker: Bool, item_count: ItemCount) {
+  waiting.for_memory(edit connection, is_tracker, item_count * memory_per_item)
 }
 
 pub fn send_goodbye(socket: net.Conn, reason: listener.EndReason) {

@@ -7,7 +7,8 @@ import server/waiters
 const max_backlog = 64 << 10
 const check_interval = 250ms
 
-// Is like `waiters.wait_in_queue`, but a tracker goes to the back of the line at each check.
+// Waits as `waiters.wait_in_queue` does, but cuts a tracker off if its backlog is full. Each check
+// of that sends the tracker to the back of the line.
 pub fn in_line<T: Owned>(
   edit connection: listener.Connection,
   is_tracker: Bool,
@@ -31,4 +32,16 @@ pub fn in_line<T: Owned>(
     left = timeout - (Clock.monotonic() - started)
     if left <= 0s or tasks.is_canceled() { return none }
   }
+}
+
+// Reserves memory for a reply. This wait reads nothing ahead, so a tracker's backlog can't be
+// measured, and it's refused after the second for which its leaving may go unnoticed.
+pub fn for_memory(edit connection: listener.Connection, is_tracker: Bool, bytes: Int) {
+  if not is_tracker { return connection.reserve_memory(bytes) }
+  connection.flush()  // That second isn't for sending earlier replies.
+  tasks.limit_waits(1s, () => {
+    connection.reserve_memory(bytes) catch reason {
+      fail if tasks.cancel_reason() is some(:timed_out) { listener.EndReason.full } else { reason }
+    }
+  })
 }

@@ -1,11 +1,11 @@
 // A tracker closes while its `show` waits for memory on the built server, with so many writes
-// behind it that the close can't be seen.
+// behind it that the close can't be seen. Another stays, and is told why it's refused.
 import exec
 import net
 import settings
 import tasks
 import server/listener
-import ./large_server { ask, batch_id, join_crowd }
+import ./large_server { ask, batch_id, join_crowd, with_connection }
 
 fn main() {
   port = settings.port("PORT") else panic("PORT isn't set")
@@ -24,6 +24,16 @@ fn main() {
   _ = tasks.sleep(3s)
   status = ask(edit operator, "status")
   if not status.contains(" broken_trackers=1 ") { panic("the server says `{status}`") }
+
+  refusal = with_connection(port, other => {
+    _ = ask(edit other, "write 0 0")
+    ask(edit other, "show {id}")
+  })
+
+  if refusal != "error server full" {
+    panic("a tracker that stayed got `{refusal.first_bytes(30)}`")
+  }
+
   _ = take crowd
   _ = exec.stop(server, :kill, 10s)
 }
