@@ -1,7 +1,7 @@
 # Notes
 
 ## Open questions about the spec
-- What should `take` give for a page that's already in flight? The ticket gives a batch whenever the page's latest generation isn't acknowledged, but here that would put the page in two batches, and an older copy could land after a newer one. SPEC.md and rules 1 and 2 forbid that, so the reply is `none`, whoever holds the page and whether or not it has been rewritten. Is that the reply you want, or should it name the batch that holds the page?
+None.
 
 ## Rules that must always hold
 1. A page is in at most one batch in flight at a time.

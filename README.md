@@ -11,9 +11,13 @@ A TCP server for testing live migration. A tracker reports the pages that a gues
 
 Allow 120 bytes of memory for each page, and 16 MB more. The server doesn't start if the guest won't fit its limit, which is the machine's or the container's memory unless you set one, as in `STET_MEMORY=2G`.
 
+If other clients take up so much that there's no room for a batch, the sender that asked for it gets `error server full` and is disconnected, and no batch is made.
+
 Every page starts dirty, at generation 0. Nothing is saved, so a restart begins a new migration. Any client may send any command, so listen only where the test's own machines can connect.
 
 The log is JSON on standard error, with a line for each page that's batched, acknowledged or requeued, a line for the switch, and a warning for each broken tracker, aborted switch and late write. Other clients wait while a batch is logged, so with large batches, set `LOG_LEVEL=warn` to leave the pages out. That leaves out the switch too, whose figures you can still get from `switch`.
+
+**A slow terminal holds the server up.** With the log going to one that took 400 KB a second, a `next` of 65,536 pages kept every client waiting for 22 seconds, which a `switch` would count as downtime. Send the log to a file.
 
 ## The protocol
 
@@ -55,7 +59,9 @@ Here is a session, such as one with `nc 127.0.0.1 9000`. Your batch ids will dif
 
 Rates are averages over the last five seconds. `dirtied` counts the writes that make a page need one more copy, and `sent` counts acknowledged pages. `complete` covers the writes reported so far, and any new one takes it back, so start the guest at the destination only once `switch` says so.
 
-**If a tracker's connection breaks,** writes may have been lost. A connection is a tracker once the server has run a `write` from it, whatever the reply, or has reached a line that begins with `write` and a space, even if that line is cut short, bad or overlong. It ends cleanly if the client closes after whole lines, all of which were run and answered. Any other end but the server's own shutdown breaks it: a reset, a reply that can't be sent, a timeout, half a line, a bad or overlong line, or lack of memory. Each adds one to `broken_trackers`, and while that's above 0, `status` says `complete=false`. Everything else goes on as usual. To recover:
+**A tracker that restarts its numbering loses writes.** Each gets `stale` until it's above the page's latest generation, and the page isn't copied again. Nothing counts that as a break, so the guest can still be switched. A page's generations have to keep rising for the whole migration, even if the tracker restarts.
+
+**If a tracker's connection breaks,** writes may have been lost. A connection is a tracker once the server has run a `write` from it, whatever the reply, or has reached a line that begins with `write` and a space, even if that line is cut short, bad or overlong. It ends cleanly if the client closes after whole lines, all of which were run and answered. Any other end but the server's own shutdown breaks it: a reset, a reply that can't be sent, a timeout, half a line, a bad or overlong line, too much input behind a wait, or lack of memory. Each adds one to `broken_trackers`, and while that's above 0, `status` says `complete=false`. Everything else goes on as usual. To recover:
 
 1. Connect again, and send every write whose reply you didn't read. One that had arrived after all gets `stale`, which does no harm.
 2. Read all of the replies.
@@ -163,8 +169,8 @@ These hold for any sequence of commands and broken trackers.
 - Only a command, its client's leaving or a broken tracker changes the migration, and a command only with the values that it gives.
 - `write`, `ack` and `set` reply `ok` exactly when the change was made. `resynced` always clears the count, and replies `ok`.
 - `status` says `complete=true` exactly when the migration was complete as the command ran.
-- `next` and `take` each make at most one batch, and reply with the one that they made. A long one is passed to the connection a part at a time, in order. If the connection ends first, the batch stays in flight. Neither makes one unless the server has just checked that there's memory for it.
-- A client that waits in `next`, `await` or `switch` has no memory set aside for its reply, and never waits for any.
+- `next` and `take` each make at most one batch, and reply with the one that they made. A long one is passed to the connection a part at a time, in order. If the connection ends first, the batch stays in flight. Neither makes one unless its latest check of the memory has passed. What that check measures is only tested.
+- A command that waits in a line doesn't reserve memory for its reply, before or after.
 - When `show` finds the batch that was asked for, it replies with that one.
 - When `await` finds few enough copies left and no broken tracker, it replies `ready` with that number.
 - `switch` begins at most one attempt. When that's settled, it replies `switched` exactly if the attempt succeeded. If the guest had already switched, it reports that switch.
@@ -178,7 +184,7 @@ No index or sum in the server's own code can panic, apart from 64-bit counters t
 ## What's only tested
 
 - Reading and parsing commands, the rest of the replies' text, including a batch's list of pages and the words of each reply to `take`, and sending them.
-- That each way of breaking counts a tracker once, with one warning, and that a clean close, a shutdown and a client that never began a write don't count. That a tracker with 64 KB behind a wait is cut off within a second, and one with less isn't.
+- That each way of breaking counts a tracker once, with one warning, and that a clean close, a shutdown and a client that never began a write don't count. That a tracker with 64 KB behind a wait is cut off within a second, and one with less isn't. That one which leaves while it waits for memory is counted.
 - That a woken sender is in fact served, promptly and in its turn, that it keeps its place if a `take` gets there first, and that one who has left takes nothing. The proof stops where the line is handed to Stet's `server/waiters`.
 - That an `await` or a `switch` is woken when it should be, that a client's leaving aborts its `switch`, and that a timeout or a shutdown ends a wait. After the switch, that every `next` and `await` gets `finished`.
 - That each outcome of a `switch` is logged once, and that the other commands are answered as they always were until one is sent.
