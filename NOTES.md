@@ -8,20 +8,15 @@ None.
 2. A page that's rewritten in flight is queued again only once its earlier copy is acknowledged, and then goes out with its newest generation.
 3. The generation that's acknowledged for a page never goes backward.
 4. Every batch stays within the batch size and the byte budget, and holds only pages of the guest.
-5. Migration is reported complete only when every page's latest generation is acknowledged and nothing is in flight.
+5. The migration is reported complete exactly when every page's latest generation is acknowledged, nothing is in flight, no tracker is broken and no write has ever come late.
 6. No write is forgotten: a page whose latest generation isn't acknowledged is queued or in flight. A write that comes after the switch is refused, and counted as late.
-7. A sender whose `next` or `take` is refused holds no batch because of it.
+7. A sender whose `next` or `take` is refused holds no batch because of it. Even when memory is short, one that reads its replies either gets its batch or holds none.
 8. A batch leaves flight only by an `ack` that gives both its id and its holder's name.
-9. Once the server has seen a tracker break, it doesn't report the migration complete until it's told `resynced`.
-10. With no broken tracker and no late write, the migration is complete exactly when every page's latest generation is acknowledged and nothing is in flight. After a late write, it's never complete again.
-11. The server switches only for a `switch` that's still unsettled, at a moment when the migration is complete. One that's told `aborted` never switches it.
-12. Once switched, it stays switched, and no page is ever in flight again.
-13. Until someone sends `switch`, every other command is answered as if the server had no such command. The phase is `copying`, and nobody is told `finished` or `error switched`.
-14. A batch from `take` holds only the page that was asked for, and no other page changes its state or its order in the queue.
-15. A `take` that gives no batch changes nothing.
-16. Unless the server is stopping, a tracker that ends with a write unrun is counted as broken, however much it had sent.
-17. A sender for whom there's no batch waits for as long as it asked, and doesn't keep any other client from its reply.
-18. When memory is short, a sender that reads its replies either gets its batch or holds none.
+9. Unless the server is stopping, a tracker that ends with a write unrun is counted as broken, however much it had sent. Every break counts until the server is told `resynced`.
+10. The server switches only for a `switch` that's still unsettled, at a moment when the migration is complete. One that's told `aborted` never switches it. Nobody is told `finished` or `error switched` before the switch.
+11. Once switched, it stays switched, and no page is ever in flight again.
+12. A `take` either changes nothing, or makes a batch of just the page that was asked for. No other page changes its state or its order in the queue.
+13. A sender for whom there's no batch waits for as long as it asked, and doesn't keep any other client from its reply.
 
 ## Other rules
 - Every page starts dirty, at generation 0, so one that the guest never writes is still sent.
