@@ -3,33 +3,15 @@ import net
 import server/scenarios {
   Checkpoint, checkpoint, close, kill, run_command, send_sigterm, start, wait, write_bytes,
 }
+import ./scenes/helpers {
+  ask, ask_and_reset, connect, expect_bad_command, fill_batches, finish_pages, logged, next_batch,
+  parse_batch, parse_switched, read_replies, receive, status, take_page,
+}
 
 with scenarios
 
-fn with_server(flags: Str, scene: fn()) {
+pub fn with_server(flags: Str, scene: fn()) {
   scenarios.run(main, settings: "--listen 127.0.0.1:8090 {flags}".words().list(), scene)
-}
-
-// Sends a line on the named connection, and returns what arrives within a second.
-fn ask(connection: Str, line: Str) -> Text {
-  write_bytes(connection, "{line}\n", 1s).bytes().utf8_lossy().trim_suffix("\n")
-}
-
-// Returns what has already arrived on a connection, with no time for a late wake-up.
-fn receive(connection: Str) -> Text {
-  write_bytes(connection, "", 1ms).bytes().utf8_lossy().trim_suffix("\n")
-}
-
-// Asks on a new connection, and resets that once the reply has come.
-fn ask_and_reset(line: Str) -> Text {
-  socket = net.connect("127.0.0.1", scenarios.port) catch _ { panic("no connection") }
-  Net.reset_on_close(socket)
-  _ = Net.write(socket, "{line}\n")
-  var reply = List<u8>()
-  _ = Net.read(socket, edit reply, 1 << 16)
-  _ = take socket
-  wait(1s)
-  reply.utf8_lossy().trim_suffix("\n")
 }
 
 fn logged_switches(since: Checkpoint) -> List<Text> {
@@ -39,42 +21,6 @@ fn logged_switches(since: Checkpoint) -> List<Text> {
 }
 
 fn logged_abort(reason: Str) -> Text { `"warn","msg":"switch aborted","reason":"` + reason + `"}` }
-
-// Splits a `switched` line into its downtime and its other figures.
-fn parse_switched(reply: Str) -> (Int, Text) {
-  figures = reply.strip_prefix("switched downtime_ms=") else panic("not a switch: {reply}")
-  (downtime_ms, copies) = figures.cut(' ')
-  (downtime_ms.to_int() else panic("no downtime"), copies else panic("no copies"))
-}
-
-fn warnings(since: Checkpoint) -> List<Text> {
-  since.log_lines().filter_map(line => Text(try line.cut_text(`"level":"warn",`).1))
-}
-
-// Splits a reply such as "batch 7 0:0 1:3" into its id and its pages.
-fn parse_batch(reply: Str) -> (Text, Text) {
-  (id, pages) = (reply.strip_prefix("batch ") else panic("not a batch: {reply}")).cut(' ')
-  (id, pages else panic("an empty batch"))
-}
-
-// Asks for a batch as the named sender, and returns its id and its pages.
-fn take_batch(sender: Str) -> (Text, Text) { parse_batch(ask(sender, "next {sender}")) }
-
-// Asks for one page as ann, and returns the batch's id and its pages.
-fn take_page(page: Int) -> (Text, Text) { parse_batch(ask("ann", "take ann {page}")) }
-
-// Asks for the status, and returns the named fields of it.
-fn status(names: Str) -> Text {
-  fields = ask("operator", "status").words().list().map(field => Text(field))
-  fields.filter(field => names.words().has(field.cut('=').0)).join(" ")
-}
-
-// Takes and acknowledges all that's dirty.
-fn finish_pages() {
-  while ask("finisher", "next finisher 0").words().get(1) is some(id) {
-    expect ask("finisher", "ack {id} finisher") == "ok"
-  }
-}
 
 test "a write is recorded only if it's newer, and inside the guest" {
   with_server("--pages 4", () => {
@@ -91,26 +37,26 @@ test "batches stay within whichever limit is tighter" {
   limit = each("--batch-size 2", "--byte-budget 12287", "--page-size 524288")
   with_server("--pages 3 {limit}", () => {
     expect ask("tracker", "write 1 7") == "ok"
-    expect take_batch("ann").1 == "0:0 1:7"
-    expect take_batch("bob").1 == "2:0"
+    expect next_batch("ann").1 == "0:0 1:7"
+    expect next_batch("bob").1 == "2:0"
     expect ask("ann", "next ann 0") == "none"
   })
 }
 
 test "a rewritten page reaches no sender until its earlier copy is acknowledged" {
   with_server("--pages 2", () => {
-    (id, _) = take_batch("ann")
+    (id, _) = next_batch("ann")
     expect ask("tracker", "write 1 1\nwrite 1 2") == "ok\nok"
     expect ask("bob", "next bob 0") == "none"
     expect ask("ann", "ack {id} ann") == "ok"
-    expect take_batch("bob").1 == "1:2"
+    expect next_batch("bob").1 == "1:2"
     expect ask("ann", "ack {id} ann") == "error no such batch"
   })
 }
 
 test "waiting senders are served in the order they came, as soon as there are pages" {
   with_server("--pages 3 --batch-size 1", () => {
-    ids = List.filled_by(3, _ => take_batch("early").0)
+    ids = List.filled_by(3, _ => next_batch("early").0)
     for id in ids[..2] { expect ask("early", "ack {id} early") == "ok" }
     for sender in ["ann", "bob", "cat", "dan"] { expect ask(sender, "next {sender}") == "" }
     expect status("waiting_senders") == "waiting_senders=4"
@@ -130,13 +76,7 @@ test "waiting senders are served in the order they came, as soon as there are pa
 // would be made good within a second, which `receive` doesn't wait for.
 test "at 10,000 batches in flight, each acknowledgment serves the next waiting sender" {
   with_server("--pages 10003 --batch-size 1 LOG_LEVEL=warn", () => {
-    var ids = List<Text>()
-    for _ in 0..10 {
-      for reply in ask("early", "next early 0\n".repeat(1000).trim()).lines() {
-        ids.push(parse_batch(reply).0)
-      }
-    }
-
+    ids = fill_batches("early").map(batch => batch.0)
     for sender in ["ann", "bob"] { expect ask(sender, "next {sender}") == "" }
     wait(5s)
     expect status("dirty in_flight waiting_senders") == "dirty=3 in_flight=10000 waiting_senders=2"
@@ -154,7 +94,7 @@ test "at 10,000 batches in flight, each acknowledgment serves the next waiting s
 
 test "a sender that leaves while it waits takes nothing" {
   with_server("--pages 1", () => {
-    (id, _) = take_batch("ann")
+    (id, _) = next_batch("ann")
     expect ask("ann", "ack {id} ann\nnext ann") == "ok"
     expect ask("bob", "next bob 9223372036854775807") == ""
     close("ann")
@@ -166,7 +106,7 @@ test "a sender that leaves while it waits takes nothing" {
 
 test "a wait ends when its time runs out" {
   with_server("--pages 1", () => {
-    _ = take_batch("ann")
+    _ = next_batch("ann")
     expect ask("bob", "next bob 1500") == ""
     wait(600ms)
     expect receive("bob") == "none"
@@ -177,12 +117,12 @@ test "migration is complete only while every latest generation is acknowledged" 
   counts = "complete dirty in_flight done"
   with_server("--pages 3", () => {
     expect status(counts) == "complete=false dirty=3 in_flight=0 done=0"
-    (first, _) = take_batch("ann")
+    (first, _) = next_batch("ann")
     expect ask("tracker", "write 2 1") == "ok"
     expect status(counts) == "complete=false dirty=0 in_flight=3 done=0"
     expect ask("ann", "ack {first} ann") == "ok"
     expect status(counts) == "complete=false dirty=1 in_flight=0 done=2"
-    expect ask("ann", "ack {take_batch("ann").0} ann") == "ok"
+    expect ask("ann", "ack {next_batch("ann").0} ann") == "ok"
     expect status(counts) == "complete=true dirty=0 in_flight=0 done=3"
     expect ask("tracker", "write 0 1") == "ok"
     expect status(counts) == "complete=false dirty=1 in_flight=0 done=2"
@@ -193,7 +133,7 @@ test "a page that's rewritten in flight has two copies left, however often it's 
   with_server("--pages 3 --batch-size 2", () => {
     expect ask("operator", "status")
       .ends_with(" broken_trackers=0 phase=copying left=3 late_writes=0")
-    (id, _) = take_batch("ann")
+    (id, _) = next_batch("ann")
     expect status("left") == "left=3"
     expect ask("tracker", "write 0 1\nwrite 0 2\nwrite 2 1") == "ok\nok\nok"
     expect status("dirty in_flight left") == "dirty=1 in_flight=2 left=4"
@@ -211,15 +151,15 @@ test "after a bad line cuts a tracker off, migration isn't complete until it has
     since = checkpoint()
     reply = write_bytes("tracker", "write 0 1\nwrite 1 x\nwrite 2 1\n", 1s)
     expect reply.bytes() == "ok\nerror bad command\n" and reply.is_closed()
-    (id, pages) = take_batch("ann")
+    (id, pages) = next_batch("ann")
     expect pages == "0:1"
     expect ask("ann", "ack {id} ann") == "ok"
     expect status(counts) == "complete=false dirty=0 in_flight=0 done=3 broken_trackers=1"
-    expect warnings(since) == [`"msg":"broken tracker","broken_trackers":1}`]
+    expect logged(since, "warn") == [`"msg":"broken tracker","broken_trackers":1}`]
 
     expect ask("new tracker", "write 2 1\nresynced") == "ok\nok"
     expect status(counts) == "complete=false dirty=1 in_flight=0 done=2 broken_trackers=0"
-    (resent, resent_pages) = take_batch("ann")
+    (resent, resent_pages) = next_batch("ann")
     expect resent_pages == "2:1"
     expect ask("ann", "ack {resent} ann") == "ok"
     expect status(counts) == "complete=true dirty=0 in_flight=0 done=3 broken_trackers=0"
@@ -233,7 +173,7 @@ test "a tracker that closes cleanly isn't counted, and nor is any client that ha
     close("tracker")
     expect ask("stranger", "status")
       .ends_with(" byte_budget=1048576 broken_trackers=0 phase=copying left=1 late_writes=0")
-    expect ask("stranger", "hello") == "error bad command"
+    expect_bad_command("stranger", "hello")
     (id, pages) = parse_batch(ask_and_reset("next ann"))
     expect pages == "0:1"
     expect status("broken_trackers") == "broken_trackers=0"
@@ -263,21 +203,21 @@ test "a connection that breaks in its first write is a broken tracker" {
     finish_pages()
     expect write_bytes("curt", "stat", 1s).bytes() == ""
     close("curt")
-    expect ask("stranger", "hello") == "error bad command"
+    expect_bad_command("stranger", "hello")
     expect status("complete broken_trackers") == "complete=true broken_trackers=0"
 
     expect write_bytes("closer", "write 0 7", 1s).bytes() == ""
     close("closer")
     wait(1s)
     expect status("broken_trackers") == "broken_trackers=1"
-    socket = net.connect("127.0.0.1", scenarios.port)
+    socket = connect()
     _ = Net.write(socket, "write 0")
     wait(100ms)
     Net.reset_on_close(socket)
     _ = take socket
     wait(1s)
     expect status("broken_trackers") == "broken_trackers=2"
-    expect ask("bad", "write 0 -1") == "error bad command"
+    expect_bad_command("bad", "write 0 -1")
     expect status("broken_trackers") == "broken_trackers=3"
     expect ask("overlong", "write 0 {"1".repeat(300)}") == "error line too long"
     expect status("broken_trackers") == "broken_trackers=4"
@@ -313,15 +253,8 @@ fn writes_to_page_0(first: Int, last: Int) -> Text {
   List.filled_by(last - first + 1, index => "write 0 {first + index}\n").join("")
 }
 
-// Returns what arrives until the connection ends, or is silent for a second.
-fn read_replies(socket: net.Conn) -> Text {
-  var replies = List<u8>()
-  while tasks.limit_waits(1s, () => Net.read(socket, edit replies, 1 << 16)) is :ok(_) {}
-  replies.utf8_lossy()
-}
-
 fn connect_tracker() -> net.Conn {
-  socket = net.connect("127.0.0.1", scenarios.port) catch _ { panic("no connection") }
+  socket = connect()
   _ = Net.write(socket, "write 0 0\n")
   expect read_replies(socket) == "stale 0\n"
   socket
@@ -331,7 +264,7 @@ test "a tracker with 40,000 writes behind a wait is broken, whether or not it ha
   command = each("next bob", "await 0", "switch")
   does_close = each(true, false)
   with_server("--pages 1", () => {
-    (id, _) = take_batch("ann")
+    (id, _) = next_batch("ann")
     socket = connect_tracker()
     _ = tasks.limit_waits(10ms, () => Net.write(socket, "{command}\n{writes_to_page_0(1, 40_000)}"))
     if does_close { Net.close(socket) }
@@ -348,7 +281,7 @@ test "a tracker with 40,000 writes behind a wait is broken, whether or not it ha
 
 test "a tracker may wait with 4,000 writes behind it, which are run afterwards" {
   with_server("--pages 1", () => {
-    (id, _) = take_batch("ann")
+    (id, _) = next_batch("ann")
     socket = connect_tracker()
     _ = Net.write(socket, "await 0\n{writes_to_page_0(1, 4000)}")
     wait(2s)
@@ -361,7 +294,7 @@ test "a tracker may wait with 4,000 writes behind it, which are run afterwards" 
 
 test "a tracker may send any amount behind a command that needn't wait" {
   with_server("--pages 1", () => {
-    socket = net.connect("127.0.0.1", scenarios.port)
+    socket = connect()
     unwaiting = "next ann\nnext ann 0\nawait 1\nawait 0 0\nswitch 0\n"
     (_, replies) = tasks.all(
       () => Net.write(socket, "write 0 1\n{unwaiting}{writes_to_page_0(2, 40_001)}"),
@@ -408,7 +341,7 @@ test "a waiting tracker is either counted as broken within a second, or has ever
   writes =
     List.filled_by(backlog.size() / 128 + 1, index => "write 0 {(index + 1).zero_pad(119)}\n")
   with_server("--pages 1", () => {
-    (id, _) = take_batch("ann")
+    (id, _) = next_batch("ann")
     socket = connect_tracker()
     _ = Net.write(socket, "{line}\n")
     if is_backlog_late { wait(700ms) }
@@ -429,7 +362,7 @@ test "a waiting tracker is either counted as broken within a second, or has ever
 
 // Sends a write and far more queries than there's room to answer, and reads nothing.
 fn stuck_tracker() -> net.Conn {
-  socket = net.connect("127.0.0.1", scenarios.port) catch _ { panic("no connection") }
+  socket = connect()
   _ = Net.write(socket, "write 0 0\n{"status\n".repeat(5000)}")
   wait(1s)
   socket
@@ -450,7 +383,7 @@ test "a tracker whose replies can't be sent is broken" {
 test "a bad line is counted at once, even if its reply has to wait" {
   with_server("--pages 1", () => {
     finish_pages()
-    socket = net.connect("127.0.0.1", scenarios.port)
+    socket = connect()
     _ = Net.write(socket, "write 0 0\n{"status\n".repeat(250)}")
     wait(1s)
     _ = Net.write(socket, "{"status\n".repeat(100)}hello\n")
@@ -491,7 +424,7 @@ test "a tracker's own fault still counts during a shutdown" {
     since = checkpoint()
     send_sigterm()
     expect receive("tracker") == "none\n{refusal}"
-    expect warnings(since) == [`"msg":"broken tracker","broken_trackers":1}`]
+    expect logged(since, "warn") == [`"msg":"broken tracker","broken_trackers":1}`]
   })
 }
 
@@ -518,7 +451,7 @@ fn Line.text(self) -> Text {
 // Sends all of its lines at once and then its fragment a byte at a time, and reads the replies.
 // Returns the socket if it's left open.
 fn Client.run(self) -> net.Conn? {
-  socket = net.connect("127.0.0.1", scenarios.port)
+  socket = connect()
   _ = Net.write(socket, @lines.map(line => line.text()).join(""))
   if @fragment is some((verb, size)) {
     for byte in "{verb.name} 2 9".bytes[..size] {
@@ -553,7 +486,7 @@ test "however clients end, migration completes exactly if no tracker broke" (
     broken = clients.count(client => client.is_broken_tracker())
     expect status("complete done broken_trackers")
       == "complete={broken == 0} done=3 broken_trackers={broken}"
-    expect warnings(since).size == broken
+    expect logged(since, "warn").size == broken
     _ = take sockets
   })
 }
@@ -561,7 +494,7 @@ test "however clients end, migration completes exactly if no tracker broke" (
 test "the rates cover the last five seconds, and a page is dirtied once for each copy it needs" {
   rates = "writes_per_second dirtied_per_second sent_per_second"
   with_server("--pages 10", () => {
-    (id, _) = take_batch("ann")
+    (id, _) = next_batch("ann")
     expect ask("tracker", "write 0 1\nwrite 0 2\nwrite 0 2") == "ok\nok\nstale 2"
     expect status(rates) == "writes_per_second=0.4 dirtied_per_second=0.2 sent_per_second=0.0"
     expect ask("ann", "ack {id} ann") == "ok"
@@ -576,7 +509,7 @@ test "an operator can follow one page" {
   with_server("--pages 1", () => {
     expect ask("tracker", "write 0 3") == "ok"
     expect ask("operator", "page 0") == "page state=dirty latest=3 acknowledged=none"
-    (id, _) = take_batch("ann")
+    (id, _) = next_batch("ann")
     expect ask("operator", "page 0")
       == "page state=in_flight batch={id} sending=3 latest=3 acknowledged=none"
     expect ask("ann", "ack {id} ann") == "ok"
@@ -587,8 +520,8 @@ test "an operator can follow one page" {
 
 test "a lost sender's batch stays in flight until another finishes it" {
   with_server("--pages 4 --batch-size 2", () => {
-    (anns, _) = take_batch("ann")
-    (bobs, _) = take_batch("bob")
+    (anns, _) = next_batch("ann")
+    (bobs, _) = next_batch("bob")
     close("ann")
     expect ask("tracker", "write 1 5") == "ok"
     wait(5m)
@@ -597,7 +530,7 @@ test "a lost sender's batch stays in flight until another finishes it" {
     expect ask("cat", "batches") == "batches {anns}:ann {bobs}:bob"
     expect ask("cat", "show {anns}") == "batch {anns} 0:0 1:0"
     expect ask("cat", "ack {anns} ann") == "ok"
-    (cats, pages) = take_batch("cat")
+    (cats, pages) = next_batch("cat")
     expect pages == "1:5"
     expect ask("cat", "show {anns}") == "error no such batch"
     expect ask("cat", "batches") == "batches {bobs}:bob {cats}:cat"
@@ -606,8 +539,8 @@ test "a lost sender's batch stays in flight until another finishes it" {
 
 test "an acknowledgment under another name doesn't release a batch's pages" {
   with_server("--pages 2 --batch-size 1", () => {
-    expect take_batch("ann").1 == "0:0"
-    (bobs, pages) = take_batch("bob")
+    expect next_batch("ann").1 == "0:0"
+    (bobs, pages) = next_batch("bob")
     expect pages == "1:0"
     expect ask("tracker", "write 1 5") == "ok"
 
@@ -630,10 +563,9 @@ test "an acknowledgment under another name doesn't release a batch's pages" {
 
 test "a dead sender's batch is acknowledged under its name, from any connection" {
   with_server("--pages 1", () => {
-    (id, _) = take_batch("ann")
+    (id, _) = next_batch("ann")
     close("ann")
-    reply = write_bytes("nameless", "ack {id}\n", 1s)
-    expect reply.bytes() == "error bad command\n" and reply.is_closed()
+    expect_bad_command("nameless", "ack {id}")
 
     expect ask("bob", "batches") == "batches {id}:ann"
     expect ask("bob", "show {id}") == "batch {id} 0:0"
@@ -645,7 +577,7 @@ test "a dead sender's batch is acknowledged under its name, from any connection"
 
 test "batches are listed oldest first, and a new limit doesn't change one in flight" {
   with_server("--pages 6 --batch-size 2", () => {
-    ids = ["ann", "bob", "cat"].map(sender => take_batch(sender).0)
+    ids = ["ann", "bob", "cat"].map(sender => next_batch(sender).0)
     expect ask("ann", "ack {ids[0]} ann") == "ok"
     expect ask("operator", "set batch_size 1\nset byte_budget 4096") == "ok\nok"
     expect ask("operator", "batches") == "batches {ids[1]}:bob {ids[2]}:cat"
@@ -655,10 +587,10 @@ test "batches are listed oldest first, and a new limit doesn't change one in fli
 
 test "an id from before a restart acknowledges nothing" {
   with_server("--pages 2", () => {
-    (old_id, _) = take_batch("ann")
+    (old_id, _) = next_batch("ann")
     kill()
     start([])
-    expect take_batch("bob").1 == "0:0 1:0"
+    expect next_batch("bob").1 == "0:0 1:0"
     expect ask("ann again", "ack {old_id} bob") == "error no such batch"
   })
 }
@@ -666,9 +598,9 @@ test "an id from before a restart acknowledges nothing" {
 test "an operator's limits apply from the next batch" {
   with_server("--pages 9", () => {
     expect ask("operator", "set batch_size 3") == "ok"
-    expect take_batch("ann").1 == "0:0 1:0 2:0"
+    expect next_batch("ann").1 == "0:0 1:0 2:0"
     expect ask("operator", "set byte_budget 8192") == "ok"
-    expect take_batch("ann").1 == "3:0 4:0"
+    expect next_batch("ann").1 == "3:0 4:0"
     expect status("batch_size byte_budget") == "batch_size=3 byte_budget=8192"
   })
 }
@@ -694,11 +626,11 @@ test "the server doesn't start with limits that it can't work with" {
 test "batches, acknowledgments and requeues are logged with their pages and generations" {
   with_server("--pages 2", () => {
     since = checkpoint()
-    (id, _) = take_batch("ann")
+    (id, _) = next_batch("ann")
     expect ask("tracker", "write 1 7") == "ok"
     expect ask("ann", "ack {id} ann") == "ok"
 
-    lines = since.log_lines().filter_map(line => Text(try line.cut_text(`"level":"info",`).1))
+    lines = logged(since, "info")
     batch = `"sender":"ann","batch":` + id
     expect lines == [
       `"msg":"page batched",` + batch + `,"page":0,"generation":0}`,
@@ -713,7 +645,7 @@ test "batches, acknowledgments and requeues are logged with their pages and gene
 test "LOG_LEVEL=warn leaves the pages out of the log" {
   with_server("--pages 2 LOG_LEVEL=warn", () => {
     since = checkpoint()
-    expect ask("ann", "ack {take_batch("ann").0} ann") == "ok"
+    expect ask("ann", "ack {next_batch("ann").0} ann") == "ok"
     expect since.log_lines() == []
   })
 }
@@ -734,15 +666,14 @@ test "a bad line closes the connection, and what follows it isn't run" {
     "ack 1 a=b",
   )
   with_server("--pages 4", () => {
-    reply = write_bytes("a", "{line}\nwrite 1 1\n", 1s)
-    expect reply.bytes() == "error bad command\n" and reply.is_closed()
+    expect_bad_command("a", "{line}\nwrite 1 1")
     expect ask("b", "write 1 1") == "ok"
   })
 }
 
 test "a line that's cut off by a disconnect isn't run" {
   with_server("--pages 1", () => {
-    (id, _) = take_batch("ann")
+    (id, _) = next_batch("ann")
     expect write_bytes("ann", each("ack {id} ann", "write 0 12"), 1s).bytes() == ""
     close("ann")
     wait(1s)
@@ -787,7 +718,7 @@ test "a client has 60 seconds for its first command, or for the rest of a line" 
 
 test "a shutdown doesn't wait for an idle client or a waiting sender" {
   with_server("--pages 4", () => {
-    _ = take_batch("ann")
+    _ = next_batch("ann")
     expect ask("bob", "next bob") == ""
     expect ask("tracker", "write 0 1") == "ok"
     since = checkpoint()
@@ -800,7 +731,7 @@ test "a shutdown doesn't wait for an idle client or a waiting sender" {
 
 test "each `await` is answered as soon as few enough copies are left, whoever waits ahead of it" {
   with_server("--pages 3 --batch-size 2", () => {
-    (first, pages) = take_batch("ann")
+    (first, pages) = next_batch("ann")
     expect pages == "0:0 1:0"
     expect ask("tracker", "write 0 1\nwrite 0 2\nwrite 2 1") == "ok\nok\nok"
     expect ask("operator", "await 3 0") == "none"
@@ -810,7 +741,7 @@ test "each `await` is answered as soon as few enough copies are left, whoever wa
 
     expect ask("ann", "ack {first} ann") == "ok"
     expect [0, 2, 3].map(most => receive("for {most}")) == ["", "ready 2", "ready 2"]
-    (second, requeued) = take_batch("ann")
+    (second, requeued) = next_batch("ann")
     expect requeued == "2:1 0:2"
     expect ask("ann", "ack {second} ann") == "ok"
     expect receive("for 0") == "ready 0"
@@ -820,7 +751,7 @@ test "each `await` is answered as soon as few enough copies are left, whoever wa
 
 test "all who await one goal are answered, though others have left it or timed out" {
   with_server("--pages 1", () => {
-    (id, _) = take_batch("ann")
+    (id, _) = next_batch("ann")
     for name in ["leaver", "bob", "cat"] { expect ask(name, "await 0") == "" }
     expect ask("hasty", "await 0 1500") == ""
     close("leaver")
@@ -846,8 +777,7 @@ test "a bad `await` or `switch` closes its connection, and switches nothing" {
   line = each("await", "await -1", "await 1 2 3", "switch x", "switch 1 2")
   with_server("--pages 1", () => {
     finish_pages()
-    reply = write_bytes("a", "{line}\nswitch\n", 1s)
-    expect reply.bytes() == "error bad command\n" and reply.is_closed()
+    expect_bad_command("a", "{line}\nswitch")
     expect status("phase") == "phase=copying"
   })
 }
@@ -856,7 +786,7 @@ test "a switch waits for the last copies, and reports its downtime" {
   with_server("--pages 3", () => {
     finish_pages()
     expect ask("tracker", "write 1 1") == "ok"
-    (first, pages) = take_batch("ann")
+    (first, pages) = next_batch("ann")
     expect pages == "1:1"
     expect ask("tracker", "write 1 2") == "ok"
     since = checkpoint()
@@ -866,7 +796,7 @@ test "a switch waits for the last copies, and reports its downtime" {
     expect ask("tracker", "write 1 2\nwrite 9 1") == "stale 2\nerror no such page"
     wait(200ms)
     expect ask("ann", "ack {first} ann") == "ok"
-    (second, requeued) = take_batch("ann")
+    (second, requeued) = next_batch("ann")
     expect requeued == "1:2"
     expect ask("bob", "next bob") == "" and ask("waiter", "await 0") == ""
     expect receive("switcher") == ""
@@ -889,7 +819,7 @@ test "a switch waits for the last copies, and reports its downtime" {
 
 test "a write aborts a switch, even if the last acknowledgment is right behind it" {
   with_server("--pages 1", () => {
-    (id, _) = take_batch("ann")
+    (id, _) = next_batch("ann")
     since = checkpoint()
     expect ask("switcher", "switch") == ""
     expect ask("client", "write 0 1\nack {id} ann") == "ok\nok"
@@ -915,7 +845,7 @@ test "a write to a page that's dirty already aborts a switch, and the next can b
 
 test "a broken tracker aborts a switch, but doesn't undo one" {
   with_server("--pages 1", () => {
-    (id, _) = take_batch("ann")
+    (id, _) = next_batch("ann")
     since = checkpoint()
     expect ask("switcher", "switch") == ""
     expect ask_and_reset("write 0 0") == "stale 0"
@@ -938,7 +868,7 @@ test "a broken tracker aborts a switch, but doesn't undo one" {
 
 test "a timeout, a client's leaving and a shutdown each abort a switch, and change nothing else" {
   with_server("--pages 1", () => {
-    (id, _) = take_batch("ann")
+    (id, _) = next_batch("ann")
     since = checkpoint()
     expect ask("switcher", "switch 0") == "aborted timeout"
     expect write_bytes("switcher", "switch 300\n", 299ms).bytes() == ""
@@ -964,7 +894,7 @@ test "a timeout, a client's leaving and a shutdown each abort a switch, and chan
 
 test "an acknowledgment that's run during a shutdown doesn't switch" {
   with_server("--pages 1", () => {
-    (id, _) = take_batch("ann")
+    (id, _) = next_batch("ann")
     var clients: List<(Text, Text)> = [("ann", "next ann\nack {id} ann"), ("switcher", "switch")]
     if each(true, false) { clients.reverse() }
     for (name, lines) in clients { expect ask(name, lines) == "" }
@@ -975,7 +905,7 @@ test "an acknowledgment that's run during a shutdown doesn't switch" {
 
 test "a switch doesn't begin while its client leaves earlier replies unread" {
   with_server("--pages 1", () => {
-    socket = net.connect("127.0.0.1", scenarios.port)
+    socket = connect()
     _ = Net.write(socket, "status\n".repeat(250))
     wait(1s)
     _ = Net.write(socket, "{"status\n".repeat(100)}switch 100\n")
@@ -987,7 +917,7 @@ test "a switch doesn't begin while its client leaves earlier replies unread" {
 
 test "a write just after the switch is refused, and the migration is never complete again" {
   with_server("--pages 1", () => {
-    (id, _) = take_batch("ann")
+    (id, _) = next_batch("ann")
     since = checkpoint()
     expect ask("switcher", "switch") == ""
     expect ask("client", "ack {id} ann\nwrite 0 1") == "ok\nerror switched"
@@ -1002,14 +932,15 @@ test "a write just after the switch is refused, and the migration is never compl
     expect ask("operator", "resynced") == "ok"
     expect status("complete phase left late_writes")
       == "complete=false phase=switched left=0 late_writes=2"
-    expect warnings(since) == List.filled(2, Text(`"msg":"late write","page":0,"generation":1}`))
+    expect logged(since, "warn")
+      == List.filled(2, Text(`"msg":"late write","page":0,"generation":1}`))
   })
 }
 
 test "a switch whose time runs out as the last page lands is either made or aborted" {
   delay = each(18ms, 19ms, 20ms, 21ms, 22ms)
   with_server("--pages 1", () => {
-    (id, _) = take_batch("ann")
+    (id, _) = next_batch("ann")
     (reply, acknowledged) = tasks.all(
       () => ask("switcher", "switch 20"),
       () => {
@@ -1055,8 +986,8 @@ test "a page that's taken ahead of the queue goes out in a batch like any other"
       == "page state=in_flight batch={id} sending=7 latest=7 acknowledged=none"
     expect status("dirty in_flight done left") == "dirty=4 in_flight=1 done=0 left=5"
 
-    (second, second_pages) = take_batch("bob")
-    (third, third_pages) = take_batch("bob")
+    (second, second_pages) = next_batch("bob")
+    (third, third_pages) = next_batch("bob")
     expect second_pages == "0:0 1:0" and third_pages == "2:0 4:0"
     expect second.to_int() == id.to_int().map(number => number + 1)
     expect ask("operator", "batches") == "batches {id}:ann {second}:bob {third}:bob"
@@ -1064,7 +995,7 @@ test "a page that's taken ahead of the queue goes out in a batch like any other"
     expect ask("ann", "ack {id} ann") == "ok"
     expect ask("ann", "take ann 3") == "done 7"
 
-    lines = since.log_lines().filter_map(line => Text(try line.cut_text(`"level":"info",`).1))
+    lines = logged(since, "info")
     fields = `"sender":"ann","batch":` + id + `,"page":3,"generation":7}`
     expect lines.filter(line => line.contains(`"page":3,`))
       == [`"msg":"page batched",` + fields, `"msg":"page acknowledged",` + fields]
@@ -1078,7 +1009,7 @@ test "a taken page that's rewritten in flight joins the back of the queue" {
     expect ask("tracker", "write 1 4") == "ok"
     expect status("left") == "left=4"
     expect ask("ann", "ack {id} ann") == "ok"
-    expect take_batch("bob").1 == "0:0 2:0 1:4"
+    expect next_batch("bob").1 == "0:0 2:0 1:4"
   })
 }
 
@@ -1092,7 +1023,7 @@ test "a taken page doesn't get its old place back when it's written again" {
     expect pages == "0:1"
     expect ask("ann", "ack {id} ann") == "ok"
     expect ask("tracker", "write 0 2") == "ok"
-    expect take_batch("bob").1 == "2:1 1:1 0:2"
+    expect next_batch("bob").1 == "2:1 1:1 0:2"
     expect ask("bob", "next bob 0") == "none"
   })
 }
@@ -1114,13 +1045,7 @@ test "`take` works while a switch waits, and gets `finished` after it" {
 test "at 10,000 batches in flight, `take` gets no batch, but still says that a page is done" {
   with_server("--pages 10002 --batch-size 1 LOG_LEVEL=warn", () => {
     expect ask("ann", "ack {take_page(0).0} ann") == "ok"
-    var batches = List<(Text, Text)>()
-    for _ in 0..10 {
-      for reply in ask("bob", "next bob 0\n".repeat(1000).trim()).lines() {
-        batches.push(parse_batch(reply))
-      }
-    }
-
+    batches = fill_batches("bob")
     expect batches[0].1 == "1:0" and batches[9999].1 == "10000:0"
     expect ask("ann", "take ann 10001") == "none"
     expect ask("operator", "page 10001") == "page state=dirty latest=0 acknowledged=none"
@@ -1134,8 +1059,7 @@ test "a bad `take` closes its connection, but one outside the guest doesn't" {
   with_server("--pages 1", () => {
     expect ask("ann", "take ann 1\ntake ann 1") == "error no such page\nerror no such page"
     for index, line in ["take", "take ann", "take ann -1", "take a:b 0", "take ann 0 0"] {
-      reply = write_bytes("client {index}", "{line}\n", 1s)
-      expect reply.bytes() == "error bad command\n" and reply.is_closed()
+      expect_bad_command("client {index}", line)
     }
 
     expect status("dirty in_flight") == "dirty=1 in_flight=0"
@@ -1145,7 +1069,7 @@ test "a bad `take` closes its connection, but one outside the guest doesn't" {
 test "any page of a large guest can be taken, and `next` skips it" {
   with_server("--pages 1048576", () => {
     for page in [1_048_575, 524_288, 1] { expect take_page(page).1 == "{page}:0" }
-    expect take_batch("bob").1
+    expect next_batch("bob").1
       == List
         .filled_by(257, page => page)
         .filter(page => page != 1)
