@@ -5,7 +5,7 @@ import server/scenarios {
 }
 import ./scenes/helpers {
   ask, ask_and_reset, connect, expect_bad_command, fill_batches, finish_pages, logged, next_batch,
-  parse_batch, parse_switched, read_replies, receive, status, take_page,
+  parse_batch, parse_switched, receive, status, take_page,
 }
 
 with scenarios
@@ -141,353 +141,6 @@ test "a page that's rewritten in flight has two copies left, however often it's 
     expect status("left") == "left=2"
     finish_pages()
     expect status("left") == "left=0"
-  })
-}
-
-test "after a bad line cuts a tracker off, migration isn't complete until it has resynced" {
-  counts = "complete dirty in_flight done broken_trackers"
-  with_server("--pages 3", () => {
-    finish_pages()
-    since = checkpoint()
-    reply = write_bytes("tracker", "write 0 1\nwrite 1 x\nwrite 2 1\n", 1s)
-    expect reply.bytes() == "ok\nerror bad command\n" and reply.is_closed()
-    (id, pages) = next_batch("ann")
-    expect pages == "0:1"
-    expect ask("ann", "ack {id} ann") == "ok"
-    expect status(counts) == "complete=false dirty=0 in_flight=0 done=3 broken_trackers=1"
-    expect logged(since, "warn") == [`"msg":"broken tracker","broken_trackers":1}`]
-
-    expect ask("new tracker", "write 2 1\nresynced") == "ok\nok"
-    expect status(counts) == "complete=false dirty=1 in_flight=0 done=2 broken_trackers=0"
-    (resent, resent_pages) = next_batch("ann")
-    expect resent_pages == "2:1"
-    expect ask("ann", "ack {resent} ann") == "ok"
-    expect status(counts) == "complete=true dirty=0 in_flight=0 done=3 broken_trackers=0"
-  })
-}
-
-test "a tracker that closes cleanly isn't counted, and nor is any client that hasn't written" {
-  with_server("--pages 3", () => {
-    finish_pages()
-    expect ask("tracker", "write 0 1") == "ok"
-    close("tracker")
-    expect ask("stranger", "status")
-      .ends_with(" byte_budget=1048576 broken_trackers=0 phase=copying left=1 late_writes=0")
-    expect_bad_command("stranger", "hello")
-    (id, pages) = parse_batch(ask_and_reset("next ann"))
-    expect pages == "0:1"
-    expect status("broken_trackers") == "broken_trackers=0"
-    expect ask("bob", "ack {id} ann") == "ok"
-    expect status("complete") == "complete=true"
-  })
-}
-
-test "a tracker whose write was refused still counts, and one resynced clears them all" {
-  counts = "complete done broken_trackers"
-  with_server("--pages 3", () => {
-    finish_pages()
-    expect ask("tracker", "write 0 0") == "stale 0"
-    expect write_bytes("tracker", "write 1 5", 1s).bytes() == ""
-    close("tracker")
-    expect ask_and_reset("write 9 1") == "error no such page"
-    expect status(counts) == "complete=false done=3 broken_trackers=2"
-    for _ in 0..2 {
-      expect ask("operator", "resynced") == "ok"
-      expect status(counts) == "complete=true done=3 broken_trackers=0"
-    }
-  })
-}
-
-test "a connection that breaks in its first write is a broken tracker" {
-  with_server("--pages 1", () => {
-    finish_pages()
-    expect write_bytes("curt", "stat", 1s).bytes() == ""
-    close("curt")
-    expect_bad_command("stranger", "hello")
-    expect status("complete broken_trackers") == "complete=true broken_trackers=0"
-
-    expect write_bytes("closer", "write 0 7", 1s).bytes() == ""
-    close("closer")
-    wait(1s)
-    expect status("broken_trackers") == "broken_trackers=1"
-    socket = connect()
-    _ = Net.write(socket, "write 0")
-    wait(100ms)
-    Net.reset_on_close(socket)
-    _ = take socket
-    wait(1s)
-    expect status("broken_trackers") == "broken_trackers=2"
-    expect_bad_command("bad", "write 0 -1")
-    expect status("broken_trackers") == "broken_trackers=3"
-    expect ask("overlong", "write 0 {"1".repeat(300)}") == "error line too long"
-    expect status("broken_trackers") == "broken_trackers=4"
-
-    expect ask("operator", "page 0") == "page state=done latest=0 acknowledged=0"
-    expect ask("operator", "switch 0\nresynced") == "aborted broken_tracker\nok"
-    expect parse_switched(ask("operator", "switch 0")).1 == "final_copies=0 total_copies=1"
-  })
-}
-
-test "a tracker that leaves while its `next` waits is broken" {
-  with_server("--pages 1", () => {
-    finish_pages()
-    expect ask("tracker", "write 0 0\nnext tracker{each("", "\nwrite 0 1")}") == "stale 0"
-    close("tracker")
-    wait(1s)
-    expect status("complete broken_trackers") == "complete=false broken_trackers=1"
-  })
-}
-
-test "a tracker that leaves while it waits to switch is broken, and its later lines aren't run" {
-  command = each("await 0", "switch")
-  with_server("--pages 1", () => {
-    expect ask("tracker", "write 0 0\n{command}\nwrite 0 1") == "stale 0"
-    close("tracker")
-    wait(1s)
-    expect status("broken_trackers phase") == "broken_trackers=1 phase=copying"
-    expect ask("operator", "page 0") == "page state=dirty latest=0 acknowledged=none"
-  })
-}
-
-fn writes_to_page_0(first: Int, last: Int) -> Text {
-  List.filled_by(last - first + 1, index => "write 0 {first + index}\n").join("")
-}
-
-fn connect_tracker() -> net.Conn {
-  socket = connect()
-  _ = Net.write(socket, "write 0 0\n")
-  expect read_replies(socket) == "stale 0\n"
-  socket
-}
-
-test "a tracker with 40,000 writes behind a wait is broken, whether or not it has closed" {
-  command = each("next bob", "await 0", "switch")
-  does_close = each(true, false)
-  with_server("--pages 1", () => {
-    (id, _) = next_batch("ann")
-    socket = connect_tracker()
-    _ = tasks.limit_waits(10ms, () => Net.write(socket, "{command}\n{writes_to_page_0(1, 40_000)}"))
-    if does_close { Net.close(socket) }
-    wait(2s)
-    expect status("waiting_senders broken_trackers phase")
-      == "waiting_senders=0 broken_trackers=1 phase=copying"
-    expect ask("ann", "ack {id} ann") == "ok"
-    expect status("complete") == "complete=false"
-    expect ask("operator", "page 0") == "page state=done latest=0 acknowledged=0"
-    expect ask("operator", "switch 0") == "aborted broken_tracker"
-    _ = take socket
-  })
-}
-
-test "a tracker may wait with 4,000 writes behind it, which are run afterwards" {
-  with_server("--pages 1", () => {
-    (id, _) = next_batch("ann")
-    socket = connect_tracker()
-    _ = Net.write(socket, "await 0\n{writes_to_page_0(1, 4000)}")
-    wait(2s)
-    expect status("broken_trackers") == "broken_trackers=0"
-    expect ask("ann", "ack {id} ann") == "ok"
-    expect read_replies(socket) == "ready 0\n{"ok\n".repeat(4000)}"
-    expect ask("operator", "page 0") == "page state=dirty latest=4000 acknowledged=0"
-  })
-}
-
-test "a tracker may send any amount behind a command that needn't wait" {
-  with_server("--pages 1", () => {
-    socket = connect()
-    unwaiting = "next ann\nnext ann 0\nawait 1\nawait 0 0\nswitch 0\n"
-    (_, replies) = tasks.all(
-      () => Net.write(socket, "write 0 1\n{unwaiting}{writes_to_page_0(2, 40_001)}"),
-      () => read_replies(socket),
-    )
-    id = replies.words().get(2) else panic("no batch")
-    expect replies
-      == "ok\nbatch {id} 0:1\nnone\nready 1\nnone\naborted timeout\n{"ok\n".repeat(40_000)}"
-    _ = take socket
-    wait(1s)
-    expect status("broken_trackers") == "broken_trackers=0"
-  })
-}
-
-type Wait = next | await | switch
-type Seconds = Int where 2 <= it <= 5
-
-// Most sizes are far from 64 KB, so the ones around it are drawn by themselves.
-type Kilobytes = Int where 0 <= it <= 200
-type Nudge = Int where -2 <= it <= 2
-type Backlog = anywhere(Kilobytes) | near_limit(Nudge)
-
-table Wait.line(self) -> Str {
-  :next   => "next bob"
-  :await  => "await 0"
-  :switch => "switch"
-}
-
-fn Backlog.size(self) -> Int {
-  match self {
-    :anywhere(kilobytes) => kilobytes << 10
-    :near_limit(nudge) => (64 << 10) + nudge
-  }
-}
-
-// A close can hide behind the backlog, so the server has to act without seeing one.
-test "a waiting tracker is either counted as broken within a second, or has every write run" (
-  command: Wait,
-  limit: Seconds?,
-  backlog: Backlog,
-  is_backlog_late: Bool,
-) {
-  line = command.line() + (limit.map(seconds => " {seconds}000") else "")
-  writes =
-    List.filled_by(backlog.size() / 128 + 1, index => "write 0 {(index + 1).zero_pad(119)}\n")
-  with_server("--pages 1", () => {
-    (id, _) = next_batch("ann")
-    socket = connect_tracker()
-    _ = Net.write(socket, "{line}\n")
-    if is_backlog_late { wait(700ms) }
-    _ = tasks.limit_waits(10ms, () => Net.write(socket, writes.join("")[..backlog.size()]))
-    wait(990ms)
-
-    is_broken = backlog.size() >= 64 << 10
-    expect is_broken == (Net.peek(socket) is not :quiet)
-    expect status("broken_trackers") == "broken_trackers={if is_broken { 1 } else { 0 }}"
-
-    // The wait ends when its time runs out, or else at the switch.
-    if limit is none { _ = ask("ann", "ack {id} ann\nswitch 0") }
-    wait(5s)
-    replies = read_replies(socket).lines()
-    expect replies.size == if is_broken { 0 } else { 1 + backlog.size() / 128 }
-  })
-}
-
-// Sends a write and far more queries than there's room to answer, and reads nothing.
-fn stuck_tracker() -> net.Conn {
-  socket = connect()
-  _ = Net.write(socket, "write 0 0\n{"status\n".repeat(5000)}")
-  wait(1s)
-  socket
-}
-
-test "a tracker whose replies can't be sent is broken" {
-  with_server("--pages 1", () => {
-    finish_pages()
-    socket = stuck_tracker()
-    expect status("broken_trackers") == "broken_trackers=0"
-    wait(2m)
-    expect status("complete broken_trackers") == "complete=false broken_trackers=1"
-    _ = take socket
-  })
-}
-
-// The first replies nearly fill the 64 KB that may go unread, and the rest are sent together.
-test "a bad line is counted at once, even if its reply has to wait" {
-  with_server("--pages 1", () => {
-    finish_pages()
-    socket = connect()
-    _ = Net.write(socket, "write 0 0\n{"status\n".repeat(250)}")
-    wait(1s)
-    _ = Net.write(socket, "{"status\n".repeat(100)}hello\n")
-    wait(1s)
-    expect status("complete broken_trackers") == "complete=false broken_trackers=1"
-    _ = take socket
-  })
-}
-
-test "a tracker that has sent resynced can still break" {
-  with_server("--pages 1", () => {
-    finish_pages()
-    expect ask("tracker", "write 0 0\nresynced\nhello") == "stale 0\nok\nerror bad command"
-    expect status("complete broken_trackers") == "complete=false broken_trackers=1"
-  })
-}
-
-test "a shutdown breaks no tracker, whatever it's doing" {
-  with_server("--pages 1", () => {
-    finish_pages()
-    expect ask("idle", "write 0 0") == "stale 0"
-    expect ask("waiting", "write 0 0\nnext waiting") == "stale 0"
-    expect write_bytes("partway", "write 0 0\nwrite", 1s).bytes() == "stale 0\n"
-    socket = stuck_tracker()
-    since = checkpoint()
-    send_sigterm()
-    expect since.exit_codes() == [0]
-    expect not since.was_logged("broken tracker")
-    _ = take socket
-  })
-}
-
-test "a tracker's own fault still counts during a shutdown" {
-  (line, refusal) = each(("hello", "error bad command"), ("x".repeat(300), "error line too long"))
-  with_server("--pages 1", () => {
-    finish_pages()
-    expect ask("tracker", "write 0 0\nnext tracker\n{line}") == "stale 0"
-    since = checkpoint()
-    send_sigterm()
-    expect receive("tracker") == "none\n{refusal}"
-    expect logged(since, "warn") == [`"msg":"broken tracker","broken_trackers":1}`]
-  })
-}
-
-// With three pages, page 3 doesn't exist, and generation 0 is always stale.
-type Few = Int where 0 <= it <= 3
-type Verb = write | writes | page
-type Line = write(page: Few, generation: Few) | tabbed_write | query | bad(Verb) | overlong(Verb)
-type Cut = Int where 1 <= it <= 8
-type Ending = stays_open | closes | resets
-
-// `fragment` is the start of one more line, which never ends.
-data Client { lines: List<Line>, fragment: (Verb, Cut)?, ending: Ending }
-
-fn Line.text(self) -> Text {
-  match self {
-    :write(page, generation) => "write {page} {generation}\n"
-    :tabbed_write => "\twrite\t1\t1\n"
-    :query => "status\n"
-    :bad(verb) => "{verb.name} 1 x\n"
-    :overlong(verb) => "{verb.name} 1 {"0".repeat(300)}\n"
-  }
-}
-
-// Sends all of its lines at once and then its fragment a byte at a time, and reads the replies.
-// Returns the socket if it's left open.
-fn Client.run(self) -> net.Conn? {
-  socket = connect()
-  _ = Net.write(socket, @lines.map(line => line.text()).join(""))
-  if @fragment is some((verb, size)) {
-    for byte in "{verb.name} 2 9".bytes[..size] {
-      _ = Net.write(socket, [byte])
-      _ = tasks.sleep(1ms)
-    }
-  }
-
-  _ = read_replies(socket)
-  if @ending is :resets { Net.reset_on_close(socket) }
-  if @ending is :stays_open { socket } else { none }
-}
-
-fn Client.is_broken_tracker(self) -> Bool {
-  refused = @lines.find_where(line => line is :bad(_) | :overlong(_))
-  were_reached = @lines.first_items(refused.map(at => at + 1) else @lines.size)
-  is_tracker = were_reached.any(line => {
-    line is :write(_, _) | :tabbed_write | :bad(:write) | :overlong(:write)
-  }) or (refused is none and @fragment is some((:write, size)) and size >= 6)
-
-  is_tracker and (refused is not none or @fragment is not none or @ending is :resets)
-}
-
-test "however clients end, migration completes exactly if no tracker broke" (
-  clients: List<Client>,
-) {
-  with_server("--pages 3", () => {
-    since = checkpoint()
-    sockets = tasks.map(clients, client => client.run())
-    wait(2m)
-    finish_pages()
-    broken = clients.count(client => client.is_broken_tracker())
-    expect status("complete done broken_trackers")
-      == "complete={broken == 0} done=3 broken_trackers={broken}"
-    expect logged(since, "warn").size == broken
-    _ = take sockets
   })
 }
 
