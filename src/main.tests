@@ -1,7 +1,7 @@
 // A scene runs the real main on a simulated network and clock. Those here are about starting and
 // stopping, and scenes/ has a file for each other subject.
 import server/scenarios { checkpoint, kill, run_command, send_sigterm, start }
-import ./scenes/helpers { ask, next_batch, receive }
+import ./scenes/helpers { ask, next_batch, receive, status }
 
 with scenarios
 
@@ -20,9 +20,23 @@ test "an id from before a restart acknowledges nothing" {
 }
 
 test "the server doesn't start with limits that it can't work with" {
-  flags = each("--pages 0", "--pages 1 --batch-size 0", "--pages 1 --byte-budget 4095")
+  flags = each(
+    "",
+    "--pages 0",
+    "--pages 67108865",
+    "--pages 1 --page-size 0",
+    "--pages 1 --batch-size 0",
+    "--pages 1 --byte-budget 4095",
+  )
   scenarios.run(main, autostart: false, () => {
     expect run_command("--listen 127.0.0.1:8090 {flags}").exit_code == 2
+  })
+}
+
+test "a second server at the same address exits with 1, and the first carries on" {
+  with_server("--pages 2", () => {
+    expect run_command("--listen 127.0.0.1:8090 --pages 1").exit_code == 1
+    expect status("dirty") == "dirty=2"
   })
 }
 

@@ -1,7 +1,7 @@
 // Lines that are bad, too long, cut off or slow to come.
 import server/scenarios { close, wait, write_bytes }
 import ../main { with_server }
-import ./helpers { ask, expect_bad_command, next_batch }
+import ./helpers { ask, expect_bad_command, next_batch, status }
 
 with scenarios
 
@@ -23,6 +23,17 @@ test "a bad line closes the connection, and what follows it isn't run" {
   with_server("--pages 4", () => {
     expect_bad_command("a", "{line}\nwrite 1 1")
     expect ask("b", "write 1 1") == "ok"
+  })
+}
+
+test "a command may have any spacing and leading zeros, but has to be lowercase text" {
+  with_server("--pages 2", () => {
+    expect ask("tracker", "write 1 007\r") == "ok"
+    expect ask("tracker", "  page\t1 \r") == "page state=dirty latest=7 acknowledged=none"
+    expect_bad_command("shouter", "WRITE 1 8")
+    expect_bad_command("curt", "write")
+    expect_bad_command("binary", [0xFF, 0xFE])
+    expect status("broken_trackers") == "broken_trackers=0"
   })
 }
 

@@ -25,6 +25,19 @@ test "an operator's limits apply from the next batch" {
   })
 }
 
+test "a waiting sender's batch keeps to a limit that was set while it waited" {
+  with_server("--pages 3", () => {
+    (id, pages) = next_batch("ann")
+    expect pages == "0:0 1:0 2:0"
+    expect ask("tracker", "write 2 1\nwrite 0 1\nwrite 1 1") == "ok\nok\nok"
+    expect ask("bob", "next bob") == ""
+    expect ask("operator", "set batch_size 2") == "ok" and receive("bob") == ""
+    expect ask("ann", "ack {id} ann") == "ok"
+    expect parse_batch(receive("bob")).1 == "0:1 1:1"
+    expect status("dirty in_flight left") == "dirty=1 in_flight=2 left=3"
+  })
+}
+
 test "a limit that can't work is refused, and changes nothing" {
   with_server("--pages 9", () => {
     bad_size = "error the batch size must be from 1 to 65536"

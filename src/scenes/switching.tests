@@ -219,3 +219,20 @@ test "a switch that's made at once tells every sender, and later waits finish wh
     }
   })
 }
+
+test "after a switch there's no batch to list, show or acknowledge, but a limit can be set" {
+  with_server("--pages 1", () => {
+    expect ask("ann", "write 0 5") == "ok"
+    (id, _) = next_batch("ann")
+    expect ask("ann", "ack {id} ann") == "ok"
+    close("ann")
+
+    expect ask("bob", "write 0 1") == "stale 5"
+    expect ask("bob", "switch 0") == "switched downtime_ms=0 final_copies=0 total_copies=1"
+    expect ask("bob", "batches") == "batches"
+    expect ask("bob", "show {id}\nack {id} ann") == "error no such batch\nerror no such batch"
+    expect ask("bob", "set batch_size 9") == "ok"
+    expect status("complete batch_size phase late_writes")
+      == "complete=true batch_size=9 phase=switched late_writes=0"
+  })
+}

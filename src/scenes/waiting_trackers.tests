@@ -1,9 +1,11 @@
 // A tracker that waits in `next`, `await` or `switch` can't leave unnoticed.
 import net
 import tasks
-import server/scenarios { close, wait }
+import server/scenarios { close, wait, write_bytes }
 import ../main { with_server }
-import ./helpers { ask, connect, finish_pages, next_batch, read_replies, status }
+import ./helpers {
+  ask, connect, finish_pages, next_batch, parse_batch, read_replies, receive, status,
+}
 
 with scenarios
 
@@ -136,5 +138,37 @@ test "a waiting tracker is either counted as broken within a second, or has ever
     wait(5s)
     replies = read_replies(socket).lines()
     expect replies.size == if is_broken { 0 } else { 1 + backlog.size() / 128 }
+  })
+}
+
+test "a waiting tracker is passed over for a sender that came later, and is served after it" {
+  with_server("--pages 2", () => {
+    finish_pages()
+    expect ask("tom", "write 0 0") == "stale 0"
+    expect ask("tom", "next tom") == "" and ask("bob", "next bob") == ""
+    expect ask("tracker", "write 0 1") == "ok"
+    expect parse_batch(receive("bob")).1 == "0:1" and receive("tom") == ""
+    expect ask("tracker", "write 1 1") == "ok"
+    expect parse_batch(receive("tom")).1 == "1:1"
+    expect status("waiting_senders broken_trackers") == "waiting_senders=0 broken_trackers=0"
+  })
+}
+
+test "a tracker may look at batches and wait out each time limit, and still end cleanly" {
+  waits = [("next tom 600", "none"), ("await 0 600", "none"), ("switch 600", "aborted timeout")]
+  with_server("--pages 1", () => {
+    (id, _) = next_batch("ann")
+    expect ask("tom", "write 0 0") == "stale 0"
+    expect ask("tom", "batches") == "batches {id}:ann"
+    expect ask("tom", "show {id}") == "batch {id} 0:0"
+    for (line, reply) in waits {
+      expect write_bytes("tom", "{line}\n", 599ms).bytes() == ""
+      wait(10ms)
+      expect receive("tom") == reply
+    }
+
+    close("tom")
+    wait(1s)
+    expect status("broken_trackers phase") == "broken_trackers=0 phase=copying"
   })
 }
