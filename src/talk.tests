@@ -45,6 +45,12 @@ fn serve_with(chosen: listener.Options) -> u8 {
   if has_listened { 0 } else { 1 }
 }
 
+// Runs a scene on a server that stops any connection which uses more than this much memory.
+fn with_connection_limit(bytes: Int, scene: fn()) {
+  tight = listener.Options { ..options, limits: tasks.Limits { memory: bytes } }
+  scenarios.run(() => serve_with(tight), scene)
+}
+
 fn request_line(request: Request) -> Text {
   match request {
     :write(page, generation) => "write {page} {generation}"
@@ -340,6 +346,12 @@ fn fits(edit model: Model, exchange: Exchange) -> Bool {
   }
 }
 
+// The model starts as this file's Hub does.
+fn expect_model_agrees(exchanges: [Exchange]) {
+  model = Model(page_count, page_size: 10, batch_size: 2, byte_budget: 100)
+  expect concurrency_check.find_violation(model, exchanges, fits) is none
+}
+
 fn expect_safe_finish(senders: Senders) {
   scenarios.run(serve, () => {
     always(has_no_page_in_two_batches, () => {
@@ -363,8 +375,7 @@ fn expect_safe_finish(senders: Senders) {
 fn expect_sequential_order(senders: Senders) {
   scenarios.run(serve, () => {
     exchanges = concurrency_check.merge(simulate(only: [], () => run_clients(senders)))
-    model = Model(page_count, page_size: 10, batch_size: 2, byte_budget: 100)
-    expect concurrency_check.find_violation(model, exchanges, fits) is none
+    expect_model_agrees(exchanges)
   })
 }
 
@@ -396,8 +407,7 @@ test "switches fit one sequential order with writes, acknowledgments and each ot
     })
 
     expect Hub.status().phase is not :switching(_)
-    model = Model(page_count, page_size: 10, batch_size: 2, byte_budget: 100)
-    expect concurrency_check.find_violation(model, exchanges, fits) is none
+    expect_model_agrees(exchanges)
   })
 }
 
@@ -417,8 +427,7 @@ test "`take` fits one sequential order with the other commands, and never double
       () => { concurrency_check.merge(simulate(only: [], run_takers)) },
     )
 
-    model = Model(page_count, page_size: 10, batch_size: 2, byte_budget: 100)
-    expect concurrency_check.find_violation(model, exchanges, fits) is none
+    expect_model_agrees(exchanges)
   })
 }
 
@@ -427,15 +436,11 @@ test "a tracker that's stopped at its memory limit is broken"
     with Hub = hub.new(Migration(8000, Limits(1, 8000, 8000), first_id: 0)) {
   sim.allow_panics(1)
   _ = Hub.take_batch("ann")
-  tight = listener.Options { ..options, limits: tasks.Limits { memory: 100 << 10 } }
-  scenarios.run(
-    () => serve_with(tight),
-    () => {
-      expect write_bytes("tracker", "write 0 1\n", 1s).bytes() == "ok\n"
-      expect write_bytes("tracker", "show 0\n", 1s).is_closed()
-      expect Hub.status().progress.broken_trackers == 1
-    },
-  )
+  with_connection_limit(100 << 10, () => {
+    expect write_bytes("tracker", "write 0 1\n", 1s).bytes() == "ok\n"
+    expect write_bytes("tracker", "show 0\n", 1s).is_closed()
+    expect Hub.status().progress.broken_trackers == 1
+  })
 }
 
 // The test calls the hub itself, so that the waiter can't run between the two steps.
@@ -474,16 +479,12 @@ test "senders keep their places when `take` gets the page that one was woken for
 // The commands that pile up behind the `switch` take more memory than the connection may have.
 test "a switch whose connection is stopped at its memory limit is aborted" {
   sim.allow_panics(1)
-  tight = listener.Options { ..options, limits: tasks.Limits { memory: 40 << 10 } }
-  scenarios.run(
-    () => serve_with(tight),
-    () => {
-      expect write_bytes("switcher", "switch\n", 1s).bytes() == ""
-      expect Hub.status().phase is :switching(_)
-      expect write_bytes("switcher", "status\n".repeat(8000), 1s).is_closed()
-      expect sim.panic_count() == 1 and Hub.status().phase is :copying
-    },
-  )
+  with_connection_limit(40 << 10, () => {
+    expect write_bytes("switcher", "switch\n", 1s).bytes() == ""
+    expect Hub.status().phase is :switching(_)
+    expect write_bytes("switcher", "status\n".repeat(8000), 1s).is_closed()
+    expect sim.panic_count() == 1 and Hub.status().phase is :copying
+  })
 }
 
 type GuestSize = Int where 1 <= it <= 6000
@@ -496,21 +497,16 @@ test "a sender needs little memory to get its batch, however long that is" (
   has_to_wait: Bool,
 ) {
   generation = 10.pow(digits - 1)
-  tight = listener.Options { ..options, limits: tasks.Limits { memory: 100 << 10 } }
   with Hub = hub.new(Migration(pages, Limits(1, pages, pages), first_id: 0)) {
-    scenarios.run(
-      () => serve_with(tight),
-      () => {
-        _ = Hub.take_batch("ann")
-        for page in 0..pages { _ = Hub.write(page, generation) }
-        if has_to_wait { expect write_bytes("bob", "next bob\n", 1s).bytes() == "" }
-        _ = Hub.acknowledge(0, "ann")
-        scenarios.wait(5s)
-        reply = write_bytes("bob", if has_to_wait { "" } else { "next bob\n" }, 1s)
-        expect reply.bytes()
-          == "{batch_line(1, List.filled_by(pages, page => (page, generation)))}\n"
-      },
-    )
+    with_connection_limit(100 << 10, () => {
+      _ = Hub.take_batch("ann")
+      for page in 0..pages { _ = Hub.write(page, generation) }
+      if has_to_wait { expect write_bytes("bob", "next bob\n", 1s).bytes() == "" }
+      _ = Hub.acknowledge(0, "ann")
+      scenarios.wait(5s)
+      reply = write_bytes("bob", if has_to_wait { "" } else { "next bob\n" }, 1s)
+      expect reply.bytes() == "{batch_line(1, List.filled_by(pages, page => (page, generation)))}\n"
+    })
   }
 }
 
@@ -519,14 +515,10 @@ test "when memory is short, a sender that's stopped has been told of each batch 
     with Hub = hub.new(Migration(page_count, Limits(1, 1, 1), first_id: 0)) {
   command = each("next bob", "take bob 0")
   sim.allow_panics(1)
-  tight = listener.Options { ..options, limits: tasks.Limits { memory: 40 << 10 } }
-  scenarios.run(
-    () => serve_with(tight),
-    () => {
-      runtime.simulate_memory_shortage(true)
-      reply = write_bytes("bob", "{command}\n{"status\n".repeat(300)}", 1s)
-      expect reply.is_closed() and sim.panic_count() == 1
-      expect reply.bytes().starts_with("batch 0 0:0\n") and Hub.batch_count() == 1
-    },
-  )
+  with_connection_limit(40 << 10, () => {
+    runtime.simulate_memory_shortage(true)
+    reply = write_bytes("bob", "{command}\n{"status\n".repeat(300)}", 1s)
+    expect reply.is_closed() and sim.panic_count() == 1
+    expect reply.bytes().starts_with("batch 0 0:0\n") and Hub.batch_count() == 1
+  })
 }
