@@ -1,11 +1,9 @@
-// Runs the built server on real sockets, at sizes that a simulation can't reach. PROGRAM is its
-// path, and PORT is a free port.
+// Runs the built server on real sockets, at sizes that a simulation can't reach.
 import exec
-import net
-import settings
 import tasks
 import unix
-import server/listener { Connection }
+import ./support/built_server { Setup }
+import ./support/client { Client }
 
 const page_count = 1 << 20
 const sender_count = 50
@@ -41,24 +39,8 @@ fn Copies.is_paused(self) -> Bool { @is_guest_paused }
 fn Copies.is_migrated(self) -> Bool { @guest == @destination }
 fn Copies.copies_landed(self) -> Int { @landed }
 
-fn ask(edit connection: Connection, line: Str) -> Text {
-  connection.send("{line}\n")
-  connection.read_line(4 << 20).utf8_lossy()
-}
-
-fn expect_ok(edit connection: Connection, line: Str) {
-  reply = ask(edit connection, line)
-  if reply != "ok" { panic("{line}: {reply}") }
-}
-
-fn with_connection(port: net.Port, talk: fn(edit Connection) fails listener.EndReason) {
-  socket = net.connect("127.0.0.1", port)
-  var connection = listener.wrap_outgoing(socket.id(), 60s)
-  talk(edit connection)
-}
-
 // Lands a batch at the destination and acknowledges it. Returns how many pages it had.
-fn finish_batch(edit connection: Connection, name: Str, reply: Str) -> Int {
+fn finish_batch(edit client: Client, name: Str, reply: Str) -> Int {
   words = reply.words().list()
   ["batch", id, ..] = words else panic("not a batch: {reply}")
   for word in words[2..] {
@@ -69,50 +51,52 @@ fn finish_batch(edit connection: Connection, name: Str, reply: Str) -> Int {
     )
   }
 
-  expect_ok(edit connection, "ack {id} {name}")
+  client.expect_reply("ack {id} {name}", "ok")
   words.size - 2
 }
 
-fn try_largest_replies(edit connection: Connection) {
+fn try_largest_replies() {
+  var client = Client()
   name = "n".repeat(64)
-  expect_ok(edit connection, "set byte_budget 1000000000")
-  expect_ok(edit connection, "set batch_size 65536")
-  largest = ask(edit connection, "next {name}")
-  if finish_batch(edit connection, name, largest) != 65_536 {
-    panic("the largest batch wasn't full")
-  }
+  client.expect_reply("set byte_budget 1000000000", "ok")
+  client.expect_reply("set batch_size 65536", "ok")
+  largest = client.ask("next {name}")
+  if finish_batch(edit client, name, largest) != 65_536 { panic("the largest batch wasn't full") }
 
-  expect_ok(edit connection, "set batch_size 1")
-  batches = List.filled_by(10_000, _ => ask(edit connection, "next {name}"))
-  if ask(edit connection, "next {name} 0") != "none" { panic("too many batches are in flight") }
-  if ask(edit connection, "batches").words().count() != 10_001 { panic("a batch isn't listed") }
-  for batch in batches { _ = finish_batch(edit connection, name, batch) }
-  expect_ok(edit connection, "set batch_size 256")
+  client.expect_reply("set batch_size 1", "ok")
+  batches = List.filled_by(10_000, _ => client.ask("next {name}"))
+  client.expect_reply("next {name} 0", "none")
+  if client.ask("batches").words().count() != 10_001 { panic("a batch isn't listed") }
+  for batch in batches { _ = finish_batch(edit client, name, batch) }
+  client.expect_reply("set batch_size 256", "ok")
 }
 
 // These pages are at the back of the queue, which is where a search would be slowest.
-fn take_last_pages(edit connection: Connection) {
+fn take_last_pages() {
+  var client = Client()
   for page in reverse page_count - taken_pages..page_count {
-    reply = ask(edit connection, "take ann {page}")
-    if not reply.ends_with(" {page}:0") or finish_batch(edit connection, "ann", reply) != 1 {
+    reply = client.ask("take ann {page}")
+    if not reply.ends_with(" {page}:0") or finish_batch(edit client, "ann", reply) != 1 {
       panic("`take ann {page}` got `{reply}`")
     }
   }
 }
 
 // Asks for the tracker's hot pages, which are often in flight.
-fn run_taker(edit connection: Connection) {
+fn run_taker() {
+  var client = Client()
   loop {
-    reply = ask(edit connection, "take taker {Random.below(hot_pages)}")
+    reply = client.ask("take taker {Random.below(hot_pages)}")
     if reply == "finished" { return }
     if reply != "none" and not reply.starts_with("done ") {
-      _ = finish_batch(edit connection, "taker", reply)
+      _ = finish_batch(edit client, "taker", reply)
     }
   }
 }
 
 // Half of the writes go to a few hot pages, so that many are rewritten in flight.
-fn run_tracker(edit connection: Connection) {
+fn run_tracker() {
+  var client = Client()
   for _ in 0..tracker_rounds {
     var lines = ""
     for index in 0..writes_per_round {
@@ -120,65 +104,58 @@ fn run_tracker(edit connection: Connection) {
       lines.add("write {page} {Memory.write(page)}\n")
     }
 
-    connection.send(lines)
+    client.send(lines)
     for _ in 0..writes_per_round {
-      if connection.read_line(256) != "ok" { panic("a write was refused") }
+      if client.read_reply() != "ok" { panic("a write was refused") }
     }
   }
 
   Memory.pause_guest()
-  reply = ask(edit connection, "switch")
+  reply = client.ask("switch")
   if not reply.starts_with("switched ") { panic("switch: {reply}") }
   if not Memory.is_migrated() { panic("the guest was switched too soon") }
   if not reply.ends_with(" total_copies={Memory.copies_landed()}") { panic("miscounted: {reply}") }
 }
 
-fn run_awaiter(edit connection: Connection, most: Int) {
-  reply = ask(edit connection, "await {most}")
+fn run_awaiter(most: Int) {
+  var client = Client()
+  reply = client.ask("await {most}")
   if reply == "finished" { return }
   left = reply.strip_prefix("ready ")?.to_int() else panic("await: {reply}")
   if left > most { panic("`await {most}` got `{reply}`") }
 }
 
-fn run_sender(edit connection: Connection, name: Str) {
+fn run_sender(name: Str) {
+  var client = Client()
   loop {
-    reply = ask(edit connection, "next {name} 100")
+    reply = client.ask("next {name} 100")
     if reply == "finished" {
       if not Memory.is_migrated() { panic("a sender was told to finish too soon") }
       return
     } else if reply != "none" {
-      _ = finish_batch(edit connection, name, reply)
-    } else if Memory.is_paused() and ask(edit connection, "status").contains("complete=true") {
+      _ = finish_batch(edit client, name, reply)
+    } else if Memory.is_paused() and client.ask("status").contains("complete=true") {
       if not Memory.is_migrated() { panic("migration was reported complete too soon") }
     }
   }
 }
 
 fn main() {
-  program = Env.get("PROGRAM") else panic("PROGRAM isn't set")
-  port = settings.port("PORT") else panic("PORT isn't set")
-  command = exec.any_program(program, ["--listen", "127.0.0.1:{port}", "--pages", "{page_count}"])
-  :started(server) = exec.start(command, exec.Start { output: :pipe, error: :discard })
-    else panic("the server didn't start")
-  if Exec.stream(server, :output)?.next() is none { panic("the server didn't start") }
-
+  server = built_server.start(Setup { flags: "--pages {page_count}" })
   with Memory = Copies {} {
-    with_connection(port, try_largest_replies)
-    with_connection(port, take_last_pages)
-    _ = tasks.map_index(
-      2 + sender_count + awaiter_count,
-      client => with_connection(port, connection => {
-        if client == 0 {
-          run_tracker(edit connection)
-        } else if client <= sender_count {
-          run_sender(edit connection, "s{client}")
-        } else if client == sender_count + 1 {
-          run_taker(edit connection)
-        } else {
-          run_awaiter(edit connection, most: Random.below(page_count))
-        }
-      }),
-    )
+    try_largest_replies()
+    take_last_pages()
+    _ = tasks.map_index(2 + sender_count + awaiter_count, number => {
+      if number == 0 {
+        run_tracker()
+      } else if number <= sender_count {
+        run_sender("s{number}")
+      } else if number == sender_count + 1 {
+        run_taker()
+      } else {
+        run_awaiter(most: Random.below(page_count))
+      }
+    })
   }
 
   // On Windows, :term is a kill.

@@ -1,50 +1,34 @@
 // Runs the built server with a standard error that nobody reads until the migration is over.
 import exec
-import net
-import settings
 import tasks
-import server/listener { Connection }
+import ./support/built_server { Setup }
+import ./support/client { Client }
 
 // At two lines a page, this is far more than a pipe and the server's own buffer hold.
 const page_count = 1 << 16
 
-fn ask(edit connection: Connection, line: Str) -> Text {
-  connection.send("{line}\n")
-  connection.read_line(1 << 20).utf8_lossy()
-}
-
-fn migrate(edit connection: Connection) {
-  while ask(edit connection, "next ann 0").words().get(1) is some(id) {
-    if ask(edit connection, "ack {id} ann") != "ok" { panic("an acknowledgment was refused") }
-  }
-
-  if not ask(edit connection, "status").contains("complete=true") { panic("it didn't complete") }
+fn migrate(edit client: Client) {
+  client.finish_pages()
+  if not client.ask("status").contains("complete=true") { panic("it didn't complete") }
 }
 
 // The count of dropped lines comes with the next line that's written.
-fn keep_logging(edit connection: Connection) {
+fn keep_logging(edit client: Client) {
   for generation in 1..=300 {
-    _ = ask(edit connection, "write 0 {generation}")
-    migrate(edit connection)
+    _ = client.ask("write 0 {generation}")
+    migrate(edit client)
     if tasks.sleep(100ms) is not :woke { return }
   }
 }
 
 fn main() {
-  program = Env.get("PROGRAM") else panic("PROGRAM isn't set")
-  port = settings.port("PORT") else panic("PORT isn't set")
-  command = exec.any_program(program, ["--listen", "127.0.0.1:{port}", "--pages", "{page_count}"])
-  :started(server) = exec.start(command, exec.Start { output: :pipe, error: :pipe })
-    else panic("the server didn't start")
-  if Exec.stream(server, :output)?.next() is none { panic("the server didn't start") }
-
-  socket = net.connect("127.0.0.1", port)
-  var connection = listener.wrap_outgoing(socket.id(), 60s)
-  migrate(edit connection)
+  server = built_server.start(Setup { flags: "--pages {page_count}", keeps_log: true })
+  var client = Client()
+  migrate(edit client)
 
   log = Exec.stream(server, :error) else panic("the server has no standard error")
   tasks.cancel_when_with(
-    edit connection,
+    edit client,
     () => {
       var text = List<u8>()
       while not text.contains("lines weren't written") {
@@ -57,5 +41,5 @@ fn main() {
     },
   )
 
-  _ = take server  // This kills it.
+  built_server.kill(server)
 }
