@@ -2,9 +2,7 @@
 // that's far off holds up nobody else.
 import sorted { SortedSet }
 import server/waiters { Waiters }
-
-// As a number of turns, this serves a whole line at once.
-pub const everyone = 1 << 32
+import ./wait_lines { awaiter_line, everyone }
 
 pub type Awaiters {
   lines: Waiters = Waiters.new(),
@@ -13,16 +11,18 @@ pub type Awaiters {
 
 pub fn Awaiters.new() -> Awaiters { Awaiters {} }
 
-// Returns the key of the line that waits for at most `most` copies to be left.
-pub fn line(most: Int) -> Text { "{most}" }
-
 pub fn Awaiters.answer(edit self, query: waiters.Query, most: Int, is_met: Bool) -> waiters.Reply {
   reply = @lines.answer(query, _ => if is_met { everyone } else { 0 })
-  if @lines.first(line(most)) is none { _ = @goals.remove(most) } else { _ = @goals.add(most) }
+  if @lines.first(awaiter_line(most)) is none {
+    _ = @goals.remove(most)
+  } else {
+    _ = @goals.add(most)
+  }
+
   reply
 }
 
 // Wakes those whose goal is met when `left` copies are left.
 pub fn Awaiters.wake(edit self, left: Int) {
-  for most in @goals.iter().at_least(left) { @lines.wake(line(most), everyone) }
+  for most in @goals.iter().at_least(left) { @lines.wake(awaiter_line(most), everyone) }
 }

@@ -1,32 +1,24 @@
 // The state that all connections share. Each call of the port runs without interruption.
 import server/listener
 import server/waiters { Waiters }
-import ./awaiters { Awaiters, everyone }
-import ./limits { InvalidLimits, LimitChange, Limits, max_batch_size }
+import ./awaiters { Awaiters }
+import ./limits { BatchLength, InvalidLimits, LimitChange, Limits }
 import ./meter { Meter }
 import ./migration {
-  AckOutcome, Batch, Migration, Progress, TakeOutcome, acknowledges, hands_out, hands_out_page,
-  keeps_flights, moves_forward, refuses_write, sets_broken_trackers, sets_limit,
+  AckOutcome, Batch, BatchCount, Migration, Progress, TakeOutcome, acknowledges, hands_out,
+  hands_out_page, keeps_flights, moves_forward, refuses_write, sets_broken_trackers, sets_limit,
 }
 import ./page_table { BatchId, Generation, Page, WriteOutcome, records_write }
 import ./switchover {
   AbortReason, AttemptId, Beginning, Now, Outcome, Switchover, aborts, begins, ends, notes_progress,
   stays_settled,
 }
-
-// All senders wait in one line, under this key.
-pub const sender_line = "senders"
-
-// The client of each attempt to switch waits alone, under this key.
-pub fn switch_line(id: AttemptId) -> Text { "{id}" }
-
-// How many pages or batches a reply lists.
-pub type ItemCount = Int where 0 <= it <= max_batch_size
+import ./wait_lines { everyone, sender_line, switch_line }
 
 pub shared port Hub = State {
   write,
-  next_batch_size,
-  take_batch,
+  pages_for_next,
+  next_batch,
   take_page,
   acknowledge,
   set_limit,
@@ -36,13 +28,13 @@ pub shared port Hub = State {
   end_switch,
   status,
   page,
-  batch_size,
+  batch_length,
   batch,
   batch_count,
   holders,
   has_switched,
   readiness,
-  answer_waiter,
+  answer_sender,
   answer_awaiter,
   answer_switcher,
 }
@@ -78,7 +70,7 @@ pub type State {
   }
   claim every method except [
     write,
-    take_batch,
+    next_batch,
     take_page,
     acknowledge,
     set_limit,
@@ -151,16 +143,16 @@ pub fn State.write(edit self, page: Int, generation: Generation) -> WriteOutcome
   outcome
 }
 
-// Returns how many pages a batch would have if it were taken now.
-pub fn State.next_batch_size(self) -> ItemCount {
+// Returns how many pages `next` would hand out now.
+pub fn State.pages_for_next(self) -> BatchLength {
   if not @migration.has_batch_ready() { return 0 }
   min(@migration.guest.queue.size, @migration.limits.pages_per_batch())
 }
 
-pub fn State.take_batch(edit self, sender: Str) -> Batch? {
+pub fn State.next_batch(edit self, sender: Str) -> Batch? {
   claim hands_out(old @migration, @migration, sender, result)
 
-  @migration.take_batch(sender)
+  @migration.next_batch(sender)
 }
 
 pub fn State.take_page(edit self, sender: Str, number: Int) -> TakeOutcome {
@@ -291,7 +283,7 @@ pub fn State.page(self, number: Int) -> Page? {
   try @migration.guest.pages.get(number)
 }
 
-pub fn State.batch_size(self, id: BatchId) -> ItemCount? {
+pub fn State.batch_length(self, id: BatchId) -> BatchLength? {
   (try @migration.batches.get(id)).copies.size
 }
 
@@ -301,7 +293,7 @@ pub fn State.batch(self, id: BatchId) -> Batch? {
   try @migration.batches.get(id)
 }
 
-pub fn State.batch_count(self) -> ItemCount { @migration.batches.size }
+pub fn State.batch_count(self) -> BatchCount { @migration.batches.size }
 
 // Returns the id and the sender of each batch in flight, oldest first.
 pub fn State.holders(self) -> List<(BatchId, Text)> {
@@ -323,7 +315,7 @@ pub fn State.readiness(self, most: Int) -> Int? {
   if progress.is_ready(most) { progress.left } else { none }
 }
 
-pub fn State.answer_waiter(edit self, query: waiters.Query) -> waiters.Reply {
+pub fn State.answer_sender(edit self, query: waiters.Query) -> waiters.Reply {
   claim Waiters.answer returned result
 
   @senders.answer(query, _ => {

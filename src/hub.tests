@@ -28,7 +28,7 @@ test "the switchover agrees with the model" (steps: List<Step>) {
       }
       :next | :ack | :copy_one_page => {
         if step is not :ack {
-          expect (state.take_batch("ann") is none) == model.next("ann").is_empty()
+          expect (state.next_batch("ann") is none) == model.next("ann").is_empty()
         }
 
         if step is not :next and model.ids_in_flight().first() is some(id) {

@@ -3,7 +3,10 @@
 pub const max_batch_size = 1 << 16
 
 pub type PageSize = Int where it >= 1
+
+// The batch size is the limit for all batches, and a batch's length is how many pages it has.
 pub type BatchSize = Int where 1 <= it <= max_batch_size
+pub type BatchLength = Int where 0 <= it <= max_batch_size
 
 // The budget holds at least one page, or nothing could ever be sent.
 pub type Limits {

@@ -2,12 +2,12 @@
 // that's stopped before its sender hears of a batch would strand it.
 import runtime
 import serving { Split }
-import ./hub { ItemCount }
+import ./limits { BatchLength }
 
 const memory_per_copy = 32  // About what each page adds to the cost of making a batch.
 
 // Not far above this share of the limit, even the smallest connection is stopped.
-pub fn has_room_for_batch(page_count: ItemCount) -> Bool {
+pub fn has_room_for_batch(page_count: BatchLength) -> Bool {
   claim result or page_count > 0
 
   page_count == 0 or fits(page_count * memory_per_copy, :shut)

@@ -9,6 +9,8 @@ import ./page_table {
 // This bounds the memory that senders can tie up by never acknowledging.
 pub const max_batches_in_flight = 10_000
 
+pub type BatchCount = Int where 0 <= it <= max_batches_in_flight
+
 // Returns the bytes that a migration takes with all that it can have in flight. A page in flight
 // measures about 65 bytes, or 81 in a test's build. test/short_memory.stet checks these sizes.
 pub fn max_memory(page_count: PageCount) -> Size {
@@ -191,7 +193,7 @@ pub spec fn hands_out(before: Migration, after: Migration, sender: Str, taken: B
 }
 
 // Puts as many dirty pages in flight as the limits allow, each at its latest generation.
-pub fn Migration.take_batch(edit self, sender: Str) -> Batch? {
+pub fn Migration.next_batch(edit self, sender: Str) -> Batch? {
   claim hands_out(old self, self, sender, result)
 
   if not @has_batch_ready() { return none }

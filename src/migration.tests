@@ -8,7 +8,7 @@ fn new_migration(page_count: PageCount, batch_size: Int) -> Migration {
 
 // Takes a batch, and returns its pages with their generations.
 fn Migration.next(edit self, sender: Str = "ann") -> List<(Int, Int)> {
-  batch = @take_batch(sender) else return []
+  batch = @next_batch(sender) else return []
   batch.copies.map(each => (each.page, each.generation))
 }
 

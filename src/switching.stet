@@ -3,6 +3,7 @@ import server/listener
 import ./hub { Hub }
 import ./journal
 import ./switchover { AbortReason, AttemptId, Outcome }
+import ./wait_lines { switch_line }
 import ./waiting
 
 // A connection holds one of these while it waits. Dropping it aborts the attempt, so that can't
@@ -40,7 +41,7 @@ pub fn switch(
   _ = waiting.in_line(
     edit connection,
     is_tracker,
-    hub.switch_line(pending.id),
+    switch_line(pending.id),
     timeout,
     query => Hub.answer_switcher(query, pending.id),
     () => some(()),

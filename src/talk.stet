@@ -2,8 +2,7 @@
 import net
 import tasks
 import server/listener
-import ./awaiters
-import ./hub { Hub, ItemCount }
+import ./hub { Hub }
 import ./journal
 import ./limits { max_batch_size }
 import ./memory { has_room_for_batch }
@@ -12,6 +11,7 @@ import ./page_queue { PageCount }
 import ./protocol { Command }
 import ./switching
 import ./trackers { Tracker, excuse }
+import ./wait_lines { awaiter_line, sender_line }
 import ./waiting
 
 const max_line_size = 256
@@ -138,7 +138,7 @@ fn is_at_write(edit connection: listener.Connection) -> Bool {
 fn run_command(edit connection: listener.Connection, command: Command, is_tracker: Bool) -> Text {
   // The hub is changed only as the command asks.
   claim before Hub.write(page, generation) { command == :write(page, generation) }
-  claim before Hub.take_batch(sender) { command is :next(name, _) and name == sender }
+  claim before Hub.next_batch(sender) { command is :next(name, _) and name == sender }
   claim before Hub.take_page(sender, page) { command == :take_page(sender, page) }
   claim before Hub.acknowledge(id, sender) { command == :ack(id, sender) }
   claim before Hub.set_limit(change) { command == :set(change) }
@@ -167,16 +167,16 @@ fn run_command(edit connection: listener.Connection, command: Command, is_tracke
   }
 
   // A command takes at most one batch. It's then never refused, and that batch is its reply.
-  claim before Hub.take_batch(_) { not Hub.take_batch returned some(_) }
-  claim after Hub.take_batch(_) returned some(batch) { begin_batch_reply(_, batch) called }
+  claim before Hub.next_batch(_) { not Hub.next_batch returned some(_) }
+  claim after Hub.next_batch(_) returned some(batch) { begin_batch_reply(_, batch) called }
   claim before begin_batch_reply(_, batch) {
-    Hub.take_batch returned some(batch) and not begin_batch_reply called
+    Hub.next_batch returned some(batch) and not begin_batch_reply called
   }
 
   claim every begin_batch_reply(_, _) returned rest { succeeds and result == rest }
 
   // No batch is made unless there's room for it. Nothing else refuses a `take`.
-  claim before Hub.take_batch(_) { last has_room_for_batch returned true }
+  claim before Hub.next_batch(_) { last has_room_for_batch returned true }
   claim before Hub.take_page(_, _) { last has_room_for_batch returned true }
 
   claim if command is :take_page(_, _) and not has_room_for_batch returned false {
@@ -218,14 +218,14 @@ fn run_command(edit connection: listener.Connection, command: Command, is_tracke
   // The log is given what the hub reported, and nothing else.
   claim before journal.batch_acknowledged(reported) { Hub.acknowledge returned :landed(reported) }
   claim before journal.batch_taken(batch) {
-    Hub.take_batch returned some(batch) or Hub.take_page returned :taken(batch)
+    Hub.next_batch returned some(batch) or Hub.take_page returned :taken(batch)
   }
 
   claim after Hub.acknowledge(_, _) returned :landed(reported) {
     journal.batch_acknowledged(reported) called
   }
 
-  claim after Hub.take_batch(_) returned some(batch) { journal.batch_taken(batch) called }
+  claim after Hub.next_batch(_) returned some(batch) { journal.batch_taken(batch) called }
   claim after Hub.take_page(_, _) returned :taken(batch) { journal.batch_taken(batch) called }
   claim before journal.write_came_late(page, generation) {
     command == :write(page, generation) and Hub.write returned :late
@@ -285,7 +285,7 @@ fn run_command(edit connection: listener.Connection, command: Command, is_tracke
       protocol.batches_reply(Hub.holders())
     }
     :show(id) => {
-      size = Hub.batch_size(id) else return "error no such batch"
+      size = Hub.batch_length(id) else return "error no such batch"
       reserve_reply(edit connection, is_tracker, size)
       protocol.batch_reply(Hub.batch(id) else return "error no such batch")
     }
@@ -306,13 +306,13 @@ fn wait_for_batch(
   waiting.in_line(
     edit connection,
     is_tracker,
-    hub.sender_line,
+    sender_line,
     timeout,
-    query => Hub.answer_waiter(query),
+    query => Hub.answer_sender(query),
     () => {
       if Hub.has_switched() { return :finished }
-      if not has_room_for_batch(Hub.next_batch_size()) { return :served(none) }
-      :served(some(try Hub.take_batch(sender)))
+      if not has_room_for_batch(Hub.pages_for_next()) { return :served(none) }
+      :served(some(try Hub.next_batch(sender)))
     },
   )
 }
@@ -327,7 +327,7 @@ fn wait_until_ready(
   waiting.in_line(
     edit connection,
     is_tracker,
-    awaiters.line(most),
+    awaiter_line(most),
     timeout,
     query => Hub.answer_awaiter(query, most),
     () => if Hub.has_switched() { :finished } else { :served(try Hub.readiness(most)) },
@@ -365,6 +365,9 @@ fn begin_batch_reply(edit connection: listener.Connection, batch: Batch) -> Text
 pub fn max_reply_memory(page_count: PageCount) -> Size {
   min(page_count, max_batch_size) * memory_per_item
 }
+
+// How many pages or batches a reply lists.
+type ItemCount = Int where 0 <= it <= max_batch_size
 
 // This may wait or fail, so call it before taking or copying anything from the hub.
 fn reserve_reply(edit connection: listener.Connection, is_tracker: Bool, item_count: ItemCount) {

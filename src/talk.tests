@@ -435,7 +435,7 @@ test "`take` fits one sequential order with the other commands, and never double
 test "a tracker that's stopped at its memory limit is broken"
     with Hub = hub.new(Migration(8000, Limits(1, 8000, 8000), first_id: 0)) {
   sim.allow_panics(1)
-  _ = Hub.take_batch("ann")
+  _ = Hub.next_batch("ann")
   with_connection_limit(100 << 10, () => {
     expect write_bytes("tracker", "write 0 1\n", 1s).bytes() == "ok\n"
     expect write_bytes("tracker", "show 0\n", 1s).is_closed()
@@ -447,11 +447,11 @@ test "a tracker that's stopped at its memory limit is broken"
 test "an `await` that misses a dip is answered at the next one"
     with Hub = hub.new(Migration(1, Limits(1, 1, 1), first_id: 0)) {
   scenarios.run(serve, () => {
-    _ = Hub.take_batch("ann")
+    _ = Hub.next_batch("ann")
     expect write_bytes("waiter", "await 0\n", 1s).bytes() == ""
     expect Hub.acknowledge(0, "ann") is :landed(_) and Hub.write(0, 1) is :dirtied
     expect write_bytes("waiter", "", 1ms).bytes() == ""
-    _ = Hub.take_batch("ann")
+    _ = Hub.next_batch("ann")
     expect Hub.acknowledge(1, "ann") is :landed(_)
     expect write_bytes("waiter", "", 1ms).bytes() == "ready 0\n"
   })
@@ -461,7 +461,7 @@ test "an `await` that misses a dip is answered at the next one"
 test "senders keep their places when `take` gets the page that one was woken for" {
   scenarios.run(serve, () => {
     for id in 0..2 {
-      _ = Hub.take_batch("ann")
+      _ = Hub.next_batch("ann")
       expect Hub.acknowledge(id, "ann") is :landed(_)
     }
 
@@ -499,7 +499,7 @@ test "a sender needs little memory to get its batch, however long that is" (
   generation = 10.pow(digits - 1)
   with Hub = hub.new(Migration(pages, Limits(1, pages, pages), first_id: 0)) {
     with_connection_limit(100 << 10, () => {
-      _ = Hub.take_batch("ann")
+      _ = Hub.next_batch("ann")
       for page in 0..pages { _ = Hub.write(page, generation) }
       if has_to_wait { expect write_bytes("bob", "next bob\n", 1s).bytes() == "" }
       _ = Hub.acknowledge(0, "ann")
