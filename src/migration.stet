@@ -197,11 +197,20 @@ pub fn Migration.next_batch(edit self, sender: Str) -> Batch? {
   claim hands_out(old self, self, sender, result)
 
   if not @has_batch_ready() { return none }
-  id = @next_id
-  @next_id += 1
-  copies = send_pages(edit @guest, id, @limits.pages_per_batch())
-  batch = Batch { id, sender, copies: Frozen.of(copies) }
-  @batches[id] = batch
+  copies = send_pages(edit @guest, @next_id, @limits.pages_per_batch())
+  record_batch(edit @batches, edit @next_id, sender, copies)
+}
+
+// Makes a batch of copies that have been put in flight under `next_id`, and uses that id up.
+fn record_batch(
+  edit batches: Map<BatchId, Batch>,
+  edit next_id: BatchId,
+  sender: Str,
+  take copies: List<PageCopy>,
+) -> Batch {
+  batch = Batch { id: next_id, sender, copies: Frozen.of(copies) }
+  batches[next_id] = batch
+  next_id += 1
   batch
 }
 
@@ -289,11 +298,8 @@ pub fn Migration.take_page(edit self, sender: Str, number: Int) -> TakeOutcome {
     :in_flight(_, _) => :unavailable
     :dirty if @batches.size >= max_batches_in_flight => :unavailable
     :dirty => {
-      id = @next_id
-      @next_id += 1
-      batch = Batch { id, sender, copies: Frozen.of([@guest.send(number, id)]) }
-      @batches[id] = batch
-      :taken(batch)
+      sent = @guest.send(number, @next_id)
+      :taken(record_batch(edit @batches, edit @next_id, sender, [sent]))
     }
   }
 }

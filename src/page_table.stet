@@ -169,10 +169,7 @@ pub fn PageTable.send_next(edit self, batch: BatchId) -> PageCopy? {
   }
 
   number = try @queue.pop_front()
-  edit page = @pages[number]
-  page.phase = :in_flight(batch, page.latest)
-  @in_flight += 1
-  PageCopy { page: number, generation: page.latest }
+  put_in_flight(edit @pages, edit @in_flight, number, batch)
 }
 
 // Only this page has changed: it has left the queue, and is in flight at its latest generation.
@@ -191,9 +188,21 @@ pub fn PageTable.send(edit self, number: Int, batch: BatchId) -> PageCopy {
   claim result == PageCopy { page: number, generation: (old @pages)[number].latest }
 
   @queue.remove(number)
-  edit page = @pages[number]
+  put_in_flight(edit @pages, edit @in_flight, number, batch)
+}
+
+// The page has just left the queue, so the table isn't whole until this returns.
+fn put_in_flight(
+  edit pages: List<Page>,
+  edit in_flight: Int,
+  number: Int,
+  batch: BatchId,
+) -> PageCopy {
+  proved require 0 <= number < pages.size
+
+  edit page = pages[number]
   page.phase = :in_flight(batch, page.latest)
-  @in_flight += 1
+  in_flight += 1
   PageCopy { page: number, generation: page.latest }
 }
 
