@@ -1,5 +1,5 @@
 // Runs a `switch` for one client, and sees that its attempt ends and is logged however it goes.
-import server/listener
+import ./client { Client }
 import ./hub { Hub }
 import ./journal
 import ./switchover { AbortReason, AttemptId, Outcome }
@@ -11,11 +11,7 @@ import ./waiting
 unique type Pending { id: AttemptId } cleanup end_attempt(id, :client_left)
 
 // Returns none if another attempt is under way.
-pub fn switch(
-  edit connection: listener.Connection,
-  is_tracker: Bool,
-  timeout: Duration,
-) -> Outcome? {
+pub fn switch(edit client: Client, timeout: Duration) -> Outcome? {
   // The client is told how its own attempt went, or else of the switch that has been made.
   claim Hub.begin_switch.calls.size <= 1
   claim if succeeds {
@@ -30,7 +26,7 @@ pub fn switch(
   }
 
   // An attempt couldn't time out while its client was slow to read earlier replies.
-  connection.flush()
+  client.connection.flush()
 
   pending = match Hub.begin_switch(timeout) {
     :begun(id) => Pending { id }
@@ -39,8 +35,7 @@ pub fn switch(
   }
 
   _ = waiting.in_line(
-    edit connection,
-    is_tracker,
+    edit client,
     switch_line(pending.id),
     timeout,
     query => Hub.answer_switcher(query, pending.id),

@@ -2,6 +2,7 @@
 import net
 import tasks
 import server/listener
+import ./client { Client }
 import ./hub { Hub }
 import ./journal
 import ./limits { max_batch_size }
@@ -10,12 +11,10 @@ import ./migration { Batch }
 import ./page_queue { PageCount }
 import ./protocol { Command }
 import ./switching
-import ./trackers { Tracker, excuse }
+import ./trackers { Tracker }
 import ./wait_lines { awaiter_line, sender_line }
 import ./waiting
 
-const max_line_size = 256
-const write_prefix = "write "
 const memory_per_item = 128  // About what each page or batch adds to the cost of a long reply.
 const copies_per_part = 512  // That's at most 15 KB of a reply.
 
@@ -31,28 +30,31 @@ pub fn handle_connection(edit connection: listener.Connection) {
 
   // A connection gets one Tracker, before its first write is read to the end, or else is run.
   claim before listener.Connection.read_line(_, _) {
-    Tracker.new called or last is_at_write returned false
+    Tracker.new called or last client.is_at_write returned false
   }
 
   claim before Hub.write(_, _) { Tracker.new called }
   claim before Tracker.new() {
     not Tracker.new called
-      and (last is_at_write returned true
+      and (last client.is_at_write returned true
         or last protocol.parse_command returned some(:write(_, _)))
   }
 
   // Dropping that counts a break, unless the client closed cleanly or the server is stopping.
-  claim before excuse(_) { has_closed_cleanly() or is_being_shut_down() }
+  claim before trackers.excuse(_) { has_closed_cleanly() or is_being_shut_down() }
 
-  var tracker: Tracker? = none
-  answer_lines(edit connection, edit tracker) catch reason {
-    if is_shutdown(reason) { excuse(tracker.take()) }
+  var client = Client(edit connection)
+  answer_lines(edit client) catch reason {
+    if is_shutdown(reason) { client.excuse() }
+    client.give_back(edit connection)
     fail reason
   }
+
+  client.give_back(edit connection)
 }
 
 spec fn has_closed_cleanly() -> Bool {
-  (listener.Connection.read_line failed :closed or is_at_write failed :closed)
+  (listener.Connection.read_line failed :closed or client.is_at_write failed :closed)
     and last listener.Connection.buffered_size returned 0
     and listener.Connection.flush returned _
 }
@@ -66,7 +68,7 @@ fn is_shutdown(reason: listener.EndReason) -> Bool {
   reason is :draining or (listener.is_stopping() and tasks.is_canceled())
 }
 
-fn answer_lines(edit connection: listener.Connection, edit tracker: Tracker?) {
+fn answer_lines(edit client: Client) {
   claim before run_command(_, command) {
     last protocol.parse_command returned some(parsed) and parsed == command
   }
@@ -84,58 +86,20 @@ fn answer_lines(edit connection: listener.Connection, edit tracker: Tracker?) {
       any listener.Connection.send(_, sent) returned _ { sent == "{reply}\n" }
     }
 
-    invariant tracker is not none or not Tracker.new called
-
-    connection.mark_idle()
-    line = {
-      if tracker is none and is_at_write(edit connection) { tracker = Tracker() }
-      connection.read_line(max_line_size)
-    } catch reason {
-      // The client has closed after a whole line. That's a clean end, once it has every reply.
-      if reason is :closed and connection.buffered_size() == 0 {
-        connection.flush()
-        excuse(tracker.take())
-      }
-
-      fail reason
-    }
+    invariant client.is_tracker() or not Tracker.new called
 
     // A bad line closes the connection, since the client may be speaking some other protocol.
-    command = protocol.parse_command(line) else {
-      tracker = none  // This counts the break now, since the reply may have to wait.
-      return connection.send("error bad command\n")
-    }
-
-    // A write may also be spaced in other ways.
-    if command is :write(_, _) and tracker is none { tracker = Tracker() }
-
-    // A tracker is silent for as long as its guest is, and a sender while it copies.
-    connection.idle_timeout = forever
-    reply = run_command(edit connection, command, is_tracker: tracker is not none)
-    connection.send("{reply}\n")
+    command = client.read_command() else return client.connection.send("error bad command\n")
+    reply = run_command(edit client, command)
+    client.connection.send("{reply}\n")
 
     // A reply that's held back for later ones is lost if the connection is stopped.
-    if command is :next(_, _) | :take_page(_, _) and memory.is_short() { connection.flush() }
+    if command is :next(_, _) | :take_page(_, _) and memory.is_short() { client.connection.flush() }
   }
-}
-
-// Waits for just enough of the next line to tell, since the rest of it may never come.
-fn is_at_write(edit connection: listener.Connection) -> Bool {
-  claim if succeeds {
-    result == connection.buffered().starts_with("write ")
-      and (result or not "write ".bytes.starts_with(connection.buffered()))
-  }
-
-  while not connection.buffered().starts_with(write_prefix) {
-    if not write_prefix.bytes.starts_with(connection.buffered()) { return false }
-    connection.fill_buffer()
-  }
-
-  true
 }
 
 // Returns the reply, or what's still to be sent of it.
-fn run_command(edit connection: listener.Connection, command: Command, is_tracker: Bool) -> Text {
+fn run_command(edit client: Client, command: Command) -> Text {
   // The hub is changed only as the command asks.
   claim before Hub.write(page, generation) { command == :write(page, generation) }
   claim before Hub.next_batch(sender) { command is :next(name, _) and name == sender }
@@ -242,11 +206,11 @@ fn run_command(edit connection: listener.Connection, command: Command, is_tracke
       protocol.write_reply(outcome)
     }
     :next(sender, timeout) => {
-      turn = wait_for_batch(edit connection, is_tracker, sender, timeout) else return "none"
+      turn = wait_for_batch(edit client, sender, timeout) else return "none"
       :served(taken) = turn else return "finished"
       batch = taken else fail listener.EndReason.full
       journal.batch_taken(batch)
-      begin_batch_reply(edit connection, batch)
+      begin_batch_reply(edit client.connection, batch)
     }
     :take_page(sender, page) => {
       is_dirty = Hub.page(page)?.phase is some(:dirty)
@@ -269,24 +233,23 @@ fn run_command(edit connection: listener.Connection, command: Command, is_tracke
       "ok"
     }
     :await(most, timeout) => {
-      turn = wait_until_ready(edit connection, is_tracker, most, timeout) else return "none"
+      turn = wait_until_ready(edit client, most, timeout) else return "none"
       :served(left) = turn else return "finished"
       "ready {left}"
     }
     :switch(timeout) => {
-      outcome =
-        switching.switch(edit connection, is_tracker, timeout) else return "error already switching"
+      outcome = switching.switch(edit client, timeout) else return "error already switching"
       protocol.switch_reply(outcome)
     }
     :status => protocol.status_reply(Hub.status())
     :page(number) => protocol.page_reply(Hub.page(number) else return "error no such page")
     :batches => {
-      reserve_reply(edit connection, is_tracker, Hub.batch_count())
+      reserve_reply(edit client, Hub.batch_count())
       protocol.batches_reply(Hub.holders())
     }
     :show(id) => {
       size = Hub.batch_length(id) else return "error no such batch"
-      reserve_reply(edit connection, is_tracker, size)
+      reserve_reply(edit client, size)
       protocol.batch_reply(Hub.batch(id) else return "error no such batch")
     }
   }
@@ -297,15 +260,9 @@ type Turn<T> = served(T) | finished
 
 // Returns none if the time runs out or the server is stopping. A sender is served with none if
 // there's a batch for it, but no room.
-fn wait_for_batch(
-  edit connection: listener.Connection,
-  is_tracker: Bool,
-  sender: Str,
-  timeout: Duration,
-) -> Turn<Batch?>? {
+fn wait_for_batch(edit client: Client, sender: Str, timeout: Duration) -> Turn<Batch?>? {
   waiting.in_line(
-    edit connection,
-    is_tracker,
+    edit client,
     sender_line,
     timeout,
     query => Hub.answer_sender(query),
@@ -318,15 +275,9 @@ fn wait_for_batch(
 }
 
 // Returns none if the time runs out or the server is stopping.
-fn wait_until_ready(
-  edit connection: listener.Connection,
-  is_tracker: Bool,
-  most: Int,
-  timeout: Duration,
-) -> Turn<Int>? {
+fn wait_until_ready(edit client: Client, most: Int, timeout: Duration) -> Turn<Int>? {
   waiting.in_line(
-    edit connection,
-    is_tracker,
+    edit client,
     awaiter_line(most),
     timeout,
     query => Hub.answer_awaiter(query, most),
@@ -370,8 +321,8 @@ pub fn max_reply_memory(page_count: PageCount) -> Size {
 type ItemCount = Int where 0 <= it <= max_batch_size
 
 // This may wait or fail, so call it before taking or copying anything from the hub.
-fn reserve_reply(edit connection: listener.Connection, is_tracker: Bool, item_count: ItemCount) {
-  waiting.for_memory(edit connection, is_tracker, item_count * memory_per_item)
+fn reserve_reply(edit client: Client, item_count: ItemCount) {
+  waiting.for_memory(edit client, item_count * memory_per_item)
 }
 
 pub fn send_goodbye(socket: net.Conn, reason: listener.EndReason) {

@@ -1,7 +1,8 @@
-// Waits on behalf of a connection, and sees that a tracker can't leave unnoticed meanwhile.
+// Waits on behalf of a client, and sees that a tracker can't leave unnoticed meanwhile.
 import tasks
 import server/listener
 import server/waiters
+import ./client { Client }
 
 // A waiting connection reads no more than this, and TCP holds its close back behind the rest.
 const max_backlog = 64 << 10
@@ -10,8 +11,7 @@ const check_interval = 250ms
 // Waits as `waiters.wait_in_queue` does, but cuts a tracker off if its backlog is full. Each check
 // of that sends the tracker to the back of the line.
 pub fn in_line<T: Owned>(
-  edit connection: listener.Connection,
-  is_tracker: Bool,
+  edit client: Client,
   line: Str,
   timeout: Duration,
   query: concurrent nonblocking fn(waiters.Query) -> waiters.Reply,
@@ -21,14 +21,14 @@ pub fn in_line<T: Owned>(
   started = Clock.monotonic()
   var left = timeout
   loop {
-    limit = if is_tracker { min(left, check_interval) } else { left }
-    found = waiters.wait_in_queue(edit connection, [line], limit, options, query, _ => get())
-    if found is not none or not is_tracker or timeout == 0s or listener.is_stopping() {
+    limit = if client.is_tracker() { min(left, check_interval) } else { left }
+    found = waiters.wait_in_queue(edit client.connection, [line], limit, options, query, _ => get())
+    if found is not none or not client.is_tracker() or timeout == 0s or listener.is_stopping() {
       return found
     }
 
     // It may have closed already, with writes that would never be run.
-    if connection.buffered_size() >= max_backlog { fail listener.EndReason.closed }
+    if client.connection.buffered_size() >= max_backlog { fail listener.EndReason.closed }
     left = timeout - (Clock.monotonic() - started)
     if left <= 0s or tasks.is_canceled() { return none }
   }
@@ -36,11 +36,11 @@ pub fn in_line<T: Owned>(
 
 // Reserves memory for a reply. This wait reads nothing ahead, so a tracker's backlog can't be
 // measured, and it's refused after the second for which its leaving may go unnoticed.
-pub fn for_memory(edit connection: listener.Connection, is_tracker: Bool, bytes: Int) {
-  if not is_tracker { return connection.reserve_memory(bytes) }
-  connection.flush()  // That second isn't for sending earlier replies.
+pub fn for_memory(edit client: Client, bytes: Int) {
+  if not client.is_tracker() { return client.connection.reserve_memory(bytes) }
+  client.connection.flush()  // That second isn't for sending earlier replies.
   tasks.limit_waits(1s, () => {
-    connection.reserve_memory(bytes) catch reason {
+    client.connection.reserve_memory(bytes) catch reason {
       fail if tasks.cancel_reason() is some(:timed_out) { listener.EndReason.full } else { reason }
     }
   })
