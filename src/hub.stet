@@ -19,6 +19,7 @@ pub shared port Hub = State {
   write,
   pages_for_next,
   next_batch,
+  pages_for_take,
   take_page,
   acknowledge,
   set_limit,
@@ -143,16 +144,25 @@ pub fn State.write(edit self, page: Int, generation: Generation) -> WriteOutcome
   outcome
 }
 
-// Returns how many pages `next` would hand out now.
+// Returns how many pages a `next` needs room for now.
 pub fn State.pages_for_next(self) -> BatchLength {
+  claim (result > 0) == @migration.can_send()
+
   if not @migration.has_batch_ready() { return 0 }
   min(@migration.guest.queue.size, @migration.limits.pages_per_batch())
 }
 
 pub fn State.next_batch(edit self, sender: Str) -> Batch? {
   claim hands_out(old @migration, @migration, sender, result)
+  claim if result is some(batch) { batch.copies.size == (old self).pages_for_next() }
 
   @migration.next_batch(sender)
+}
+
+// Returns how many pages a `take` needs room for now. A dirty page counts even while too many
+// batches are in flight for it to go.
+pub fn State.pages_for_take(self, number: Int) -> BatchLength {
+  if @page(number)?.phase is some(:dirty) { 1 } else { 0 }
 }
 
 pub fn State.take_page(edit self, sender: Str, number: Int) -> TakeOutcome {
@@ -163,6 +173,7 @@ pub fn State.take_page(edit self, sender: Str, number: Int) -> TakeOutcome {
   }
 
   claim result is :taken(_) or identical(self, old self)
+  claim if result is :taken(batch) { batch.copies.size == (old self).pages_for_take(number) }
   claim identical(self, State { ..old self, migration: @migration })
 
   if @switchover.has_switched() and @page(number) is not none { return :finished }

@@ -36,7 +36,7 @@ test "the switchover agrees with the model" (steps: List<Step>) {
         }
       }
       :take_page(page) =>
-        expect protocol.take_reply(state.take_page("ann", page)) == model.take_page("ann", page)
+        expect protocol.take_text(state.take_page("ann", page)) == model.take_page("ann", page)
       :tracker_breaks => {
         _ = state.count_broken_tracker()
         model.break_tracker()

@@ -7,12 +7,12 @@ import cli
 import logging
 import net
 import tasks
-import server/config
 import server/listener
 import server/waiters
 import ./hub { Hub }
 import ./limits { Limits, PageSize }
-import ./migration { Migration, max_memory }
+import ./memory
+import ./migration { Migration }
 import ./page_queue { PageCount }
 import ./talk
 import ./trackers
@@ -33,7 +33,7 @@ claim never uses Hub.count_broken_tracker except [trackers.report_break]
 claim never uses Hub.mark_resynced except [talk.run_command]
 
 // No command waits in a way that would hide a tracker's leaving.
-claim never uses listener.Connection.reserve_memory except [waiting.for_memory]
+claim never uses listener.Connection.reserve_memory except [memory.reserve_reply]
 claim never uses waiters.wait_in_queue except [waiting.in_line]
 
 // The exit code is 2 for a bad option, and 1 for any other failure.
@@ -53,9 +53,7 @@ fn main() {
     fail cli.invalid("dispatch", "{e}")
   }
 
-  // Running out of memory partway would cut senders off, and strand their batches.
-  needed = max_memory(options.pages) + talk.max_reply_memory(options.pages)
-  if not config.has_memory_for_growth(needed) {
+  if not memory.has_room_for_guest(options.pages) {
     fail cli.invalid("dispatch", "the memory limit is too low for {options.pages} pages")
   }
 

@@ -11,12 +11,6 @@ pub const max_batches_in_flight = 10_000
 
 pub type BatchCount = Int where 0 <= it <= max_batches_in_flight
 
-// Returns the bytes that a migration takes with all that it can have in flight. A page in flight
-// measures about 65 bytes, or 81 in a test's build. test/short_memory.stet checks these sizes.
-pub fn max_memory(page_count: PageCount) -> Size {
-  page_count * 84 + min(page_count, max_batches_in_flight) * 256
-}
-
 // The copies are shared, so that a sender's connection needs no memory for them.
 pub data Batch { id: BatchId, sender: Text, copies: Frozen<List<PageCopy>> }
 

@@ -106,9 +106,8 @@ test "a migration agrees with the model" (steps: List<Step>) {
           | :already_dirty)
         == model.write(page, generation)
       :next(sender) => expect migration.next(sender.label) == model.next(sender.label)
-      :take_page(sender, page) => expect protocol.take_reply(
-        migration.take_page(sender.label, page)
-      ) == model.take_page(sender.label, page)
+      :take_page(sender, page) => expect protocol.take_text(migration.take_page(sender.label, page))
+        == model.take_page(sender.label, page)
       :ack(id, sender) => {
         already_queued = model.queue.size
         outcome = migration.acknowledge(id, sender.label)

@@ -24,6 +24,9 @@ pub type Command =
   | batches
   | show(BatchId)
 
+// A batch that has just been handed out only becomes text as it's sent, a part at a time.
+pub type Reply = line(Text) | batch(Batch)
+
 pub fn parse_command(line: [u8]) -> Command? {
   match (try line.utf8()).words().list() {
     ["write", page, generation] => :write(try parse_number(page), try parse_number(generation))
@@ -65,13 +68,13 @@ pub fn write_reply(outcome: WriteOutcome) -> Text {
   }
 }
 
-pub fn take_reply(outcome: TakeOutcome) -> Text {
+pub fn take_reply(outcome: TakeOutcome) -> Reply {
   match outcome {
-    :taken(batch) => batch_reply(batch)
-    :done(generation) => "done {generation}"
-    :unavailable => "none"
-    :no_such_page => "error no such page"
-    :finished => "finished"
+    :taken(batch) => :batch(batch)
+    :done(generation) => :line("done {generation}")
+    :unavailable => :line("none")
+    :no_such_page => :line("error no such page")
+    :finished => :line("finished")
   }
 }
 

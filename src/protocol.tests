@@ -1,3 +1,11 @@
+// Returns the reply to `take` as its client reads it.
+pub fn take_text(outcome: TakeOutcome) -> Text {
+  match take_reply(outcome) {
+    :line(text) => text
+    :batch(batch) => batch_reply(batch)
+  }
+}
+
 test "a command carries the numbers that were given" (first: Number, second: Number) {
   expect parse_command("write {first} {second}") == :write(first, second)
   expect parse_command("next ann {first}") == :next("ann", Duration.from_ms(first))

@@ -5,24 +5,20 @@ import server/listener
 import ./client { Client }
 import ./hub { Hub }
 import ./journal
-import ./limits { max_batch_size }
 import ./memory { has_room_for_batch }
 import ./migration { Batch }
-import ./page_queue { PageCount }
-import ./protocol { Command }
+import ./protocol { Command, Reply }
+import ./replies
 import ./switching
 import ./trackers { Tracker }
 import ./wait_lines { awaiter_line, sender_line }
 import ./waiting
 
-const memory_per_item = 128  // About what each page or batch adds to the cost of a long reply.
-const copies_per_part = 512  // That's at most 15 KB of a reply.
-
 pub const options: listener.Options = listener.Options {
   read_timeout: 60s,
   shutdown_timeout: 4s,
   files_per_connection: 0,
-  limits: tasks.Limits { cpu: :per_slice(10s), memory: 16 << 20 },
+  limits: tasks.Limits { cpu: :per_slice(10s), memory: memory.max_per_connection },
 }
 
 pub fn handle_connection(edit connection: listener.Connection) {
@@ -76,30 +72,22 @@ fn answer_lines(edit client: Client) {
   // Each line is run once, and its reply is sent before the next is run.
   claim before run_command(_, _) {
     after run_command(_, _) returned reply {
-      protocol.parse_command called
-        and any listener.Connection.send(_, sent) returned _ { sent == "{reply}\n" }
+      protocol.parse_command called and replies.send(_, reply) returned _
     }
   }
 
   loop {
-    invariant after run_command(_, _) returned reply {
-      any listener.Connection.send(_, sent) returned _ { sent == "{reply}\n" }
-    }
-
+    invariant after run_command(_, _) returned reply { replies.send(_, reply) returned _ }
     invariant client.is_tracker() or not Tracker.new called
 
     // A bad line closes the connection, since the client may be speaking some other protocol.
     command = client.read_command() else return client.connection.send("error bad command\n")
     reply = run_command(edit client, command)
-    client.connection.send("{reply}\n")
-
-    // A reply that's held back for later ones is lost if the connection is stopped.
-    if command is :next(_, _) | :take_page(_, _) and memory.is_short() { client.connection.flush() }
+    replies.send(edit client.connection, reply)
   }
 }
 
-// Returns the reply, or what's still to be sent of it.
-fn run_command(edit client: Client, command: Command) -> Text {
+fn run_command(edit client: Client, command: Command) -> Reply {
   // The hub is changed only as the command asks.
   claim before Hub.write(page, generation) { command == :write(page, generation) }
   claim before Hub.next_batch(sender) { command is :next(name, _) and name == sender }
@@ -113,31 +101,34 @@ fn run_command(edit client: Client, command: Command) -> Text {
   claim if command is :write(_, _) {
     Hub.write.calls.size == 1
       and succeeds
-      and (result == "ok") == (Hub.write returned :dirtied | :already_dirty)
+      and (result == :line("ok")) == (Hub.write returned :dirtied | :already_dirty)
   }
 
   claim if command is :ack(_, _) {
     Hub.acknowledge.calls.size == 1
       and succeeds
-      and (result == "ok") == (Hub.acknowledge returned :landed(_))
+      and (result == :line("ok")) == (Hub.acknowledge returned :landed(_))
   }
 
   claim if command is :set(_) {
-    Hub.set_limit.calls.size == 1 and succeeds and (result == "ok") == (Hub.set_limit returned _)
+    Hub.set_limit.calls.size == 1
+      and succeeds
+      and (result == :line("ok")) == (Hub.set_limit returned _)
   }
 
   claim if command is :resynced {
-    Hub.mark_resynced.calls.size == 1 and succeeds and result == "ok"
+    Hub.mark_resynced.calls.size == 1 and succeeds and result == :line("ok")
   }
 
   // A command takes at most one batch. It's then never refused, and that batch is its reply.
   claim before Hub.next_batch(_) { not Hub.next_batch returned some(_) }
-  claim after Hub.next_batch(_) returned some(batch) { begin_batch_reply(_, batch) called }
-  claim before begin_batch_reply(_, batch) {
-    Hub.next_batch returned some(batch) and not begin_batch_reply called
+  claim every Hub.next_batch(_) returned made {
+    if made is some(batch) { succeeds and result == :batch(batch) }
   }
 
-  claim every begin_batch_reply(_, _) returned rest { succeeds and result == rest }
+  claim if succeeds and result is :batch(batch) {
+    Hub.next_batch returned some(batch) or Hub.take_page returned :taken(batch)
+  }
 
   // No batch is made unless there's room for it. Nothing else refuses a `take`.
   claim before Hub.next_batch(_) { last has_room_for_batch returned true }
@@ -156,27 +147,28 @@ fn run_command(edit client: Client, command: Command) -> Text {
   // Whoever takes a batch over is shown the one that it will acknowledge.
   claim before Hub.batch(id) { command == :show(id) }
   claim every Hub.batch(_) returned found {
-    if found is some(batch) { succeeds and result == protocol.batch_reply(batch) }
+    if found is some(batch) { succeeds and result == :line(protocol.batch_reply(batch)) }
   }
 
   claim if command is :status {
     succeeds
       and last Hub.status returned status
-      and result.starts_with("status complete=true ") == status.progress.is_complete
+      and result is :line(text)
+      and text.starts_with("status complete=true ") == status.progress.is_complete
   }
 
   // Nobody is told to stop before the switch, or that it's time to pause unless the hub says so.
-  claim if command is :next(_, _) | :await(_, _) and succeeds and result == "finished" {
+  claim if command is :next(_, _) | :await(_, _) and succeeds and result == :line("finished") {
     Hub.has_switched returned true
   }
 
   claim every switching.switch(_, _) returned settled {
-    if settled is some(outcome) { succeeds and result == protocol.switch_reply(outcome) }
+    if settled is some(outcome) { succeeds and result == :line(protocol.switch_reply(outcome)) }
   }
 
   claim before Hub.readiness(most) { command is :await(asked, _) and asked == most }
   claim every Hub.readiness(_) returned found {
-    if found is some(left) { succeeds and result == "ready {left}" }
+    if found is some(left) { succeeds and result == :line("ready {left}") }
   }
 
   // The log is given what the hub reported, and nothing else.
@@ -203,18 +195,17 @@ fn run_command(edit client: Client, command: Command) -> Text {
     :write(page, generation) => {
       outcome = Hub.write(page, generation)
       if outcome is :late { journal.write_came_late(page, generation) }
-      protocol.write_reply(outcome)
+      :line(protocol.write_reply(outcome))
     }
     :next(sender, timeout) => {
-      turn = wait_for_batch(edit client, sender, timeout) else return "none"
-      :served(taken) = turn else return "finished"
+      turn = wait_for_batch(edit client, sender, timeout) else return :line("none")
+      :served(taken) = turn else return :line("finished")
       batch = taken else fail listener.EndReason.full
       journal.batch_taken(batch)
-      begin_batch_reply(edit client.connection, batch)
+      :batch(batch)
     }
     :take_page(sender, page) => {
-      is_dirty = Hub.page(page)?.phase is some(:dirty)
-      if not has_room_for_batch(if is_dirty { 1 } else { 0 }) { fail listener.EndReason.full }
+      if not has_room_for_batch(Hub.pages_for_take(page)) { fail listener.EndReason.full }
       outcome = Hub.take_page(sender, page)
       if outcome is :taken(batch) { journal.batch_taken(batch) }
       protocol.take_reply(outcome)
@@ -222,35 +213,36 @@ fn run_command(edit client: Client, command: Command) -> Text {
     :ack(id, sender) => {
       outcome = Hub.acknowledge(id, sender)
       if outcome is :landed(acknowledgment) { journal.batch_acknowledged(acknowledgment) }
-      protocol.ack_reply(outcome)
+      :line(protocol.ack_reply(outcome))
     }
     :set(change) => {
-      Hub.set_limit(change) catch e { return "error {e}" }
-      "ok"
+      Hub.set_limit(change) catch e { return :line("error {e}") }
+      :line("ok")
     }
     :resynced => {
       Hub.mark_resynced()
-      "ok"
+      :line("ok")
     }
     :await(most, timeout) => {
-      turn = wait_until_ready(edit client, most, timeout) else return "none"
-      :served(left) = turn else return "finished"
-      "ready {left}"
+      turn = wait_until_ready(edit client, most, timeout) else return :line("none")
+      :served(left) = turn else return :line("finished")
+      :line("ready {left}")
     }
     :switch(timeout) => {
-      outcome = switching.switch(edit client, timeout) else return "error already switching"
-      protocol.switch_reply(outcome)
+      outcome = switching.switch(edit client, timeout) else return :line("error already switching")
+      :line(protocol.switch_reply(outcome))
     }
-    :status => protocol.status_reply(Hub.status())
-    :page(number) => protocol.page_reply(Hub.page(number) else return "error no such page")
+    :status => :line(protocol.status_reply(Hub.status()))
+    :page(number) =>
+      :line(protocol.page_reply(Hub.page(number) else return :line("error no such page")))
     :batches => {
-      reserve_reply(edit client, Hub.batch_count())
-      protocol.batches_reply(Hub.holders())
+      memory.reserve_reply(edit client, Hub.batch_count())
+      :line(protocol.batches_reply(Hub.holders()))
     }
     :show(id) => {
-      size = Hub.batch_length(id) else return "error no such batch"
-      reserve_reply(edit client, size)
-      protocol.batch_reply(Hub.batch(id) else return "error no such batch")
+      size = Hub.batch_length(id) else return :line("error no such batch")
+      memory.reserve_reply(edit client, size)
+      :line(protocol.batch_reply(Hub.batch(id) else return :line("error no such batch")))
     }
   }
 }
@@ -283,46 +275,6 @@ fn wait_until_ready(edit client: Client, most: Int, timeout: Duration) -> Turn<I
     query => Hub.answer_awaiter(query, most),
     () => if Hub.has_switched() { :finished } else { :served(try Hub.readiness(most)) },
   )
-}
-
-// Sends all but the last part of a batch's reply, and returns that. Holding one part at a time, a
-// sender needs no memory set aside, however long its batch is and however late it reads.
-fn begin_batch_reply(edit connection: listener.Connection, batch: Batch) -> Text {
-  // Each part starts where the one before it ended, and only the connection can cut them short.
-  claim before listener.Connection.send(_, sent) {
-    from = listener.Connection.send.calls.size * copies_per_part
-    sent == protocol.batch_reply_part(batch, from, from + copies_per_part)
-  }
-
-  claim if succeeds {
-    from = listener.Connection.send.calls.size * copies_per_part
-    result == protocol.batch_reply_part(batch, from, batch.copies.size)
-  }
-
-  claim succeeds or listener.Connection.send failed _ or listener.Connection.flush failed _
-
-  var from = 0
-  while batch.copies.size - from > copies_per_part {
-    invariant from == listener.Connection.send.calls.size * copies_per_part
-
-    connection.send(protocol.batch_reply_part(batch, from, from + copies_per_part))
-    connection.flush()
-    from += copies_per_part
-  }
-
-  protocol.batch_reply_part(batch, from, batch.copies.size)
-}
-
-pub fn max_reply_memory(page_count: PageCount) -> Size {
-  min(page_count, max_batch_size) * memory_per_item
-}
-
-// How many pages or batches a reply lists.
-type ItemCount = Int where 0 <= it <= max_batch_size
-
-// This may wait or fail, so call it before taking or copying anything from the hub.
-fn reserve_reply(edit client: Client, item_count: ItemCount) {
-  waiting.for_memory(edit client, item_count * memory_per_item)
 }
 
 pub fn send_goodbye(socket: net.Conn, reason: listener.EndReason) {

@@ -33,15 +33,3 @@ pub fn in_line<T: Owned>(
     if left <= 0s or tasks.is_canceled() { return none }
   }
 }
-
-// Reserves memory for a reply. This wait reads nothing ahead, so a tracker's backlog can't be
-// measured, and it's refused after the second for which its leaving may go unnoticed.
-pub fn for_memory(edit client: Client, bytes: Int) {
-  if not client.is_tracker() { return client.connection.reserve_memory(bytes) }
-  client.connection.flush()  // That second isn't for sending earlier replies.
-  tasks.limit_waits(1s, () => {
-    client.connection.reserve_memory(bytes) catch reason {
-      fail if tasks.cancel_reason() is some(:timed_out) { listener.EndReason.full } else { reason }
-    }
-  })
-}
