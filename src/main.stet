@@ -9,6 +9,7 @@ import net
 import tasks
 import server/listener
 import server/waiters
+import ./commands
 import ./hub { Hub }
 import ./limits { Limits, PageSize }
 import ./memory
@@ -28,9 +29,9 @@ data Options is cli.Cli {
 }
 
 // Nothing but a client's command, or a tracker's breaking, reaches the hub.
-claim never uses Hub except [talk.run_command, trackers.report_break]
+claim never uses Hub except [commands.run_command, trackers.report_break]
 claim never uses Hub.count_broken_tracker except [trackers.report_break]
-claim never uses Hub.mark_resynced except [talk.run_command]
+claim never uses Hub.mark_resynced except [commands.run_command]
 
 // No command waits in a way that would hide a tracker's leaving.
 claim never uses listener.Connection.reserve_memory except [memory.reserve_reply]
