@@ -1,5 +1,6 @@
 // Runs each command on the hub. A spec function beside each says what it has to reply and log.
 import server/listener
+import server/waiters
 import ./client { Client }
 import ./hub { Hub }
 import ./journal
@@ -78,9 +79,9 @@ spec fn answers(command: Command, reply: Reply) -> Bool {
 spec fn may_end_connection(command: Command) -> Bool {
   match command {
     :write(_, _) | :ack(_, _) | :set(_) | :resynced | :status | :page(_) => false
-    :next(_, _) => not Hub.next_batch returned some(_)
+    :next(_, _) => every Hub.next_batch(_) returned made { made is none }
     :take_page(_, _) => has_room_for_batch returned false and Hub.take_page never called
-    :await(_, _) => not Hub.readiness returned some(_)
+    :await(_, _) => every Hub.readiness(_) returned found { found is none }
     :switch(_) => not switching.switch returned some(_)
     :show(_) => not Hub.batch returned some(_)
     :batches => true
@@ -187,6 +188,24 @@ fn run_show(edit client: Client, id: BatchId) -> Reply {
 
 // Commands that may wait in a line.
 
+// A client has `given_up` if its time has run out, or the server is stopping.
+type Turn<T> = served(T) | finished | given_up
+
+// Waits in line until `serve` has something. After the switch, there's nothing more to wait for.
+fn wait_for_turn<T: Owned>(
+  edit client: Client,
+  line: Str,
+  timeout: Duration,
+  query: concurrent nonblocking fn(waiters.Query) -> waiters.Reply,
+  serve: concurrent fn() -> T?,
+) -> Turn<T> {
+  turn: Turn<T>? = waiting.in_line(edit client, line, timeout, query, () => {
+    if Hub.has_switched() { :finished } else { :served(try serve()) }
+  })
+
+  turn else :given_up
+}
+
 spec fn answers_next(reply: Reply) -> Bool {
   finishes_only_after_switch(reply)
     and (every Hub.next_batch(_) returned made {
@@ -196,11 +215,30 @@ spec fn answers_next(reply: Reply) -> Bool {
 }
 
 fn run_next(edit client: Client, sender: Str, timeout: Duration) -> Reply {
-  turn = wait_for_batch(edit client, sender, timeout) else return :line("none")
-  :served(taken) = turn else return :line("finished")
-  batch = taken else fail listener.EndReason.full
-  journal.batch_taken(batch)
-  :batch(batch)
+  turn = wait_for_turn(
+    edit client,
+    sender_line,
+    timeout,
+    query => Hub.answer_sender(query),
+    () => offer_batch(sender),
+  )
+  match turn {
+    :served(:made(batch)) => {
+      journal.batch_taken(batch)
+      :batch(batch)
+    }
+    :served(:no_room) => fail listener.EndReason.full
+    :finished => :line("finished")
+    :given_up => :line("none")
+  }
+}
+
+type Offer = made(Batch) | no_room
+
+// Returns none if the sender has to go on waiting.
+fn offer_batch(sender: Str) -> Offer? {
+  if not has_room_for_batch(Hub.pages_for_next()) { return :no_room }
+  :made(try Hub.next_batch(sender))
 }
 
 spec fn answers_await(reply: Reply) -> Bool {
@@ -211,43 +249,22 @@ spec fn answers_await(reply: Reply) -> Bool {
 }
 
 fn run_await(edit client: Client, most: Int, timeout: Duration) -> Reply {
-  turn = wait_until_ready(edit client, most, timeout) else return :line("none")
-  :served(left) = turn else return :line("finished")
-  :line("ready {left}")
-}
-
-spec fn finishes_only_after_switch(reply: Reply) -> Bool {
-  reply != :line("finished") or Hub.has_switched returned true
-}
-
-// Once the guest has switched, there's nothing more to wait for.
-type Turn<T> = served(T) | finished
-
-// Returns none if the time runs out or the server is stopping. A sender is served with none if
-// there's a batch for it, but no room.
-fn wait_for_batch(edit client: Client, sender: Str, timeout: Duration) -> Turn<Batch?>? {
-  waiting.in_line(
-    edit client,
-    sender_line,
-    timeout,
-    query => Hub.answer_sender(query),
-    () => {
-      if Hub.has_switched() { return :finished }
-      if not has_room_for_batch(Hub.pages_for_next()) { return :served(none) }
-      :served(some(try Hub.next_batch(sender)))
-    },
-  )
-}
-
-// Returns none if the time runs out or the server is stopping.
-fn wait_until_ready(edit client: Client, most: Int, timeout: Duration) -> Turn<Int>? {
-  waiting.in_line(
+  turn = wait_for_turn(
     edit client,
     awaiter_line(most),
     timeout,
     query => Hub.answer_awaiter(query, most),
-    () => if Hub.has_switched() { :finished } else { :served(try Hub.readiness(most)) },
+    () => Hub.readiness(most),
   )
+  match turn {
+    :served(left) => :line("ready {left}")
+    :finished => :line("finished")
+    :given_up => :line("none")
+  }
+}
+
+spec fn finishes_only_after_switch(reply: Reply) -> Bool {
+  reply != :line("finished") or Hub.has_switched returned true
 }
 
 spec fn answers_switch(reply: Reply) -> Bool {
