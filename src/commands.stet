@@ -14,7 +14,18 @@ import ./wait_lines { awaiter_line, sender_line }
 import ./waiting
 
 pub fn run_command(edit client: Client, command: Command) -> Reply {
-  claim if succeeds { answers(command, result) } else { may_end_connection(command) }
+  claim if succeeds { answers(command, result) }
+
+  // Only a wait or a lack of room ends the connection, and never once the hub has given an answer.
+  claim succeeds
+    or command is :next(_, _) | :await(_, _) | :switch(_) | :batches | :show(_)
+    or (command is :take_page(_, _)
+      and has_room_for_batch returned false
+      and Hub.take_page never called)
+  claim every Hub.next_batch(_) returned made { made is none or succeeds }
+  claim every Hub.readiness(_) returned found { found is none or succeeds }
+  claim every switching.switch(_, _) returned settled { settled is none or succeeds }
+  claim every Hub.batch(_) returned found { found is none or succeeds }
 
   // The hub is changed, or asked about a batch or a goal, only as the command says.
   claim before Hub.write(page, generation) { command == :write(page, generation) }
@@ -72,19 +83,6 @@ spec fn answers(command: Command, reply: Reply) -> Bool {
     :status => answers_status(reply)
     :show(_) => answers_show(reply)
     :page(_) | :batches => true
-  }
-}
-
-// Once the hub has given a command its outcome, the client is always told.
-spec fn may_end_connection(command: Command) -> Bool {
-  match command {
-    :write(_, _) | :ack(_, _) | :set(_) | :resynced | :status | :page(_) => false
-    :next(_, _) => every Hub.next_batch(_) returned made { made is none }
-    :take_page(_, _) => has_room_for_batch returned false and Hub.take_page never called
-    :await(_, _) => every Hub.readiness(_) returned found { found is none }
-    :switch(_) => not switching.switch returned some(_)
-    :show(_) => not Hub.batch returned some(_)
-    :batches => true
   }
 }
 
