@@ -68,8 +68,8 @@ pub fn write_reply(outcome: WriteOutcome) -> Text {
   }
 }
 
-pub fn take_reply(outcome: TakeOutcome) -> Reply {
-  match outcome {
+pub fn take_reply(take outcome: TakeOutcome) -> Reply {
+  match take outcome {
     :taken(batch) => :batch(batch)
     :done(generation) => :line("done {generation}")
     :unavailable => :line("none")

@@ -47,6 +47,8 @@ fn send_batch(edit connection: Connection, batch: Batch) {
     from += copies_per_part
   }
 
-  connection.send("{batch_reply_part(batch, from, batch.copies.size)}\n")
+  var last_part = batch_reply_part(batch, from, batch.copies.size)
+  last_part.push('\n')
+  connection.send(last_part)
   if not memory.may_hold_batch_back() { connection.flush() }
 }
