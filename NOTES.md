@@ -1,7 +1,7 @@
 # Notes
 
 ## Open questions about the spec
-None.
+- Should a `take` of a dirty page get `none` when 10,000 batches are in flight and memory is past 84%? It gets `error server full`, though it would have made no batch, while a `next` just waits. That's kept, since tidying wasn't to change any answer.
 
 ## Rules that must always hold
 1. A page is in at most one batch in flight at a time.
@@ -19,32 +19,38 @@ None.
 13. A sender for whom there's no batch waits for as long as it asked, and doesn't keep any other client from its reply.
 
 ## Other rules
-- Every page starts dirty, at generation 0, so one that the guest never writes is still sent.
-- A write whose generation isn't above the page's latest changes nothing, and gets `stale`. So a tracker numbers a page's writes from 1, and never gives two the same generation.
-- The byte budget is for each batch, and counts the pages' bytes alone.
-- A dead sender's batch is never requeued on a timer, since that sender may still be copying. It stays in flight until it's acknowledged.
-- Nothing survives a restart, not even the count of broken trackers. Every page goes out again at generation 0, so the destination has to start afresh too.
-- The log keeps a line for each page. Every client waits while a batch is logged: about 0.1 seconds for 65,536 pages to a file, and far longer to a slow terminal.
-- `next` hands pages out in the order they became dirty, and a rewrite doesn't move a page in the queue. A batch leaves as soon as one page is dirty, without waiting to fill.
+
+**Batches**
+- The byte budget counts the pages' bytes alone, and has to hold at least one page.
+- `next` fills its batch as far as the limits allow, but doesn't wait for more pages once one is dirty. A rewrite doesn't move a page in the queue.
+- A new limit applies from the next batch. Batches in flight stay as they are, also in `show`.
+- At most 10,000 batches are in flight. Beyond that, `next` waits for an acknowledgment.
 - A `take` and a waiting sender may both want a page that has just become dirty, or the last room for a batch. Either may get it, and a sender that doesn't keeps its place in line.
 - `take` doesn't search the queue. But once it has handed out a sixteenth of the guest's size, one `take` may tidy the queue while every client waits: about 0.6 seconds for the largest guest, at most once in 4 million.
-- A new limit applies from the next batch. Batches in flight stay as they are, also in `show`.
-- At most 10,000 batches are in flight. Beyond that, `next` waits for an acknowledgment, and `take` gets `none` unless its page is done.
-- A sender that disconnects or closes its sending side while it waits leaves the line with no reply, takes nothing, and has no later commands run. If it had sent over 64 KB of those, its leaving may go unnoticed, and it's given a batch, unless it's a tracker and is cut off first. At a shutdown, waiting senders get `none`.
-- `await` and `switch` treat their connections as `next` does. So a `switch` that has to wait is aborted if its client closes its sending side.
-- A `switch` starts, with its downtime and its `WAIT_MS`, once the earlier replies on its connection have been sent.
-- If several outcomes hold as a `switch` starts, it gets the first of `switched`, `aborted broken_tracker`, `aborted timeout` and `aborted shutdown`. Otherwise nothing switches it once its time has passed or a shutdown has begun, even if the server was too busy to say so yet.
-- A switch is logged at the level `info`, and an abort as a warning. The reason for a client that leaves is `client_left`. A `switch` that's refused, or that repeats the `switched` line, isn't logged.
-- A late write isn't remembered, so the same one counts again each time that it's sent.
-- A tracker must read its replies. One that leaves while it waits in `next`, `await` or `switch` is broken, since that line was never answered. So is one that sends several hundred thousand writes before it reads, which is blocked and then cut off.
-- A waiting tracker's backlog is checked four times a second, and each check sends it to the back of its line. So as a sender it may be passed over for as long as others are waiting.
+- Batch ids count up from a random number, so none is used twice, and one from before a restart is refused. An id that isn't in flight gets `error no such batch`, whatever the name.
+- Rates are averages over the last five seconds. `dirtied` counts the writes that make a page need one more copy, and `sent` counts acknowledged pages.
+
+**Trackers**
+- A connection is a tracker once the server has run a `write` from it, whatever the reply, or has reached a line that begins with `write` and a space, even one that's cut short, bad or overlong. A first write that's still behind a wait hasn't been reached. Sending `resynced` doesn't stop it being one.
+- A tracker ends cleanly if it closes after whole lines, all of which were run and answered. A reply counts as answered once the system has taken it, even if it's never read.
+- Any other end but the server's own shutdown breaks a tracker: a reset, a reply that can't be sent, a timeout, half a line, a bad or overlong line, leaving during a wait, or lack of memory. So one that sends several hundred thousand writes before it reads is blocked, cut off and broken. Pages are handed out as usual while a tracker is broken.
+- A waiting tracker's backlog is checked four times a second, and each check sends it to the back of its line. A command that needn't wait may have any amount behind it.
 - A tracker's `show` or `batches` waits for memory for a second at most, since its leaving might not be seen meanwhile. It then gets `error server full`, and is broken.
-- A reply counts as answered once the system has taken it. So a tracker that closes without reading may still end cleanly, but only if all of its lines were run.
-- `resynced` clears only the breaks that the server has seen so far, and a tracker that sends it is still a tracker.
-- Batch ids count up from a random number, so an id from before a restart is refused.
-- A sender's name has up to 64 letters, digits, `-`, `_` and `.`, and case matters. In `next`, `take` or `ack`, any other makes a bad command. Nothing stops two senders from using the same one.
-- An `ack` of an id that isn't in flight gets `error no such batch`, whatever the name.
+
+**Waiting and switching**
+- A client that disconnects or closes its sending side while it waits gets no reply, takes nothing, and has no later commands run. Its `switch` is aborted, if that's still unsettled when the server notices. If it isn't a tracker and had sent over 64 KB behind the wait, its leaving may go unnoticed, so it may be given a batch or switch the guest.
+- A `switch` starts, with its downtime and its `WAIT_MS`, once the earlier replies on its connection have been sent. A stale or refused write doesn't abort it.
+- If several outcomes hold as a `switch` starts, it gets the first of `switched`, `aborted broken_tracker`, `aborted timeout` and `aborted shutdown`. Otherwise nothing switches it once its time has passed or a shutdown has begun, even if the server was too busy to say so yet.
+- A late write changes no page or rate, and isn't remembered, so the same one counts again each time that it's sent.
+
+**Connections**
+- A sender's name has up to 64 letters, digits, `-`, `_` and `.`, and case matters. Any other makes a bad command. Nothing stops two senders from using the same one.
 - A line that isn't a command, or is over 256 bytes, gets an error and closes the connection. Numbers go up to 2^63 - 1.
-- If there's no room for a connection, or after a wait for a long reply to `show` or `batches`, the client gets `error server full` and the connection is closed. So does a sender, at once, if its `next` or `take` would make a batch with more than about 84% of the memory limit in use. Other errors leave the connection open.
+- If there's no room for a connection, or after a wait for memory for a long reply to `show` or `batches`, the client gets `error server full` and the connection is closed. Errors other than that and those for a bad line leave it open.
+- With over half of the memory limit in use, a batch's reply is sent at once, and isn't held back for the replies to pipelined commands.
 - A connection is closed after 60 seconds of silence before its first command, or partway through a line. Otherwise it may stay silent, so a tracker with nothing to report yet should send `status`. It's also closed if a reply can't be sent for 60 seconds.
+
+**The process**
+- The exit code is 2 for a bad option or a guest that won't fit in memory, and 1 for any other failure.
+- The log gives `client_left` as the reason if a switch's client leaves. A `switch` that's refused, or that repeats the `switched` line, isn't logged.
 - If standard error isn't read in time, log lines are dropped, and a later line says how many.
