@@ -110,6 +110,7 @@ spec fn answers_take(reply: Reply) -> Bool {
   Hub.take_page.calls.size == 1
     and last Hub.take_page returned outcome
     and reply == protocol.take_reply(outcome)
+    and (if outcome is :taken(batch) { reply == :batch(batch) } else { true })
     and after Hub.take_page(_, _) returned :taken(batch) { journal.batch_taken(batch) called }
 }
 
