@@ -103,6 +103,15 @@ test "at 10,000 batches in flight, `take` gets no batch, but still says that a p
   })
 }
 
+test "a `take` that got `none` at 10,000 batches gets its page once one is acknowledged" {
+  with_server("--pages 10001 --batch-size 1 LOG_LEVEL=warn", () => {
+    batches = fill_batches("ann")
+    expect ask("bob", "take bob 10000") == "none"
+    expect ask("ann", "ack {batches[0].0} ann") == "ok"
+    expect parse_batch(ask("bob", "take bob 10000")).1 == "10000:0"
+  })
+}
+
 test "a bad `take` closes its connection, but one outside the guest doesn't" {
   with_server("--pages 1", () => {
     expect ask("ann", "take ann 1\ntake ann 1") == "error no such page\nerror no such page"

@@ -31,6 +31,11 @@ pub fn Client.expect_reply(edit self, line: Str, expected: Str) {
   }
 }
 
+pub fn Client.is_disconnected(edit self) -> Bool {
+  _ = @read_reply() catch reason { return reason is :closed }
+  false
+}
+
 // Takes and acknowledges all that's dirty.
 pub fn Client.finish_pages(edit self) {
   while @ask("next ann 0").words().get(1) is some(id) { @expect_reply("ack {id} ann", "ok") }
