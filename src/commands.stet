@@ -44,6 +44,19 @@ pub fn run_command(edit client: Client, command: Command) -> Reply {
   claim before Hub.take_page(_, _) { last has_room_for_batch returned true }
   claim if succeeds and result is :batch(batch) { was_made(batch) }
 
+  // A sender is only refused room for the pages that its own command would hand out.
+  claim before has_room_for_batch(length) {
+    match command {
+      :next(_, _) => last Hub.pages_for_next returned needed and needed == length
+      :take_page(_, page) => last Hub.pages_for_take(page) returned needed and needed == length
+      else => false
+    }
+  }
+
+  claim if fails and command is :next(_, _) {
+    has_room_for_batch returned false or waiting.in_line failed _
+  }
+
   // A client that waits in a line has no memory set aside, and isn't kept waiting for any.
   claim waiting.in_line never called or listener.Connection.reserve_memory never called
 

@@ -154,7 +154,7 @@ pub fn State.pages_for_next(self) -> BatchLength {
 
 pub fn State.next_batch(edit self, sender: Str) -> Batch? {
   claim hands_out(old @migration, @migration, sender, result)
-  claim if result is some(batch) { batch.copies.size == (old self).pages_for_next() }
+  claim (old self).pages_for_next() == if result is some(batch) { batch.copies.size } else { 0 }
 
   @migration.next_batch(sender)
 }
@@ -173,7 +173,8 @@ pub fn State.take_page(edit self, sender: Str, number: Int) -> TakeOutcome {
   }
 
   claim result is :taken(_) or identical(self, old self)
-  claim if result is :taken(batch) { batch.copies.size == (old self).pages_for_take(number) }
+  claim (old self).pages_for_take(number)
+    == if result is :taken(batch) { batch.copies.size } else { 0 }
   claim identical(self, State { ..old self, migration: @migration })
 
   if @switchover.has_switched() and @page(number) is not none { return :finished }
