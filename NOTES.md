@@ -1,7 +1,7 @@
 # Notes
 
 ## Open questions about the spec
-- Should a `take` of a dirty page get `none` when 10,000 batches are in flight and memory is past 84%? It gets `error server full`, though it would have made no batch, while a `next` just waits. That's kept, since tidying wasn't to change any answer.
+None.
 
 ## Rules that must always hold
 1. A page is in at most one batch in flight at a time.
@@ -17,6 +17,7 @@
 11. Once switched, it stays switched, and no page is ever in flight again.
 12. A `take` either changes nothing, or makes a batch of just the page that was asked for. No other page changes its state or its order in the queue.
 13. A sender for whom there's no batch waits for as long as it asked, and doesn't keep any other client from its reply.
+14. A `next` or `take` is refused for lack of room for a batch only if it would have made one.
 
 ## Other rules
 

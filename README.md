@@ -104,7 +104,7 @@ In `status`, `left` counts the copies still to be acknowledged if nothing more i
 
 **Any client may send any command,** so listen only where the test's own machines can connect. **Nothing is saved,** so a restart begins a new migration, and the destination has to start afresh too.
 
-**Allow 120 bytes of memory for each page, and 16 MB more.** The server doesn't start if the guest won't fit its limit, which is the machine's or the container's memory unless you set one, as in `STET_MEMORY=2G`. If other clients take the memory in use past about 84% of that, a sender gets `error server full` in place of its batch and is disconnected, and no batch is made. A flood that takes it past about 93% can end any connection, even partway through a batch.
+**Allow 120 bytes of memory for each page, and 16 MB more.** The server doesn't start if the guest won't fit its limit, which is the machine's or the container's memory unless you set one, as in `STET_MEMORY=2G`. If other clients take the memory in use past about 84% of that, a sender gets `error server full` in place of its batch and is disconnected, and no batch is made. A `next` or `take` that would make no batch is treated as usual. A flood that takes it past about 93% can end any connection, even partway through a batch.
 
 **A tracker may wait in `next`, `await` or `switch`, but only with less than 64 KB (65,536 bytes) of input behind that command.** Otherwise the server couldn't see it leave, so it's disconnected within a second, with no reply, and counts as broken. A waiting tracker also doesn't keep its place among the senders, so give the two jobs separate connections.
 
@@ -118,6 +118,7 @@ The proofs cover the server's record of the migration, and what each command doe
 
 - No page is in two batches in flight. A batch has only pages of the guest, at their newest generations, and keeps to the limits in force when it's made.
 - `next` hands pages out in the order they were queued, and `take` moves only its own page. Each makes at most one batch, and that batch is its reply.
+- A `next` or `take` is refused for lack of room for a batch only if it would have made one.
 - A batch stays in flight until it's acknowledged with its id and its holder's name. Exactly the pages that were rewritten meanwhile are then queued again.
 - A page's acknowledged generation never goes backward, and a page whose latest generation isn't acknowledged is always queued or in flight.
 - `write`, `ack` and `set` get `ok` exactly when the change was made, and the server's counts of pages and of copies left are exact.

@@ -159,10 +159,9 @@ pub fn State.next_batch(edit self, sender: Str) -> Batch? {
   @migration.next_batch(sender)
 }
 
-// Returns how many pages a `take` needs room for now. A dirty page counts even while too many
-// batches are in flight for it to go.
+// Returns how many pages a `take` needs room for now.
 pub fn State.pages_for_take(self, number: Int) -> BatchLength {
-  if @page(number)?.phase is some(:dirty) { 1 } else { 0 }
+  if @migration.has_batch_ready() and @page(number)?.phase is some(:dirty) { 1 } else { 0 }
 }
 
 pub fn State.take_page(edit self, sender: Str, number: Int) -> TakeOutcome {
