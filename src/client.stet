@@ -23,7 +23,8 @@ pub fn Client.is_tracker(self) -> Bool { @tracker is not none }
 pub fn Client.excuse(edit self) { trackers.excuse(@tracker.take()) }
 
 // Returns none for a line that isn't a command, which has to be the client's last.
-pub fn Client.read_command(edit self) -> Command? {
+// It's inline because every command would pay for the call.
+pub inline fn Client.read_command(edit self) -> Command? {
   command = protocol.parse_command(@read_line()) else {
     @tracker = none  // This counts the break now, since the reply may have to wait.
     return none

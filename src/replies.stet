@@ -6,7 +6,8 @@ import ./protocol { Reply, batch_reply_part }
 
 const copies_per_part = 512  // That's at most 15 KB of a reply.
 
-pub fn send(edit connection: Connection, reply: Reply) {
+// It's inline because every command would pay for the call.
+pub inline fn send(edit connection: Connection, reply: Reply) {
   // The reply goes out once, and only the connection can cut it short.
   claim fails == (Connection.send failed _ or Connection.flush failed _)
   claim match reply {
