@@ -6,6 +6,7 @@ import ./page_table { BatchId, Generation, Page, WriteOutcome }
 import ./switchover { Outcome, Phase }
 
 const max_name_size = 64
+const max_words = 3  // No command has more.
 
 const name_characters =
   ascii_set_where(c => c is 'a'..='z' | 'A'..='Z' | '0'..='9' | '-' | '_' | '.')
@@ -28,7 +29,15 @@ pub type Command =
 pub type Reply = line(Text) | batch(Batch)
 
 pub fn parse_command(line: [u8]) -> Command? {
-  match (try line.utf8()).words().list() {
+  // An array saves allocating a list for every command.
+  var words: [Str; max_words] = [""; max_words], count = 0
+  for word in (try line.utf8()).words() {
+    if count == max_words { return none }
+    words[count] = word
+    count += 1
+  }
+
+  match words[..count] {
     ["write", page, generation] => :write(try parse_number(page), try parse_number(generation))
     ["next", sender] if is_name(sender) => :next(sender, forever)
     ["next", sender, wait_ms] if is_name(sender) => :next(sender, try parse_wait(wait_ms))

@@ -44,6 +44,11 @@ test "a command with a word too many is refused" {
   expect parse_command("{line} 1") is none
 }
 
+test "a line of any length that has no words, or too many, is refused" (length: u8) {
+  expect parse_command(" ".repeat(length)) is none
+  expect parse_command("write 1 1 1{" 1".repeat(length)}") is none
+}
+
 test "a sender's name is up to 64 letters, digits, hyphens, underscores and dots" {
   allowed = "abcdefghijklmnopqrstuvwxyzABCDEFGHIJKLMNOPQRSTUVWXYZ0123456789-_."
   (before, after) = each(("next ", ""), ("next ", " 5"), ("take ", " 0"), ("ack 1 ", ""))
